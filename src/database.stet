@@ -1,0 +1,14 @@
+// The tables.
+import server/db
+
+pub type Migrations {}
+
+// At startup the server runs any of these that it hasn't run before. To change a table, add a step
+// at the end, and never edit one that has run.
+pub Migrations is db.Schema {
+  steps = [
+    // Another app has another id, so neither starts on the other's database.
+    db.app_id("1fd212cd36d1d79c"),
+    db.step("create_region", "create table region (name text primary key)"),
+  ]
+}
