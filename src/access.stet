@@ -1,28 +1,53 @@
 // Who is calling, and which rows they may reach. A statement takes each table from one of these
 // functions, so a handler can't write to a table without the caller that the function asks for.
 
+import json { Json }
 import keys
-import sql
+import sql { Row }
 import server/auth
-import server/http { SignedIn }
+import server/http { SignedIn, Staff }
 import server/tables
 
 // ## Callers
 
-const first_admin_id: Str = "1"
+// In order of rank, since the library knows a role by its number. Each may do all that those before
+// it may.
+pub type Role = auditor | engineer | admin
+pub Role is Json
+pub Role is Row
 
-// The admin's token is a setting.
+pub type Reader = SignedIn<Text>
+pub type Admin = Staff<Text>
+
+// A migration adds this account.
+pub const first_admin_id = 1
+
+data TokenOwner is Row { id: Int, role: Role }
+
+// The first admin's token is a setting. Every other is stored, as its hash.
 pub fn sign_in(request: http.SignInRequest, admin_token: keys.Key) -> auth.SignIn<Text> {
   proof = auth.verify_key("ADMIN_TOKEN", request.bearer(), admin_token) catch e {
     return auth.key_unavailable(e)
   }
 
-  auth.by_proof_lookup(proof, _ => :found(copy first_admin_id, 0))
+  if proof is not none {
+    return auth.by_proof_lookup(proof, _ => :found("{first_admin_id}", Int(Role.admin)))
+  }
+
+  auth.by_hash(request.bearer(), hash => {
+    owner = Accounts.whole().find_by_token<TokenOwner>("token_hash", hash) else return :unknown
+    :found("{owner.id}", Int(owner.role))
+  })
 }
 
 // ## Tables
 
+pub type Accounts {}
+Accounts is tables.Shared { name = "account" }
+
 pub type Regions {}
 Regions is tables.Shared { name = "region" }
 
-pub fn regions(_: SignedIn<Text>) -> sql.Rows<Regions> { Regions.rows().read_only() }
+pub fn accounts(_: Admin) -> sql.Writable<Accounts, sql.Everyone> { Accounts.rows() }
+
+pub fn regions(_: Reader) -> sql.Rows<Regions> { Regions.rows().read_only() }

@@ -9,11 +9,16 @@ import system
 import server/config
 import server/db { Db }
 import server/http
-import ./access
+import ./access { Role }
+import ./accounts
 import ./database
 import ./regions
 
 fn add_routes(edit router: http.Router<Text>) {
+  // Each write can be repeated safely without a key, since the tables refuse a second copy.
+  router.ignore_idempotency_keys()
+
+  accounts.add_routes(edit router)
   regions.add_routes(edit router)
   router.health("/healthz", () => true)
 }
@@ -28,7 +33,7 @@ fn main() {
     fail config.invalid("ADMIN_TOKEN", "it's under 16 bytes, so it could be guessed")
   }
 
-  http_config = http.Config { max_body: 65_536 }
+  http_config = http.Config { max_body: 65_536, staff_role: Int(Role.admin) }
 
   // Check the settings first, since a migration can't be undone.
   http_config.validate(host)

@@ -2,15 +2,15 @@
 import json { Json }
 import sql { Row }
 import server/db { Page }
-import server/http { SignedIn }
+import server/http
 import server/owned
 import server/verbs { Verbs }
-import ./access
+import ./access { Reader }
 
 pub fn add_routes(edit router: http.Router<Text>) { router.read("GET /regions", list_regions) }
 
 data ListedRegion is Json, Row { name: Text }
 
-fn list_regions(reader: SignedIn<Text>, paging: owned.Wanted<100>) -> Page<ListedRegion> {
+fn list_regions(reader: Reader, paging: owned.Wanted<100>) -> Page<ListedRegion> {
   db.page<ListedRegion>(access.regions(reader), "name", paging.page())
 }
