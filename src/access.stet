@@ -5,6 +5,7 @@ import json { Json }
 import keys
 import sql { Row }
 import server/auth
+import server/db { Tx }
 import server/http { SignedIn, Staff }
 import server/tables
 
@@ -48,6 +49,31 @@ Accounts is tables.Shared { name = "account" }
 pub type Regions {}
 Regions is tables.Shared { name = "region" }
 
+pub type Stages {}
+Stages is tables.Shared { name = "stage" }
+
 pub fn accounts(_: Admin) -> sql.Writable<Accounts, sql.Everyone> { Accounts.rows() }
 
 pub fn regions(_: Reader) -> sql.Rows<Regions> { Regions.rows().read_only() }
+
+pub fn stages(_: Reader) -> sql.Rows<Stages> { Stages.rows().read_only() }
+
+// ## Changing a region
+
+// Transactions run at read committed, so every write to a region's rows first locks the region.
+// They then take turns, and each sees all that the last one saved.
+pub check LockedRegion { pub name: Text }
+
+fn lock_region(edit tx: Tx, name: Str) -> LockedRegion? {
+  found = tx.one<Text>("select name from {Regions.rows()} where name = {name} for update")
+  LockedRegion { name: try found }
+}
+
+pub fn add_or_lock_region(_: Admin, edit tx: Tx, name: Str) -> LockedRegion {
+  tx.execute("insert into {Regions.rows()} (name) values ({name}) on conflict do nothing")
+  lock_region(edit tx, name) else panic("a region is never deleted")
+}
+
+pub fn LockedRegion.stages_to_change(self, _: Admin) -> sql.Writable<Stages, sql.Everyone> {
+  Stages.rows().where("region = {@name}")
+}

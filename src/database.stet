@@ -21,5 +21,18 @@ pub Migrations is db.Schema {
         insert into account (name, role) values ('admin', 'admin')
         """,
     ),
+    db.step(
+      "create_stage",
+      """
+        create table stage (
+          region text not null references region,
+          stage integer not null,
+          threshold_mhz integer not null,
+          min_bp integer not null,
+          max_bp integer not null,
+          primary key (region, stage),
+          check (0 <= min_bp and min_bp <= max_bp and max_bp <= 10000))
+        """,
+    ),
   ]
 }

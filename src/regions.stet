@@ -1,16 +1,64 @@
-// The routes for regions.
+// A region's stages, each with its threshold and its target band.
+import error
 import json { Json }
 import sql { Row }
-import server/db { Page }
+import server/db { Page, Tx }
 import server/http
 import server/owned
 import server/verbs { Verbs }
-import ./access { Reader }
+import ./access { Admin, LockedRegion, Reader }
+import ./grading { Stage }
 
-pub fn add_routes(edit router: http.Router<Text>) { router.read("GET /regions", list_regions) }
+pub fn add_routes(edit router: http.Router<Text>) {
+  router.read("GET /regions", list_regions)
+  router.query("GET /regions/:name", show_region)
+  router.change("PUT /regions/:name", configure_region)
+}
+
+const name_letters = ascii_set("abcdefghijklmnopqrstuvwxyz0123456789-_")
+
+// A name has one spelling, so that a region's events can't be split between North and north.
+fn is_valid_name(name: Str) -> Bool {
+  1 <= name.size <= 64 and name.bytes.all(byte => name_letters.has(byte))
+}
 
 data ListedRegion is Json, Row { name: Text }
+data Region is Json { name: Text, stages: List<Stage> }
 
 fn list_regions(reader: Reader, paging: owned.Wanted<100>) -> Page<ListedRegion> {
   db.page<ListedRegion>(access.regions(reader), "name", paging.page())
+}
+
+fn show_region(reader: Reader, edit tx: Tx, name: Str) -> Region {
+  _ = error.found(tx.one<Text>("select name from {access.regions(reader)} where name = {name}"))
+  stages =
+    tx.all<Stage>("select * from {access.stages(reader)} where region = {name} order by stage")
+  Region { name, stages }
+}
+
+type Stages = List<Stage>
+  where not it.is_empty() and Set.of(it.map(stage => stage.stage)).size == it.size,
+    "must have at least one stage, and each number only once"
+
+data Settings is Json { stages: Stages }
+
+// Adds the region if it's new, and replaces all of its stages.
+fn configure_region(admin: Admin, edit tx: Tx, name: Str, settings: Settings) -> Region {
+  error.check(
+    is_valid_name(name),
+    "a region's name has 1 to 64 lower-case letters, digits, hyphens or underscores",
+  )
+
+  region = access.add_or_lock_region(admin, edit tx, name)
+  stages = settings.stages.sorted_by(stage => stage.stage)
+  replace_stages(edit tx, admin, region, stages)
+  Region { name, stages }
+}
+
+data StageRow is Row { region: Text, settings: Stage }
+
+fn replace_stages(edit tx: Tx, admin: Admin, region: LockedRegion, stages: [Stage]) {
+  rows = region.stages_to_change(admin)
+  tx.execute("delete from {rows}")
+  _ = tx.insert_all(rows, stages.map(settings => StageRow { region: region.name, settings }))
 }
