@@ -6,8 +6,9 @@ import keys
 import sql { Row }
 import server/auth
 import server/db { Tx }
-import server/http { SignedIn, Staff }
+import server/http { SignedIn }
 import server/tables
+import server/verbs
 
 // ## Callers
 
@@ -18,7 +19,10 @@ pub Role is Json
 pub Role is Row
 
 pub type Reader = SignedIn<Text>
-pub type Admin = Staff<Text>
+pub type Engineer = verbs.HasRole<Text, 1>
+pub type Admin = verbs.HasRole<Text, 2>
+
+expect Int(Role.engineer) == 1 and Int(Role.admin) == 2
 
 // A migration adds this account.
 pub const first_admin_id = 1
@@ -52,11 +56,21 @@ Regions is tables.Shared { name = "region" }
 pub type Stages {}
 Stages is tables.Shared { name = "stage" }
 
+pub type Events {}
+Events is tables.Shared { name = "event" }
+
+pub type Trips {}
+Trips is tables.Shared { name = "trip" }
+
 pub fn accounts(_: Admin) -> sql.Writable<Accounts, sql.Everyone> { Accounts.rows() }
 
 pub fn regions(_: Reader) -> sql.Rows<Regions> { Regions.rows().read_only() }
 
 pub fn stages(_: Reader) -> sql.Rows<Stages> { Stages.rows().read_only() }
+
+pub fn events(_: Reader) -> sql.Rows<Events> { Events.rows().read_only() }
+
+pub fn trips(_: Reader) -> sql.Rows<Trips> { Trips.rows().read_only() }
 
 // ## Changing a region
 
@@ -64,7 +78,7 @@ pub fn stages(_: Reader) -> sql.Rows<Stages> { Stages.rows().read_only() }
 // They then take turns, and each sees all that the last one saved.
 pub check LockedRegion { pub name: Text }
 
-fn lock_region(edit tx: Tx, name: Str) -> LockedRegion? {
+pub fn lock_region(edit tx: Tx, name: Str) -> LockedRegion? {
   found = tx.one<Text>("select name from {Regions.rows()} where name = {name} for update")
   LockedRegion { name: try found }
 }
@@ -76,4 +90,12 @@ pub fn add_or_lock_region(_: Admin, edit tx: Tx, name: Str) -> LockedRegion {
 
 pub fn LockedRegion.stages_to_change(self, _: Admin) -> sql.Writable<Stages, sql.Everyone> {
   Stages.rows().where("region = {@name}")
+}
+
+pub fn LockedRegion.events_to_add(self, _: Engineer) -> sql.Writable<Events, sql.Everyone> {
+  Events.rows().where("region = {@name}")
+}
+
+pub fn LockedRegion.trips_to_add(self, _: Engineer) -> sql.Writable<Trips, sql.Everyone> {
+  Trips.rows().where("region = {@name}")
 }

@@ -34,5 +34,31 @@ pub Migrations is db.Schema {
           check (0 <= min_bp and min_bp <= max_bp and max_bp <= 10000))
         """,
     ),
+    // A trip's stage is checked at the commit, so that a region's stages can be replaced.
+    db.step(
+      "create_event",
+      """
+        create table event (
+          id bigserial primary key,
+          region text not null references region,
+          started_at timestamptz not null,
+          served_kw bigint not null check (served_kw > 0),
+          trace_at_ms integer[] not null,
+          trace_mhz integer[] not null,
+          unique (region, started_at),
+          unique (id, region),
+          check (cardinality(trace_at_ms) = cardinality(trace_mhz)));
+        create table trip (
+          event_id bigint not null,
+          region text not null,
+          stage integer not null,
+          at_ms integer not null,
+          shed_kw bigint not null check (shed_kw >= 0),
+          primary key (event_id, stage),
+          foreign key (event_id, region) references event (id, region) on delete cascade,
+          foreign key (region, stage) references stage deferrable initially deferred);
+        create index trip_by_stage on trip (region, stage)
+        """,
+    ),
   ]
 }

@@ -9,9 +9,10 @@ import system
 import server/config
 import server/db { Db }
 import server/http
-import ./access { Role }
+import ./access
 import ./accounts
 import ./database
+import ./events
 import ./regions
 
 fn add_routes(edit router: http.Router<Text>) {
@@ -20,6 +21,7 @@ fn add_routes(edit router: http.Router<Text>) {
 
   accounts.add_routes(edit router)
   regions.add_routes(edit router)
+  events.add_routes(edit router)
   router.health("/healthz", () => true)
 }
 
@@ -33,7 +35,7 @@ fn main() {
     fail config.invalid("ADMIN_TOKEN", "it's under 16 bytes, so it could be guessed")
   }
 
-  http_config = http.Config { max_body: 65_536, staff_role: Int(Role.admin) }
+  http_config = http.Config { max_body: 65_536 }
 
   // Check the settings first, since a migration can't be undone.
   http_config.validate(host)

@@ -3,7 +3,7 @@ import json
 import keys { FakeKeys }
 import tasks
 import server/db { Schema }
-import server/scenarios { Reply, TestClient, anonymous, as_user }
+import server/scenarios { Reply, TestClient, anonymous, as_user, kill, start }
 import server/test_db
 
 with scenarios
@@ -115,5 +115,98 @@ test "when two admins set up a region at once, it has the stages of just one" {
     replies = tasks.map_index(2, i => configure("north", [stage_json(i + 1, 49_000, 500, 1_000)]))
     expect replies.all(reply => reply.status() == 200)
     expect admin().get("/regions/north").int_at("stages.size") == 1
+  })
+}
+
+// ## Events
+
+// Stage 1 trips at 49 Hz, stage 2 at 48.8 Hz and stage 3 at 48.6 Hz. Each should shed 5% to 10%.
+fn usual_stages() -> List<Text> {
+  List.filled_by(3, at => stage_json(at + 1, 49_000 - 200 * at, 500, 1_000))
+}
+
+fn with_regions(scene: fn()) {
+  with_server(() => {
+    for region in ["north", "south"] { expect configure(region, usual_stages()).status() == 200 }
+    scene()
+  })
+}
+
+data SentSample is json.Json { at_ms: Int, frequency_mhz: Int }
+data SentTrip is json.Json { stage: Int, at_ms: Int, shed_kw: Int }
+
+data SentEvent is json.Json {
+  region: Text = "north",
+  started_at: Text = "2027-01-05T10:00:00.000Z",
+  served_kw: Int = 1_000_000,
+  trace: List<SentSample> = usual_trace(),
+  trips: List<SentTrip> = [trip(1, 150, 60_000), trip(2, 250, 70_000)],
+}
+
+// It reaches stage 1's threshold at 100 ms and stage 2's at 200 ms, and never reaches stage 3's.
+fn usual_trace() -> List<SentSample> {
+  [(0, 50_000), (100, 49_000), (200, 48_700), (300, 49_900)].map(
+    ((at_ms, frequency_mhz)) => SentSample { at_ms, frequency_mhz }
+  )
+}
+
+fn trip(stage: Int, at_ms: Int, shed_kw: Int) -> SentTrip { SentTrip { stage, at_ms, shed_kw } }
+
+fn upload(event: SentEvent, client: TestClient = admin()) -> Reply {
+  client.post("/events", json.encode(event))
+}
+
+fn count_events() -> Int { test_db.rows("select id from event").size }
+
+test "an engineer uploads an event, and an auditor reads it back after a restart" {
+  with_regions(() => {
+    (engineer, auditor) = (add_account("eli", "engineer"), add_account("ann", "auditor"))
+    expect upload(SentEvent {}, auditor).status() == 403
+    id = upload(SentEvent {}, engineer).int_at("id")
+
+    kill()
+    start([])
+    expect auditor.get("/events/{id}/recording").body == json.encode(SentEvent {})
+    expect auditor.get("/events/{id + 1}/recording").status() == 404
+  })
+}
+
+test "an event that can't be right is refused" {
+  with_regions(() => {
+    for event in [
+      SentEvent { region: "west" },
+      SentEvent { started_at: "yesterday" },
+      SentEvent { served_kw: 0, trips: [] },
+      SentEvent { served_kw: 129_999 },
+      SentEvent { trace: [] },
+      SentEvent { trace: [SentSample { at_ms: -1, frequency_mhz: 50_000 }] },
+      SentEvent { trips: [trip(4, 150, 60_000)] },
+      SentEvent { trips: [trip(1, 150, -1)] },
+      SentEvent { trips: [trip(1, 150, 30_000), trip(1, 160, 30_000)] },
+    ] {
+      expect upload(event).status() == 400
+    }
+
+    expect count_events() == 0
+    expect upload(SentEvent { served_kw: 130_000 }).status() == 201
+  })
+}
+
+test "an event is stored once, however it's sent again" {
+  with_regions(() => {
+    statuses = tasks.map_index(2, _ => upload(SentEvent {}).status())
+    expect statuses.sorted() == [201, 409]
+    expect upload(SentEvent { started_at: "2027-01-05T11:00:00+01:00" }).status() == 409
+    expect count_events() == 1
+    expect upload(SentEvent { region: "south" }).status() == 201
+  })
+}
+
+test "a stage can't be removed once it has tripped" {
+  with_regions(() => {
+    _ = upload(SentEvent {})
+    expect configure("north", usual_stages()[..1]).status() == 409
+    expect configure("north", usual_stages()[..2]).status() == 200
+    expect configure("south", usual_stages()[..1]).status() == 200
   })
 }

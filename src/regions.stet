@@ -31,9 +31,11 @@ fn list_regions(reader: Reader, paging: owned.Wanted<100>) -> Page<ListedRegion>
 
 fn show_region(reader: Reader, edit tx: Tx, name: Str) -> Region {
   _ = error.found(tx.one<Text>("select name from {access.regions(reader)} where name = {name}"))
-  stages =
-    tx.all<Stage>("select * from {access.stages(reader)} where region = {name} order by stage")
-  Region { name, stages }
+  Region { name, stages: stages_of(edit tx, reader, name) }
+}
+
+pub fn stages_of(edit tx: Tx, reader: Reader, name: Str) -> List<Stage> {
+  tx.all<Stage>("select * from {access.stages(reader)} where region = {name} order by stage")
 }
 
 type Stages = List<Stage>
@@ -58,6 +60,15 @@ fn configure_region(admin: Admin, edit tx: Tx, name: Str, settings: Settings) ->
 data StageRow is Row { region: Text, settings: Stage }
 
 fn replace_stages(edit tx: Tx, admin: Admin, region: LockedRegion, stages: [Stage]) {
+  numbers = stages.map(stage => stage.stage)
+  left_out = tx.one<Int>("""
+    select stage from {access.trips(admin.caller)}
+    where region = {region.name} and stage <> all({numbers}) order by stage limit 1
+    """)
+  if left_out is some(stage) {
+    fail error.conflict("stage {stage} tripped in a stored event", code: "stage_in_use")
+  }
+
   rows = region.stages_to_change(admin)
   tx.execute("delete from {rows}")
   _ = tx.insert_all(rows, stages.map(settings => StageRow { region: region.name, settings }))

@@ -1,0 +1,62 @@
+// Engineers upload events, and anyone who is signed in can read them.
+import error
+import json { Json }
+import sql { Row }
+import server/db { Tx }
+import server/http { Created }
+import server/verbs { Verbs }
+import ./access { Engineer, Reader }
+import ./grading { Recording, Sample, ServedKilowatts, Stage, Trip }
+import ./recordings
+import ./regions
+
+pub fn add_routes(edit router: http.Router<Text>) {
+  router.with(http.Options { max_body: 16 << 20, cpu: 2s }, traces => {
+    traces.change("POST /events", upload)
+    traces.query("GET /events/:id/recording", show_recording)
+  })
+}
+
+// That's enough for an hour at 60 samples a second.
+type Trace = List<Sample> where 1 <= it.size <= 250_000, "must have 1 to 250,000 samples"
+
+type Trips = List<Trip>
+  where Set.of(it.map(trip => trip.stage)).size == it.size, "must have each stage only once"
+
+data Upload is Json {
+  region: Text,
+  started_at: Moment,
+  served_kw: ServedKilowatts,
+  trace: Trace,
+  trips: Trips,
+}
+
+data Added is Json { id: Int }
+
+fn upload(engineer: Engineer, edit tx: Tx, new: Upload) -> Created<Added> {
+  error.check(
+    new.trips.sum(trip => Int(trip.shed_kw)) <= new.served_kw,
+    "the stages can't shed more than served_kw",
+    code: "shed_exceeds_served",
+  )
+
+  region = access.lock_region(edit tx, new.region)
+    else fail error.bad_request("there's no such region", code: "unknown_region")
+  stages = regions.stages_of(edit tx, engineer.caller, region.name)
+  if new.trips.first_where(trip => not stages.any(its => its.stage == trip.stage)) is some(trip) {
+    fail error.bad_request("the region has no stage {trip.stage}", code: "unknown_stage")
+  }
+
+  recording = Recording { served_kw: new.served_kw, trace: new.trace, trips: new.trips }
+  id = recordings.add(edit tx, engineer, region, new.started_at, recording)
+  Created(Added { id })
+}
+
+data Heading is Row { id: Int, region: Text, started_at: Moment }
+
+// Returns the event as it was uploaded.
+fn show_recording(reader: Reader, edit tx: Tx, id: Int) -> Upload {
+  heading = error.found(tx.find<Heading>(access.events(reader), id))
+  Recording { served_kw, trace, trips } = recordings.load(edit tx, reader, [id])[id]
+  Upload { region: heading.region, started_at: heading.started_at, served_kw, trace, trips }
+}

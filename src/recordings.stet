@@ -1,0 +1,60 @@
+// Saves and loads what was recorded in each event.
+import error
+import sql { Row }
+import server/db { Tx }
+import ./access { Engineer, LockedRegion, Reader }
+import ./grading { Millihertz, Offset, Recording, Sample, ServedKilowatts, Trip }
+
+// A trace is kept as two arrays of the same size.
+data RecordingRow is Row {
+  id: Int,
+  served_kw: ServedKilowatts,
+  trace_at_ms: List<Offset>,
+  trace_mhz: List<Millihertz>,
+}
+
+data TripRow is Row { event_id: Int, region: Text, trip: Trip }
+
+// Returns the new event's id.
+pub fn add(
+  edit tx: Tx,
+  engineer: Engineer,
+  region: LockedRegion,
+  started_at: Moment,
+  recording: Recording,
+) -> Int {
+  times = recording.trace.map(sample => sample.at_ms)
+  frequencies = recording.trace.map(sample => sample.frequency_mhz)
+  added = tx.execute_one<Int>("""
+    insert into {region.events_to_add(engineer)}
+      (region, started_at, served_kw, trace_at_ms, trace_mhz)
+    values
+      ({region.name}, {started_at}, {recording.served_kw}, {times}::int[], {frequencies}::int[])
+    on conflict (region, started_at) do nothing returning id
+    """)
+  event_id = added
+    else fail error.conflict("the region has an event with that start", code: "already_uploaded")
+
+  trips = recording.trips.map(trip => TripRow { event_id, region: region.name, trip })
+  _ = tx.insert_all(region.trips_to_add(engineer), trips)
+  event_id
+}
+
+// Returns the recordings of those of `ids` that exist, by id.
+pub fn load(edit tx: Tx, reader: Reader, ids: [Int]) -> Map<Int, Recording> {
+  rows = tx.all<RecordingRow>("""
+    select id, served_kw, trace_at_ms, trace_mhz from {access.events(reader)} where id = any({ids})
+    """)
+  trips = tx.all<TripRow>(
+    "select * from {access.trips(reader)} where event_id = any({ids}) order by stage"
+  )
+
+  Map.of(rows, row => {
+    trace = List.filled_by(row.trace_at_ms.size, at => {
+      Sample { at_ms: row.trace_at_ms[at], frequency_mhz: row.trace_mhz[at] }
+    })
+
+    own_trips = trips.filter(found => found.event_id == row.id).map(found => found.trip)
+    (row.id, Recording { served_kw: row.served_kw, trace, trips: own_trips })
+  })
+}
