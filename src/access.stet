@@ -62,6 +62,9 @@ Events is tables.Shared { name = "event" }
 pub type Trips {}
 Trips is tables.Shared { name = "trip" }
 
+pub type Grades {}
+Grades is tables.Shared { name = "grade" }
+
 pub fn accounts(_: Admin) -> sql.Writable<Accounts, sql.Everyone> { Accounts.rows() }
 
 pub fn regions(_: Reader) -> sql.Rows<Regions> { Regions.rows().read_only() }
@@ -71,6 +74,8 @@ pub fn stages(_: Reader) -> sql.Rows<Stages> { Stages.rows().read_only() }
 pub fn events(_: Reader) -> sql.Rows<Events> { Events.rows().read_only() }
 
 pub fn trips(_: Reader) -> sql.Rows<Trips> { Trips.rows().read_only() }
+
+pub fn grades(_: Reader) -> sql.Rows<Grades> { Grades.rows().read_only() }
 
 // ## Changing a region
 
@@ -98,4 +103,8 @@ pub fn LockedRegion.events_to_add(self, _: Engineer) -> sql.Writable<Events, sql
 
 pub fn LockedRegion.trips_to_add(self, _: Engineer) -> sql.Writable<Trips, sql.Everyone> {
   Trips.rows().where("region = {@name}")
+}
+
+pub fn LockedRegion.grades_to_change(self) -> sql.Writable<Grades, sql.Everyone> {
+  Grades.rows().where("region = {@name}")
 }

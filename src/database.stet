@@ -60,5 +60,32 @@ pub Migrations is db.Schema {
         create index trip_by_stage on trip (region, stage)
         """,
     ),
+    // A grade refers to the very settings that it was graded against. So a transaction that changes
+    // them can't commit while it leaves a stale grade.
+    db.step(
+      "create_grade",
+      """
+        alter table stage add unique (region, stage, threshold_mhz, min_bp, max_bp);
+        create table grade (
+          event_id bigint not null,
+          region text not null,
+          stage integer not null,
+          threshold_mhz integer not null,
+          min_bp integer not null,
+          max_bp integer not null,
+          reached_at_ms integer,
+          tripped_at_ms integer,
+          shed_kw bigint not null,
+          share_bp integer not null,
+          verdict text not null,
+          flagged boolean not null,
+          primary key (event_id, stage),
+          foreign key (event_id, region) references event (id, region) on delete cascade,
+          constraint grade_is_current foreign key (region, stage, threshold_mhz, min_bp, max_bp)
+            references stage (region, stage, threshold_mhz, min_bp, max_bp)
+            deferrable initially deferred);
+        create index grade_by_stage on grade (region, stage)
+        """,
+    ),
   ]
 }

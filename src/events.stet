@@ -1,16 +1,18 @@
 // Engineers upload events, and anyone who is signed in can read them.
 import error
 import json { Json }
-import sql { Row }
 import server/db { Tx }
 import server/http { Created }
 import server/verbs { Verbs }
 import ./access { Engineer, Reader }
+import ./grades
 import ./grading { Recording, Sample, ServedKilowatts, Stage, Trip }
 import ./recordings
 import ./regions
+import ./report { GradedEvent, Heading }
 
 pub fn add_routes(edit router: http.Router<Text>) {
+  router.query("GET /events/:id", show_event)
   router.with(http.Options { max_body: 16 << 20, cpu: 2s }, traces => {
     traces.change("POST /events", upload)
     traces.query("GET /events/:id/recording", show_recording)
@@ -31,9 +33,7 @@ data Upload is Json {
   trips: Trips,
 }
 
-data Added is Json { id: Int }
-
-fn upload(engineer: Engineer, edit tx: Tx, new: Upload) -> Created<Added> {
+fn upload(engineer: Engineer, edit tx: Tx, new: Upload) -> Created<GradedEvent> {
   error.check(
     new.trips.sum(trip => Int(trip.shed_kw)) <= new.served_kw,
     "the stages can't shed more than served_kw",
@@ -49,10 +49,14 @@ fn upload(engineer: Engineer, edit tx: Tx, new: Upload) -> Created<Added> {
 
   recording = Recording { served_kw: new.served_kw, trace: new.trace, trips: new.trips }
   id = recordings.add(edit tx, engineer, region, new.started_at, recording)
-  Created(Added { id })
+  grades.add(edit tx, region, stages, Map.of_pairs([(id, recording)]))
+  Created(show_event(engineer.caller, edit tx, id))
 }
 
-data Heading is Row { id: Int, region: Text, started_at: Moment }
+fn show_event(reader: Reader, edit tx: Tx, id: Int) -> GradedEvent {
+  heading = error.found(tx.find<Heading>(access.events(reader), id))
+  grades.load(edit tx, reader, [heading])[0]
+}
 
 // Returns the event as it was uploaded.
 fn show_recording(reader: Reader, edit tx: Tx, id: Int) -> Upload {

@@ -1,8 +1,9 @@
 // These tests run the real server beside an empty database, on a simulated network and clock.
+import error
 import json
 import keys { FakeKeys }
 import tasks
-import server/db { Schema }
+import server/db { Db, Schema }
 import server/scenarios { Reply, TestClient, anonymous, as_user, kill, start }
 import server/test_db
 
@@ -208,5 +209,100 @@ test "a stage can't be removed once it has tripped" {
     expect configure("north", usual_stages()[..1]).status() == 409
     expect configure("north", usual_stages()[..2]).status() == 200
     expect configure("south", usual_stages()[..1]).status() == 200
+  })
+}
+
+// ## Grades
+
+// Returns each stage's verdict, with a ! after it if the stage is flagged.
+fn verdicts(id: Int) -> Text {
+  shown = json.parse(admin().get("/events/{id}").body)
+  shown.at("stages")
+    .items()
+    .map(grade => grade.at("verdict").text() + if grade.at("flagged").bool() { "!" } else { "" })
+    .join(" ")
+}
+
+test "an upload is answered with a grade for every stage" {
+  with_regions(() => {
+    reply = upload(SentEvent { trips: [trip(1, 99, 100_000)] })
+    expect reply.status() == 201 and reply.int_at("total_shed_kw") == 100_000
+    expect reply.json_at("stages.0")
+      == `{"stage":1,"threshold_mhz":49000,"min_bp":500,"max_bp":1000,"reached_at_ms":100,`
+        + `"tripped_at_ms":99,"shed_kw":100000,"share_bp":1000,"verdict":"passed","flagged":true}`
+    expect verdicts(reply.int_at("id")) == "passed! failed not_required"
+    expect admin().get("/events/{reply.int_at("id")}").body == reply.body
+    expect admin().get("/events/99").status() == 404
+  })
+}
+
+// Stage 1 now has to shed 6.01% to 10%.
+fn stricter_stages() -> List<Text> { [stage_json(1, 49_000, 601, 1_000)] + usual_stages()[1..] }
+
+test "changing a band re-grades all of that region's events, and no others" {
+  with_regions(() => {
+    // That's more than two batches.
+    ids = List.filled_by(35, minute => {
+      upload(SentEvent { started_at: "2027-01-05T10:{minute.zero_pad(2)}:00Z" }).int_at("id")
+    })
+
+    southern = upload(SentEvent { region: "south" }).int_at("id")
+
+    expect configure("north", stricter_stages()).status() == 200
+    for id in ids { expect verdicts(id) == "failed passed not_required" }
+    expect verdicts(southern) == "passed passed not_required"
+
+    expect configure("north", usual_stages()).status() == 200
+    for id in ids { expect verdicts(id) == "passed passed not_required" }
+  })
+}
+
+test "new thresholds and new stages re-grade too" {
+  with_regions(() => {
+    id = upload(SentEvent {}).int_at("id")
+    stages = [
+      stage_json(1, 48_999, 500, 1_000),
+      stage_json(2, 48_800, 500, 1_000),
+      stage_json(4, 48_700, 500, 1_000),
+    ]
+    expect configure("north", stages).status() == 200
+    expect verdicts(id) == "passed! passed failed"
+  })
+}
+
+test "the database refuses a new band that would leave a stale grade" {
+  with_regions(() => {
+    _ = upload(SentEvent {})
+    with db.Pool = db.new_pool(), Db = test_db.of_scene() {
+      expect db.execute("update stage set min_bp = 601 where region = 'south'") == 3
+      expect db.execute("update stage set min_bp = 601 where region = 'north'") fails error.Error {
+        cause: :foreign_key("grade_is_current"),
+        ..,
+      }
+    }
+  })
+}
+
+test "an upload that races with a new band ends up graded against the new one" {
+  with_regions(() => {
+    statuses = simulate(only: [], () => tasks.map_index(3, i => {
+      if i == 1 { return configure("north", stricter_stages()).status() }
+      upload(SentEvent { started_at: "2027-01-05T10:0{i}:00Z" }).status()
+    }))
+
+    expect statuses == [201, 200, 201]
+    for id in [1, 2] { expect verdicts(id) == "failed passed not_required" }
+  })
+}
+
+test "whatever fails, a band and its grades change together" {
+  set_time_limit(120s)
+  with_regions(() => {
+    id = upload(SentEvent {}).int_at("id")
+    reply = simulate(() => configure("north", stricter_stages()))
+
+    is_changed = admin().get("/regions/north").int_at("stages.0.min_bp") == 601
+    if reply.end is :status(200) { expect is_changed }
+    expect verdicts(id) == (if is_changed { "failed" } else { "passed" }) + " passed not_required"
   })
 }

@@ -7,12 +7,15 @@ import server/http
 import server/owned
 import server/verbs { Verbs }
 import ./access { Admin, LockedRegion, Reader }
+import ./grades
 import ./grading { Stage }
 
 pub fn add_routes(edit router: http.Router<Text>) {
   router.read("GET /regions", list_regions)
   router.query("GET /regions/:name", show_region)
-  router.change("PUT /regions/:name", configure_region)
+  router.with(http.Options { time_limit: 10m, cpu: 2s }, regrading => {
+    regrading.change("PUT /regions/:name", configure_region)
+  })
 }
 
 const name_letters = ascii_set("abcdefghijklmnopqrstuvwxyz0123456789-_")
@@ -44,7 +47,7 @@ type Stages = List<Stage>
 
 data Settings is Json { stages: Stages }
 
-// Adds the region if it's new, and replaces all of its stages.
+// Adds the region if it's new, replaces all of its stages, and re-grades its events.
 fn configure_region(admin: Admin, edit tx: Tx, name: Str, settings: Settings) -> Region {
   error.check(
     is_valid_name(name),
@@ -54,6 +57,7 @@ fn configure_region(admin: Admin, edit tx: Tx, name: Str, settings: Settings) ->
   region = access.add_or_lock_region(admin, edit tx, name)
   stages = settings.stages.sorted_by(stage => stage.stage)
   replace_stages(edit tx, admin, region, stages)
+  grades.regrade(edit tx, admin.caller, region, stages)
   Region { name, stages }
 }
 
