@@ -87,5 +87,6 @@ pub Migrations is db.Schema {
         create index grade_by_stage on grade (region, stage)
         """,
     ),
+    db.step("index_event_by_start", "create index event_by_start on event (started_at, id)"),
   ]
 }

@@ -1,8 +1,9 @@
 // Engineers upload events, and anyone who is signed in can read them.
 import error
 import json { Json }
-import server/db { Tx }
+import server/db { Page, Tx }
 import server/http { Created }
+import server/owned
 import server/verbs { Verbs }
 import ./access { Engineer, Reader }
 import ./grades
@@ -10,8 +11,10 @@ import ./grading { Recording, Sample, ServedKilowatts, Stage, Trip }
 import ./recordings
 import ./regions
 import ./report { GradedEvent, Heading }
+import ./search { Search }
 
 pub fn add_routes(edit router: http.Router<Text>) {
+  router.query("GET /events", list_events)
   router.query("GET /events/:id", show_event)
   router.with(http.Options { max_body: 16 << 20, cpu: 2s }, traces => {
     traces.change("POST /events", upload)
@@ -51,6 +54,16 @@ fn upload(engineer: Engineer, edit tx: Tx, new: Upload) -> Created<GradedEvent> 
   id = recordings.add(edit tx, engineer, region, new.started_at, recording)
   grades.add(edit tx, region, stages, Map.of_pairs([(id, recording)]))
   Created(show_event(engineer.caller, edit tx, id))
+}
+
+fn list_events(
+  reader: Reader,
+  edit tx: Tx,
+  search: Search,
+  paging: owned.Wanted<100>,
+) -> Page<GradedEvent> {
+  page = search.query(edit tx, reader).page_in<Heading>(edit tx, paging.page())
+  Page { items: grades.load(edit tx, reader, page.items), next: page.next }
 }
 
 fn show_event(reader: Reader, edit tx: Tx, id: Int) -> GradedEvent {

@@ -306,3 +306,94 @@ test "whatever fails, a band and its grades change together" {
     expect verdicts(id) == (if is_changed { "failed" } else { "passed" }) + " passed not_required"
   })
 }
+
+// ## Searches
+
+// In order of time, they're events 2, 1, 3 and 4. Stage 2 failed in event 1, stage 1 is flagged in
+// event 2, and stage 1 failed in event 3.
+fn with_events(scene: fn()) {
+  with_regions(() => {
+    for event in [
+      SentEvent { started_at: "2027-01-05T00:00:00Z", trips: [trip(1, 150, 60_000)] },
+      SentEvent {
+        started_at: "2027-01-05T00:59:59.999999+01:00",
+        trips: [trip(1, 50, 50_000), trip(2, 250, 100_000)],
+      },
+      SentEvent {
+        region: "south",
+        started_at: "2027-01-05T23:59:59.999999Z",
+        trips: [trip(1, 150, 100_001), trip(2, 250, 70_000)],
+      },
+      SentEvent { region: "south", started_at: "2027-01-06T00:00:00Z" },
+    ] {
+      expect upload(event).status() == 201
+    }
+
+    scene()
+  })
+}
+
+fn ids_in(reply: Reply, list: Str) -> List<Int> {
+  json.parse(reply.body).at(list).items().map(event => event.at("id").int())
+}
+
+fn found(query: Str) -> List<Int> { ids_in(admin().get("/events?{query}"), "items") }
+
+test "events are filtered by region, date and failed stage" {
+  with_events(() => {
+    expect found("") == [2, 1, 3, 4]
+    expect found("region=south") == [3, 4]
+    expect found("region=south&region=north&region=south") == [2, 1, 3, 4]
+    expect found("from=2027-01-05") == [1, 3, 4]
+    expect found("to=2027-01-05") == [2, 1, 3]
+    expect found("from=2027-01-05&to=2027-01-05") == [1, 3]
+    expect found("failed_stage=1") == [3]
+    expect found("failed_stage=1&failed_stage=2") == [1, 3]
+    expect found("failed_stage=3").is_empty()
+    expect found("failed=true") == [1, 3] and found("failed=false") == [2, 4]
+    expect found("flagged=true") == [2] and found("flagged=false&failed=false") == [4]
+    expect found("region=north&from=2027-01-05&failed_stage=2") == [1]
+  })
+}
+
+test "a search goes by the new grades once a band has changed" {
+  with_events(() => {
+    _ = configure("north", stricter_stages())
+    expect found("failed_stage=1") == [2, 1, 3]
+  })
+}
+
+test "a mistyped filter is refused, and not answered with nothing" {
+  with_events(() => {
+    for query in [
+      "region=North",
+      "region=north&region=west",
+      "region=%00",
+      "from=2027-01-06&to=2027-01-05",
+      "from=2027-02-30",
+      "failed_stage=0",
+      "flagged=maybe",
+    ] {
+      expect admin().get("/events?{query}").status() == 400
+    }
+  })
+}
+
+test "pages have each event once, even if two start together" {
+  with_events(() => {
+    _ = upload(SentEvent { region: "south", started_at: "2027-01-05T00:00:00Z" })
+    first = admin().get("/events?limit=2")
+    expect ids_in(first, "items") == [2, 1]
+    expect found("after={first.text_at("next")}") == [5, 3, 4]
+  })
+}
+
+test "the first and last dates can be stored and searched" {
+  with_regions(() => {
+    for started_at in ["0001-01-01T00:00:00.000Z", "9999-12-31T23:59:59.999999Z"] {
+      expect upload(SentEvent { started_at }).text_at("started_at") == started_at
+    }
+
+    expect found("from=0001-01-01&to=9999-12-31") == [1, 2]
+  })
+}
