@@ -6,6 +6,7 @@ import cores
 import keys
 import settings
 import system
+import server/compression
 import server/config
 import server/db { Db }
 import server/http
@@ -14,6 +15,7 @@ import ./accounts
 import ./database
 import ./events
 import ./regions
+import ./reports
 
 fn add_routes(edit router: http.Router<Text>) {
   // Each write can be repeated safely without a key, since the tables refuse a second copy.
@@ -22,6 +24,7 @@ fn add_routes(edit router: http.Router<Text>) {
   accounts.add_routes(edit router)
   regions.add_routes(edit router)
   events.add_routes(edit router)
+  reports.add_routes(edit router)
   router.health("/healthz", () => true)
 }
 
@@ -56,6 +59,7 @@ fn main() {
         request => access.sign_in(request, admin_token),
         http.json_errors,
         add_routes,
+        order: compression.Gzipped(),
       )
     }
   })

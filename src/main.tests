@@ -1,5 +1,6 @@
 // These tests run the real server beside an empty database, on a simulated network and clock.
 import error
+import gzip
 import json
 import keys { FakeKeys }
 import tasks
@@ -395,5 +396,72 @@ test "the first and last dates can be stored and searched" {
     }
 
     expect found("from=0001-01-01&to=9999-12-31") == [1, 2]
+  })
+}
+
+// ## Reports
+
+fn tally_json(passed: Int, failed: Int, not_required: Int, flagged: Int, shed_kw: Int) -> Text {
+  json.object()
+    .int("passed", passed)
+    .int("failed", failed)
+    .int("not_required", not_required)
+    .int("flagged", flagged)
+    .int("shed_kw", shed_kw)
+    .finish()
+}
+
+test "a report has its events, a summary for each stage, and their total" {
+  with_events(() => {
+    reply = add_account("ann", "auditor").get("/report")
+    expect ids_in(reply, "events") == [2, 1, 3, 4]
+    expect reply.json_at("events") == admin().get("/events").json_at("items")
+    expect reply.json_at("total") == tally_json(6, 2, 4, 1, 510_001)
+
+    summaries = json.parse(reply.body)
+      .at("by_stage")
+      .items()
+      .map(summary => "{summary.at("region").text()} {summary.at("stage").int()}")
+    expect summaries.join(", ") == "north 1, north 2, north 3, south 1, south 2, south 3"
+    expect reply.json_at("by_stage.0.total") == tally_json(2, 0, 0, 1, 110_000)
+    expect reply.json_at("by_stage.3.total") == tally_json(1, 1, 0, 0, 160_001)
+  })
+}
+
+test "a report covers just what its filters ask for, and says what they were" {
+  with_events(() => {
+    reply = admin().get("/report?region=south&to=2027-01-05&failed_stage=1")
+    expect reply.json_at("filters") == `{"region":["south"],"to":"2027-01-05","failed_stage":[1]}`
+    expect ids_in(reply, "events") == [3]
+    expect reply.json_at("total") == tally_json(1, 1, 1, 0, 170_001)
+
+    expect admin().get("/report?from=2028-01-01").json_at("total") == tally_json(0, 0, 0, 0, 0)
+    expect admin().get("/report?region=west").status() == 400
+    expect anonymous().get("/report").status() == 401
+  })
+}
+
+fn expect_compressed(path: Str) {
+  plain = admin().get(path)
+  packed = admin().with_header("accept-encoding", "gzip").get(path)
+  expect not plain.contains("content-encoding") and packed.header("content-encoding") == "gzip"
+  expect gzip.decompress(packed.bytes(), 1 << 20) == plain.bytes()
+}
+
+test "a report is compressed for a client that accepts that" {
+  with_events(() => expect_compressed("/report"))
+}
+
+test "a report that races with a new band has only old grades or only new ones" {
+  with_events(() => {
+    path = "/report?failed_stage=1"
+    before = admin().get(path).body
+    replies = simulate(only: [], () => tasks.map_index(4, i => {
+      if i == 1 { configure("north", stricter_stages()) } else { admin().get(path) }
+    }))
+
+    after = admin().get(path).body
+    expect before != after
+    for i in [0, 2, 3] { expect replies[i].body == before or replies[i].body == after }
   })
 }

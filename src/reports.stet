@@ -1,0 +1,66 @@
+// The routes for compliance reports.
+import error
+import format
+import json { Json }
+import server/db { Tx }
+import server/http
+import server/row
+import server/slots
+import server/verbs { Verbs }
+import ./access { Reader }
+import ./grades
+import ./report { GradedEvent, Heading, Report }
+import ./search { Search }
+
+// A report is built in memory, so these bound what all of them take together.
+const max_grades = 200_000
+const max_at_once = 2
+
+pub fn add_routes(edit router: http.Router<Text>) {
+  options = http.Options { time_limit: 2m, cpu: 5s, memory: 512 << 20, priority: :low }
+  router.with(options, reports => { reports.read("GET /report", send_json) })
+}
+
+// It repeats the filters, so that a saved copy says what it covers.
+data ShownReport is Json { filters: Search, report: format.Flat<Report> }
+
+fn send_json(reader: Reader, request: http.Request, search: Search) -> http.Response {
+  respond(reader, search, events => {
+    text = request.compute(() => {
+      json.encode(ShownReport { filters: search, report: format.Flat(Report(events)) })
+    })
+
+    http.json(200, text)
+  })
+}
+
+fn respond(
+  reader: Reader,
+  search: Search,
+  write: fn(take List<GradedEvent>) -> http.Response fails error.Error,
+) -> http.Response {
+  response = slots.run_when_free("reports", () => max_at_once, 1m, () => {
+    write(db.snapshot(tx => find_events(edit tx, reader, search)))
+  })
+
+  response else fail error.unavailable("too many reports are being made")
+}
+
+// A report that's too long is refused, since one that was cut short would have the wrong total.
+fn find_events(edit tx: Tx, reader: Reader, search: Search) -> List<GradedEvent> {
+  query = search.query(edit tx, reader)
+  grade_count = row.required(tx.one<Int>("""
+    select count(*) from {access.grades(reader)}
+    where grade.event_id in (select id from {query.rows<Heading>()})
+    """))
+  if grade_count > max_grades {
+    fail error.new(
+      422,
+      "a report can have {max_grades} grades, so choose a shorter period or fewer regions",
+      code: "report_too_long",
+    )
+  }
+
+  headings = tx.all<Heading>(query.select<Heading>())
+  grades.load(edit tx, reader, headings)
+}
