@@ -1,4 +1,5 @@
 // These tests run the real server beside an empty database, on a simulated network and clock.
+import csv
 import error
 import gzip
 import json
@@ -449,7 +450,10 @@ fn expect_compressed(path: Str) {
 }
 
 test "a report is compressed for a client that accepts that" {
-  with_events(() => expect_compressed("/report"))
+  with_events(() => {
+    expect_compressed("/report")
+    expect_compressed("/report.csv")
+  })
 }
 
 test "a report that races with a new band has only old grades or only new ones" {
@@ -463,5 +467,47 @@ test "a report that races with a new band has only old grades or only new ones" 
     after = admin().get(path).body
     expect before != after
     for i in [0, 2, 3] { expect replies[i].body == before or replies[i].body == after }
+  })
+}
+
+// Returns each row's cells, joined by commas.
+fn sheet_rows(reply: Reply) -> List<Text> {
+  csv.rows(reply.body.trim_prefix("\u{feff}"), ',').map(cells => cells.join(","))
+}
+
+const sheet_header = "event_id,region,started_at,served_kw,stage,threshold_mhz,min_bp,max_bp,"
+  + "reached_at_ms,tripped_at_ms,shed_kw,share_bp,verdict,flagged"
+
+test "a spreadsheet has a row for each stage of each event, and then the total" {
+  with_events(() => {
+    reply = add_account("ann", "auditor").get("/report.csv?region=north")
+    expect reply.header("content-type") == "text/csv; charset=utf-8"
+    expect reply.header("content-disposition").contains("shed-report.csv")
+
+    (second, first) = ("2,north,2027-01-04T23:59:59.999999Z", "1,north,2027-01-05T00:00:00.000Z")
+    expect sheet_rows(reply) == [
+      sheet_header,
+      "{second},1000000,1,49000,500,1000,100,50,50000,500,passed,true",
+      "{second},1000000,2,48800,500,1000,200,250,100000,1000,passed,false",
+      "{second},1000000,3,48600,500,1000,,,0,0,not_required,false",
+      "{first},1000000,1,49000,500,1000,100,150,60000,600,passed,false",
+      "{first},1000000,2,48800,500,1000,200,,0,0,failed,false",
+      "{first},1000000,3,48600,500,1000,,,0,0,not_required,false",
+      "total,,,,,,,,,,210000,,,",
+    ]
+
+    nothing = admin().get("/report.csv?failed_stage=3")
+    expect sheet_rows(nothing) == [sheet_header, "total,,,,,,,,,,0,,,"]
+    expect anonymous().get("/report.csv").status() == 401
+  })
+}
+
+test "a spreadsheet can't take a region's name for a formula or a date" {
+  with_server(() => {
+    for region in ["-a1", "3-4"] {
+      _ = configure(region, usual_stages())
+      _ = upload(SentEvent { region })
+      expect sheet_rows(admin().get("/report.csv?region={region}"))[1].contains(",'{region},")
+    }
   })
 }

@@ -5,11 +5,13 @@ import json { Json }
 import server/db { Tx }
 import server/http
 import server/row
+import server/sheets
 import server/slots
 import server/verbs { Verbs }
 import ./access { Reader }
 import ./grades
 import ./report { GradedEvent, Heading, Report }
+import ./report_sheet
 import ./search { Search }
 
 // A report is built in memory, so these bound what all of them take together.
@@ -18,7 +20,10 @@ const max_at_once = 2
 
 pub fn add_routes(edit router: http.Router<Text>) {
   options = http.Options { time_limit: 2m, cpu: 5s, memory: 512 << 20, priority: :low }
-  router.with(options, reports => { reports.read("GET /report", send_json) })
+  router.with(options, reports => {
+    reports.read("GET /report", send_json)
+    reports.read("GET /report.csv", send_sheet)
+  })
 }
 
 // It repeats the filters, so that a saved copy says what it covers.
@@ -31,6 +36,12 @@ fn send_json(reader: Reader, request: http.Request, search: Search) -> http.Resp
     })
 
     http.json(200, text)
+  })
+}
+
+fn send_sheet(reader: Reader, request: http.Request, search: Search) -> http.Response {
+  respond(reader, search, events => {
+    sheets.download("shed-report.csv", request.compute(() => report_sheet.write(Report(events))))
   })
 }
 

@@ -1,0 +1,70 @@
+// Lays a report out as a spreadsheet, with a row for each stage of each event, and then the total.
+import csv
+import ./grading { Grade, Offset }
+import ./report { GradedEvent, Report }
+
+type Column =
+  | event_id
+  | region
+  | started_at
+  | served_kw
+  | stage
+  | threshold_mhz
+  | min_bp
+  | max_bp
+  | reached_at_ms
+  | tripped_at_ms
+  | shed_kw
+  | share_bp
+  | verdict
+  | flagged
+
+pub fn write(shown: Report) -> csv.Writer {
+  // A spreadsheet would otherwise take a region such as 3-4 for a date.
+  var sheet = csv.Writer.for_people(',', Column.all.map(column => if column is :region {
+    :words
+  } else {
+    :general
+  }))
+
+  sheet.write_row(Column.all.map(column => copy column.name))
+  for event in shown.events {
+    for grade in event.stages {
+      sheet.write_row(Column.all.map(column => cell(column, event, grade)))
+    }
+  }
+
+  sheet.write_row(Column.all.map(column => total_cell(column, shown)))
+  sheet
+}
+
+fn cell(column: Column, event: GradedEvent, grade: Grade) -> Text {
+  match column {
+    :event_id => "{event.id}"
+    :region => event.region
+    :started_at => "{event.started_at}"
+    :served_kw => "{event.served_kw}"
+    :stage => "{grade.stage}"
+    :threshold_mhz => "{grade.threshold_mhz}"
+    :min_bp => "{grade.min_bp}"
+    :max_bp => "{grade.max_bp}"
+    :reached_at_ms => time_cell(grade.reached_at_ms)
+    :tripped_at_ms => time_cell(grade.tripped_at_ms)
+    :shed_kw => "{grade.shed_kw}"
+    :share_bp => "{grade.share_bp}"
+    :verdict => grade.verdict.name
+    :flagged => "{grade.flagged}"
+  }
+}
+
+fn time_cell(offset: Offset?) -> Text {
+  if offset is some(at_ms) { "{at_ms}" } else { "" }
+}
+
+fn total_cell(column: Column, shown: Report) -> Text {
+  match column {
+    :event_id => "total"
+    :shed_kw => "{shown.total.shed_kw}"
+    else => ""
+  }
+}
