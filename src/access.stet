@@ -101,6 +101,10 @@ pub fn LockedRegion.events_to_add(self, _: Engineer) -> sql.Writable<Events, sql
   Events.rows().where("region = {@name}")
 }
 
+pub fn LockedRegion.events_to_delete(self, _: Admin) -> sql.Writable<Events, sql.Everyone> {
+  Events.rows().where("region = {@name}")
+}
+
 pub fn LockedRegion.trips_to_add(self, _: Engineer) -> sql.Writable<Trips, sql.Everyone> {
   Trips.rows().where("region = {@name}")
 }

@@ -5,7 +5,7 @@ import server/db { Page, Tx }
 import server/http { Created }
 import server/owned
 import server/verbs { Verbs }
-import ./access { Engineer, Reader }
+import ./access { Admin, Engineer, Reader }
 import ./grades
 import ./grading { Recording, Sample, ServedKilowatts, Stage, Trip }
 import ./recordings
@@ -16,6 +16,7 @@ import ./search { Search }
 pub fn add_routes(edit router: http.Router<Text>) {
   router.query("GET /events", list_events)
   router.query("GET /events/:id", show_event)
+  router.change("DELETE /events/:id", withdraw)
   router.with(http.Options { max_body: 16 << 20, cpu: 2s }, traces => {
     traces.change("POST /events", upload)
     traces.query("GET /events/:id/recording", show_recording)
@@ -76,4 +77,12 @@ fn show_recording(reader: Reader, edit tx: Tx, id: Int) -> Upload {
   heading = error.found(tx.find<Heading>(access.events(reader), id))
   Recording { served_kw, trace, trips } = recordings.load(edit tx, reader, [id])[id]
   Upload { region: heading.region, started_at: heading.started_at, served_kw, trace, trips }
+}
+
+// Removes a mistaken upload with its trips and grades, so that the right one can take its place.
+fn withdraw(admin: Admin, edit tx: Tx, id: Int) {
+  heading = error.found(tx.find<Heading>(access.events(admin.caller), id))
+  region = access.lock_region(edit tx, heading.region) else panic("a region is never deleted")
+  tx.must_change("delete from {region.events_to_delete(admin)} where id = {id}")
+  tx.log_after_commit("account {admin.caller.id} withdrew event {id} of {heading.started_at}")
 }

@@ -511,3 +511,35 @@ test "a spreadsheet can't take a region's name for a formula or a date" {
     }
   })
 }
+
+// ## Withdrawals
+
+test "only an admin withdraws an event, which can then be uploaded again" {
+  with_regions(() => {
+    engineer = add_account("eli", "engineer")
+    id = upload(SentEvent {}, engineer).int_at("id")
+    expect engineer.delete("/events/{id}").status() == 403
+
+    statuses = tasks.map_index(2, _ => admin().delete("/events/{id}").status())
+    expect statuses.sorted() == [204, 404]
+    expect admin().get("/events/{id}").status() == 404
+    expect admin().get("/report").json_at("total") == tally_json(0, 0, 0, 0, 0)
+    expect upload(SentEvent {}, engineer).status() == 201
+  })
+}
+
+test "an event can be withdrawn while its region is re-graded" {
+  with_events(() => {
+    statuses = simulate(only: [], () => tasks.map_index(2, i => {
+      reply = if i == 0 {
+        configure("north", stricter_stages())
+      } else {
+        admin().delete("/events/1")
+      }
+
+      reply.status()
+    }))
+
+    expect statuses == [200, 204] and found("failed_stage=1") == [2, 3]
+  })
+}
