@@ -17,7 +17,7 @@ pub fn add_routes(edit router: http.Router<Text>) {
   router.query("GET /events", list_events)
   router.query("GET /events/:id", show_event)
   router.change("DELETE /events/:id", withdraw)
-  router.with(http.Options { max_body: 16 << 20, cpu: 2s }, traces => {
+  router.with(http.Options { max_body: 32 << 20, cpu: 2s }, traces => {
     traces.change("POST /events", upload)
     traces.query("GET /events/:id/recording", show_recording)
   })

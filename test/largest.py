@@ -1,0 +1,107 @@
+#!/usr/bin/env python3
+# Runs the built server on the largest trace and the longest report that it allows.
+import concurrent.futures, csv, gzip, io, json, os, subprocess, time, urllib.error, urllib.request
+
+TOKEN = "the-admin-token-for-this-script"
+MAX_SAMPLES, MAX_STAGES, MAX_GRADES, MAX_KW = 250_000, 100, 200_000, 10_000_000_000
+REGION = "r" * 64
+EVENTS = MAX_GRADES // MAX_STAGES
+STAGE_KW = MAX_KW // MAX_STAGES  # 100 basis points
+
+
+def call(method, path, body=None):
+    request = urllib.request.Request(
+        os.environ["URL"] + path,
+        method=method,
+        data=None if body is None else json.dumps(body).encode(),
+        headers={
+            "authorization": f"Bearer {TOKEN}",
+            "content-type": "application/json",
+            "accept-encoding": "gzip",
+        },
+    )
+    try:
+        reply = urllib.request.build_opener(urllib.request.ProxyHandler({})).open(request, timeout=300)
+    except urllib.error.HTTPError as refusal:
+        reply = refusal
+    return reply.status, reply.headers, reply.read()
+
+
+def expect(status, method, path, body=None, compressed=False):
+    began = time.monotonic()
+    got, headers, content = call(method, path, body)
+    assert got == status, (method, path, got, content[:300])
+    is_gzip = headers["content-encoding"] == "gzip"
+    assert is_gzip or not compressed, (path, "wasn't compressed")
+    if time.monotonic() - began > 0.5:
+        print(f"{method} {path[:30]}: {time.monotonic() - began:.1f} s, {len(content)} bytes")
+    return (gzip.decompress(content) if is_gzip else content).decode("utf-8-sig")
+
+
+def configure(min_bp):
+    stages = [
+        {"stage": n, "threshold_mhz": 49_000, "min_bp": min_bp, "max_bp": 200}
+        for n in range(1, MAX_STAGES + 1)
+    ]
+    expect(200, "PUT", f"/regions/{REGION}", {"stages": stages})
+
+
+def event(number, samples=1):
+    return {
+        "region": REGION,
+        "started_at": time.strftime("%Y-%m-%dT%H:%M:%S.000Z", time.gmtime(number * 86_400)),
+        "served_kw": MAX_KW,
+        "trace": [{"at_ms": 86_400_000 - n, "frequency_mhz": 49_000} for n in range(samples)],
+        "trips": [
+            {"stage": n, "at_ms": 86_400_000, "shed_kw": STAGE_KW} for n in range(1, MAX_STAGES + 1)
+        ],
+    }
+
+
+def check():
+    configure(min_bp=100)
+
+    longest = event(0, MAX_SAMPLES)
+    longest_id = json.loads(expect(201, "POST", "/events", longest))["id"]
+    assert json.loads(expect(200, "GET", f"/events/{longest_id}/recording")) == longest
+    expect(400, "POST", "/events", event(1, MAX_SAMPLES + 1))
+
+    # The band changes while the events come in, and none may keep a grade from the first one.
+    with concurrent.futures.ThreadPoolExecutor(4) as pool:
+        uploads = [pool.submit(expect, 201, "POST", "/events", event(n)) for n in range(1, EVENTS)]
+        uploads[EVENTS // 10].result()
+        configure(min_bp=101)
+        for upload in uploads:
+            upload.result()
+
+    report = json.loads(expect(200, "GET", "/report", compressed=True))
+    loads = [stage["shed_kw"] for found in report["events"] for stage in found["stages"]]
+    assert len(loads) == report["total"]["failed"] == MAX_GRADES
+    assert sum(loads) == report["total"]["shed_kw"] == EVENTS * MAX_KW
+    assert len(json.loads(expect(200, "GET", "/events?failed_stage=100"))["items"]) == 100
+
+    configure(min_bp=100)
+    *rows, total = csv.DictReader(io.StringIO(expect(200, "GET", "/report.csv", compressed=True)))
+    assert len(rows) == MAX_GRADES and all(row["verdict"] == "passed" for row in rows)
+    assert sum(int(row["shed_kw"]) for row in rows) == int(total["shed_kw"]) == EVENTS * MAX_KW
+
+    # More reports than are made at once wait their turn.
+    with concurrent.futures.ThreadPoolExecutor(5) as pool:
+        assert len(set(pool.map(lambda _: expect(200, "GET", "/report"), range(5)))) == 1
+
+    expect(201, "POST", "/events", event(EVENTS))
+    assert "report_too_long" in expect(422, "GET", "/report")
+    assert "report_too_long" in expect(422, "GET", "/report.csv")
+    assert len(json.loads(expect(200, "GET", "/report?to=1970-01-02"))["events"]) == 2
+
+
+server = subprocess.Popen(
+    [os.environ["PROGRAM"]], env={**os.environ, "ADMIN_TOKEN": TOKEN}, stdout=subprocess.PIPE
+)
+try:
+    assert server.stdout.readline().startswith(b"ready")
+    check()
+finally:
+    server.terminate()
+    server.wait()
+assert server.returncode == 0
