@@ -1,6 +1,7 @@
 // Engineers upload events, and anyone who is signed in can read them.
 import error
 import json { Json }
+import time
 import server/db { Page, Tx }
 import server/http { Created }
 import server/owned
@@ -29,9 +30,17 @@ type Trace = List<Sample> where 1 <= it.size <= 250_000, "must have 1 to 250,000
 type Trips = List<Trip>
   where Set.of(it.map(trip => trip.stage)).size == it.size, "must have each stage only once"
 
+// A search can't name a date outside these, so it would never find such an event.
+const first_day = time.Date { year: 1, month: 1, day: 1 }
+const last_day = time.Date { year: 9999, month: 12, day: 31 }
+
+type Start = Moment
+  where first_day.start_of_day() <= it < last_day.start_of_day() + 24h,
+    "must be in the years 1 to 9999, in UTC"
+
 data Upload is Json {
   region: Text,
-  started_at: Moment,
+  started_at: Start,
   served_kw: ServedKilowatts,
   trace: Trace,
   trips: Trips,

@@ -179,6 +179,8 @@ test "an event that can't be right is refused" {
     for event in [
       SentEvent { region: "west" },
       SentEvent { started_at: "yesterday" },
+      SentEvent { started_at: "0001-01-01T00:00:00+01:00" },
+      SentEvent { started_at: "9999-12-31T23:59:59-01:00" },
       SentEvent { served_kw: 0, trips: [] },
       SentEvent { served_kw: 129_999 },
       SentEvent { trace: [] },
