@@ -14,3 +14,17 @@
 4. No grade is stale: every stage of every stored event is graded against the threshold and band that it has now.
 5. A report has every event that its filters ask for, once, and no other.
 6. Only engineers and admins upload events, only admins change a band, and strangers see nothing.
+
+## Other rules
+- `share_bp` is rounded down, except above the band, where it's rounded up.
+- An event is known by its region and `started_at`, so a second upload with both the same gets 409. Its time is kept to the microsecond, and has to be in the years 1 to 9999.
+- An upload gets 400 if its region or a tripped stage isn't configured, if a stage trips twice, or if the stages together shed more than `served_kw`.
+- Samples and trips may come in any order, and a trip may be outside the time that the trace covers.
+- A region's name has 1 to 64 lower-case letters, digits, hyphens or underscores. It has 1 to 100 stages, numbered from 1 to 100, with gaps allowed. A region can't be deleted.
+- A stage that tripped in a stored event can't be removed (409). Removing another removes its grades too.
+- Uploads to a region wait while it's re-graded.
+- Filters choose whole events, so a report for `failed_stage=2` has all the stages of those events, in its total too.
+- A filter gets 400 if it names an unknown region, or if `from` is after `to`.
+- A report of over 200,000 grades (stages of events) gets 422, and is never cut short. Two are made at a time, and another gets 503 if it has waited a minute.
+- A trace has 1 to 250,000 samples, of up to 100 Hz. A time is 0 to 24 hours after the start, a load is at most 10 TW, and an upload is at most 32 MiB.
+- Every account sees every region. Accounts' names are unique. The first admin's token is ADMIN_TOKEN, which no route can replace or revoke.
