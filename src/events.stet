@@ -85,6 +85,8 @@ fn show_event(reader: Reader, edit tx: Tx, id: Int) -> GradedEvent {
 fn show_recording(reader: Reader, edit tx: Tx, id: Int) -> Upload {
   heading = error.found(tx.find<Heading>(access.events(reader), id))
   Recording { served_kw, trace, trips } = recordings.load(edit tx, reader, [id])[id]
+
+  // allow(slow-guard): an event has at most 100 trips.
   Upload { region: heading.region, started_at: heading.started_at, served_kw, trace, trips }
 }
 
