@@ -61,6 +61,15 @@ pub fn grade_all(stages: [Stage], recording: Recording) -> List<Grade> {
   claim result.size == stages.size
   claim every at, stage in stages { result[at] == grade(stage, recording) }
 
+  // No load that was shed is lost or counted twice, if each trip has a stage to itself.
+  claim if has_own_stages(recording.trips, stages) {
+    result.sum(its => its.shed_kw) == recording.trips.sum(trip => trip.shed_kw)
+  } by {
+    prove result.map(its => Int(its.shed_kw))
+      == stages.map(stage => load_of(stage, recording.trips))
+    loads_add_up(stages, recording.trips)
+  }
+
   stages.map(stage => grade(stage, recording))
 }
 
@@ -88,6 +97,24 @@ pub fn grade(stage: Stage, recording: Recording) -> Grade {
       sample.at_ms > its.at_ms or sample.frequency_mhz > stage.threshold_mhz
     }))
 
+  // The time that's shown for the threshold is that of the earliest sample at or below it.
+  claim every sample in recording.trace {
+    if sample.frequency_mhz <= stage.threshold_mhz {
+      result.reached_at_ms is some(reached) and reached <= sample.at_ms
+    }
+  }
+
+  claim if result.reached_at_ms is some(reached) {
+    any sample in recording.trace {
+      sample.at_ms == reached and sample.frequency_mhz <= stage.threshold_mhz
+    }
+  }
+
+  // An auditor who compares the two times that are shown comes to the same flag.
+  claim result.flagged
+    == (result.tripped_at_ms is some(tripped)
+      and not (result.reached_at_ms is some(reached) and reached <= tripped))
+
   // It's excused just if it didn't trip, and frequency stayed above its threshold throughout.
   claim (result.verdict == :not_required)
     == (trip is none and recording.trace.all(sample => sample.frequency_mhz > stage.threshold_mhz))
@@ -100,6 +127,13 @@ pub fn grade(stage: Stage, recording: Recording) -> Grade {
   // The share that's shown is off by less than one basis point.
   claim (result.share_bp * recording.served_kw - result.shed_kw * 10_000).abs()
     < recording.served_kw
+
+  // It's rounded down, except above the band.
+  claim if result.shed_kw * 10_000 <= stage.max_bp * recording.served_kw {
+    result.share_bp * recording.served_kw <= result.shed_kw * 10_000
+  } else {
+    result.share_bp * recording.served_kw >= result.shed_kw * 10_000
+  }
 
   reached_at_ms = time_reached(recording.trace, stage.threshold_mhz)
   found = recording.trips.first_where(each_trip => each_trip.stage == stage.stage)
@@ -156,4 +190,39 @@ fn is_early(at_ms: Offset, happened_at_ms: Offset?) -> Bool {
 fn share(shed_kw: Kilowatts, served_kw: ServedKilowatts, max_bp: BasisPoints) -> Int {
   scaled = shed_kw * whole_bp
   if scaled > max_bp * served_kw { scaled.ceil_div(served_kw) } else { scaled / served_kw }
+}
+
+// ## For proofs
+
+// No stage trips twice, and each that trips is listed once.
+spec fn has_own_stages(trips: [Trip], stages: [Stage]) -> Bool {
+  every at, trip in trips {
+    stages.count(stage => stage.stage == trip.stage) == 1
+      and trips[at + 1..].all(later => later.stage != trip.stage)
+  }
+}
+
+spec fn load_of(stage: Stage, trips: [Trip]) -> Int {
+  trips.first_where(trip => trip.stage == stage.stage)?.shed_kw else 0
+}
+
+proof fn loads_add_up(stages: [Stage], trips: [Trip]) {
+  claim if has_own_stages(trips, stages) {
+    stages.sum(stage => load_of(stage, trips)) == trips.sum(trip => trip.shed_kw)
+  }
+
+  if trips.size > 0 and has_own_stages(trips, stages) {
+    prove has_own_stages(trips[1..], stages)
+    loads_add_up(stages, trips[1..])
+    first_trip_adds_its_load(stages, trips)
+  }
+}
+
+proof fn first_trip_adds_its_load(stages: [Stage], trips: [Trip]) {
+  require trips.size > 0 and trips[1..].all(later => later.stage != trips[0].stage)
+  claim stages.sum(stage => load_of(stage, trips))
+    == stages.sum(stage => load_of(stage, trips[1..]))
+      + trips[0].shed_kw * stages.count(stage => stage.stage == trips[0].stage)
+
+  if stages.size > 0 { first_trip_adds_its_load(stages[1..], trips) }
 }
