@@ -1,5 +1,6 @@
 // The tables.
 import server/db
+import server/db_rules
 
 pub type Migrations {}
 
@@ -88,5 +89,63 @@ pub Migrations is db.Schema {
         """,
     ),
     db.step("index_event_by_start", "create index event_by_start on event (started_at, id)"),
+    // Reports read only the stored grades, so the next steps hold each one to what was recorded.
+    // They work it out apart from grading.stet. A build from before them keeps them too.
+    db.step(
+      "check_grade",
+      """
+        alter table grade
+          add constraint flag_fits_times check (
+            flagged = (tripped_at_ms is not null and (reached_at_ms <= tripped_at_ms) is not true)
+          ) not valid,
+          add constraint verdict_fits_share check (
+            verdict = case
+              when tripped_at_ms is null and reached_at_ms is null then 'not_required'
+              when tripped_at_ms is not null and share_bp between min_bp and max_bp then 'passed'
+              else 'failed' end
+          ) not valid
+        """,
+    ).ignorable(),
+    db.step(
+      "validate_grade",
+      """
+        alter table grade validate constraint flag_fits_times, validate constraint verdict_fits_share
+        """,
+    ).ignorable(),
+    // Without these, Postgres may read all of a region's rows to check one event, and uploads then
+    // get slower as the region grows.
+    db.step(
+      "index_trip_by_event",
+      "create index concurrently if not exists trip_by_event on trip (event_id, region)",
+    ),
+    db.step(
+      "index_grade_by_event",
+      "create index concurrently if not exists grade_by_event on grade (event_id, region)",
+    ),
+    // An event has as many grades that match its trips as its region has stages, so one for each.
+    // - Every table is tied to the region, or commits to different regions would take turns.
+    // - A full join can't be run as a nested loop, which is several times as slow here.
+    // - It doesn't check reached_at_ms, since reading each trace tripled the time to re-grade.
+    db_rules.always(
+      "event_is_graded",
+      "event",
+      """
+        (select count(*) from stage where stage.region = event.region) = (
+          select count(*) filter (where
+            graded.tripped_at_ms is not distinct from tripped.at_ms
+            and graded.shed_kw = coalesce(tripped.shed_kw, 0)
+            and graded.share_bp = case
+              when graded.shed_kw * 10000 > graded.max_bp * event.served_kw
+                then (graded.shed_kw * 10000 + event.served_kw - 1) / event.served_kw
+              else graded.shed_kw * 10000 / event.served_kw end)
+          from (
+            select grade.stage, grade.max_bp, grade.tripped_at_ms, grade.shed_kw, grade.share_bp
+            from grade where grade.event_id = event.id and grade.region = event.region
+          ) graded full join (
+            select trip.stage, trip.at_ms, trip.shed_kw
+            from trip where trip.event_id = event.id and trip.region = event.region
+          ) tripped on tripped.stage = graded.stage)
+        """,
+    ).ignorable(),
   ]
 }

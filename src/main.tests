@@ -4,6 +4,7 @@ import error
 import gzip
 import json
 import keys { FakeKeys }
+import sql
 import tasks
 import server/db { Db, Schema }
 import server/scenarios { Reply, TestClient, anonymous, as_user, kill, start }
@@ -284,6 +285,98 @@ test "the database refuses a new band that would leave a stale grade" {
         ..,
       }
     }
+  })
+}
+
+// Sends the statement as a faulty route or another program might. Returns the name of the
+// constraint or the rule that refused it.
+fn refused_by(statement: sql.Statement) -> Text? {
+  with db.Pool = db.new_pool(), Db = test_db.of_scene() {
+    _ = db.execute(statement) catch e {
+      if e.cause is :constraint(name) { return name }
+      rule = "{e.reason}".strip_prefix("it broke the rule ") else fail e
+      return rule
+    }
+  }
+
+  none
+}
+
+test "the database refuses to leave a stage of an event ungraded" {
+  with_regions(() => {
+    _ = upload(SentEvent {})
+    ungraded = some("event_is_graded")
+    expect refused_by("delete from grade where stage = 1") == ungraded
+    expect refused_by("delete from grade where stage = 3") == ungraded
+    expect refused_by("insert into stage values ('north', 4, 1, 0, 0)") == ungraded
+    expect refused_by("insert into event values (9, 'south', now(), 1, array[0], array[50000])")
+      == ungraded
+
+    expect refused_by("insert into stage values ('south', 4, 1, 0, 0)") is none
+    expect verdicts(1) == "passed passed not_required"
+  })
+}
+
+test "the database refuses a grade that disagrees with its trip" {
+  with_regions(() => {
+    // Stage 1 passes with 600.01 basis points, stage 2 fails with 1,000.01, and stage 3 didn't
+    // trip.
+    trips = [trip(1, 150, 60_001), trip(2, 150, 100_001)]
+    before = upload(SentEvent { trips }).body
+    expect verdicts(1) == "passed failed! not_required"
+
+    for (stage, verdict) in [
+      (1, "failed"),
+      (1, "not_required"),
+      (2, "passed"),
+      (3, "passed"),
+      (3, "failed"),
+      (3, "excused"),
+    ] {
+      expect refused_by("update grade set verdict = {verdict} where stage = {stage}")
+        == "verdict_fits_share"
+    }
+
+    for stage in 1..=3 {
+      expect refused_by("update grade set flagged = not flagged where stage = {stage}")
+        == "flag_fits_times"
+    }
+
+    // Each of these leaves a grade that fits itself, so only the recording shows that it's wrong.
+    rule = some("event_is_graded")
+    expect refused_by("update grade set shed_kw = 60002 where stage = 1") == rule
+    expect refused_by("update grade set shed_kw = 1 where stage = 3") == rule
+    expect refused_by("update grade set share_bp = 601 where stage = 1") == rule
+    expect refused_by("update grade set share_bp = 1000, verdict = 'passed' where stage = 2")
+      == rule
+    expect refused_by("update grade set tripped_at_ms = 200, flagged = false where stage = 2")
+      == rule
+    expect refused_by("update trip set shed_kw = 60002 where stage = 1") == rule
+    expect refused_by("delete from trip where stage = 1") == rule
+    expect refused_by("insert into trip values (1, 'north', 3, 300, 0)") == rule
+    expect refused_by("update event set served_kw = 2000000") == rule
+
+    expect admin().get("/events/1").body == before
+  })
+}
+
+test "events from before the database checked grades still load, and can be re-graded" {
+  rows: [Sql] = [
+    "insert into region values ('north')",
+    "insert into stage values ('north', 1, 49000, 500, 1000), ('north', 2, 48800, 500, 1000)",
+    "insert into event values (1, 'north', now(), 1000000, array[100], array[49000])",
+    "insert into trip values (1, 'north', 1, 99, 60000)",
+    """
+      insert into grade values
+        (1, 'north', 1, 49000, 500, 1000, 100, 99, 60000, 600, 'passed', true),
+        (1, 'north', 2, 48800, 500, 1000, null, null, 0, 0, 'not_required', false)
+      """,
+  ]
+  test_db.run(main, database.Migrations.steps[..7], inserts: rows, () => {
+    expect verdicts(1) == "passed! not_required"
+    expect refused_by("delete from grade") == "event_is_graded"
+    expect configure("north", stricter_stages()).status() == 200
+    expect verdicts(1) == "failed! not_required not_required"
   })
 }
 

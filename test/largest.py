@@ -7,6 +7,7 @@ MAX_SAMPLES, MAX_STAGES, MAX_GRADES, MAX_KW = 250_000, 100, 200_000, 10_000_000_
 REGION = "r" * 64
 EVENTS = MAX_GRADES // MAX_STAGES
 STAGE_KW = MAX_KW // MAX_STAGES  # 100 basis points
+OPENER = urllib.request.build_opener(urllib.request.ProxyHandler({}))
 
 
 def call(method, path, body=None):
@@ -21,7 +22,7 @@ def call(method, path, body=None):
         },
     )
     try:
-        reply = urllib.request.build_opener(urllib.request.ProxyHandler({})).open(request, timeout=300)
+        reply = OPENER.open(request, timeout=300)
     except urllib.error.HTTPError as refusal:
         reply = refusal
     return reply.status, reply.headers, reply.read()
