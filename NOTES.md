@@ -6,6 +6,7 @@
 - **What about a stage that didn't trip?** It fails if frequency reached its threshold, even if its band starts at 0. Otherwise it's `not_required`, which is neither a pass nor a failure.
 - **When has frequency "reached" a threshold?** At the earliest sample that's at or below it. Nothing is interpolated, so a coarse trace can flag a stage that tripped between two samples. A trip in the same millisecond as that sample isn't early.
 - **Does a new threshold or a new stage apply to past events, as a new band does?** Here it does, since a region has one set of stages and no history of them. So a stage that's added today fails each past event that reached its threshold.
+- **Is it a mistake to filter by a stage that no region has?** Here it isn't, so `failed_stage=9` then finds no events, and doesn't get 400 as an unknown region does.
 
 ## Rules that must always hold
 1. A stage passes only if the load it shed, as a share of the load served before the event, is within its band, both ends included.
@@ -24,7 +25,7 @@
 - A stage that tripped in a stored event can't be removed (409). Removing another removes its grades too.
 - Uploads to a region wait while it's re-graded.
 - Filters choose whole events, so a report for `failed_stage=2` has all the stages of those events, in its total too.
-- A filter gets 400 if it names an unknown region, or if `from` is after `to`.
+- A search or a report gets 400 if it has a parameter that isn't one of its own, a filter with no value, an unknown region, or a `from` that's after its `to`.
 - A report of over 200,000 grades (stages of events) gets 422, and is never cut short. Two are made at a time, and another gets 503 if it has waited a minute.
 - A trace has 1 to 250,000 samples, of up to 100 Hz. A time is 0 to 24 hours after the start, a load is at most 10 TW, and an upload is at most 32 MiB.
 - Every account sees every region. Accounts' names are unique. The first admin's token is ADMIN_TOKEN, which no route can replace or revoke.

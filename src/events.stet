@@ -69,10 +69,12 @@ fn upload(engineer: Engineer, edit tx: Tx, new: Upload) -> Created<GradedEvent> 
 fn list_events(
   reader: Reader,
   edit tx: Tx,
+  request: http.Request,
   search: Search,
   paging: owned.Wanted<100>,
 ) -> Page<GradedEvent> {
-  page = search.query(edit tx, reader).page_in<Heading>(edit tx, paging.page())
+  query = search.query(edit tx, reader, request, other_names: ["after", "limit"])
+  page = query.page_in<Heading>(edit tx, paging.page())
   Page { items: grades.load(edit tx, reader, page.items), next: page.next }
 }
 

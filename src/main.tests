@@ -460,6 +460,8 @@ test "a search goes by the new grades once a band has changed" {
   })
 }
 
+const searching_paths: [Str] = ["/events", "/report", "/report.csv"]
+
 test "a mistyped filter is refused, and not answered with nothing" {
   with_events(() => {
     for query in [
@@ -470,9 +472,48 @@ test "a mistyped filter is refused, and not answered with nothing" {
       "from=2027-02-30",
       "failed_stage=0",
       "flagged=maybe",
+      "flagged",
+      "failed=",
+      "from=",
+      "to=",
+      "region=",
+      "from=2027-01-05&from=2027-01-06",
+      "region=north,south",
+      "region=north;from=2028-01-01",
     ] {
-      expect admin().get("/events?{query}").status() == 400
+      for path in searching_paths { expect admin().get("{path}?{query}").status() == 400 }
     }
+  })
+}
+
+test "a filter with a mistyped name is refused, and not ignored" {
+  with_events(() => {
+    for path in searching_paths {
+      for query in [
+        "form=2028-01-01",
+        "regions=west",
+        "From=2028-01-01",
+        "region[]=north",
+        "region=north&failed-stage=1",
+        "region=north&+to=2027-01-01",
+        "flaged",
+        "=north",
+        "?region=north",
+      ] {
+        reply = admin().get("{path}?{query}")
+        expect reply.status() == 400 and reply.contains("unknown_filter")
+      }
+
+      // These only spell a filter another way.
+      southern = admin().get("{path}?region=south").body
+      expect southern != admin().get(path).body
+      for query in ["%72egion=south", "&region=south&"] {
+        expect admin().get("{path}?{query}").body == southern
+      }
+    }
+
+    // A report is never cut short, so it mustn't seem to take a limit.
+    for path in ["/report", "/report.csv"] { expect admin().get("{path}?limit=1").status() == 400 }
   })
 }
 

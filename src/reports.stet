@@ -30,7 +30,7 @@ pub fn add_routes(edit router: http.Router<Text>) {
 data ShownReport is Json { filters: Search, report: format.Flat<Report> }
 
 fn send_json(reader: Reader, request: http.Request, search: Search) -> http.Response {
-  respond(reader, search, events => {
+  respond(reader, request, search, events => {
     text = request.compute(() => {
       json.encode(ShownReport { filters: search, report: format.Flat(Report(events)) })
     })
@@ -40,26 +40,32 @@ fn send_json(reader: Reader, request: http.Request, search: Search) -> http.Resp
 }
 
 fn send_sheet(reader: Reader, request: http.Request, search: Search) -> http.Response {
-  respond(reader, search, events => {
+  respond(reader, request, search, events => {
     sheets.download("shed-report.csv", request.compute(() => report_sheet.write(Report(events))))
   })
 }
 
 fn respond(
   reader: Reader,
+  request: http.Request,
   search: Search,
   write: fn(take List<GradedEvent>) -> http.Response fails error.Error,
 ) -> http.Response {
   response = slots.run_when_free("reports", () => max_at_once, 1m, () => {
-    write(db.snapshot(tx => find_events(edit tx, reader, search)))
+    write(db.snapshot(tx => find_events(edit tx, reader, request, search)))
   })
 
   response else fail error.unavailable("too many reports are being made")
 }
 
 // A report that's too long is refused, since one that was cut short would have the wrong total.
-fn find_events(edit tx: Tx, reader: Reader, search: Search) -> List<GradedEvent> {
-  query = search.query(edit tx, reader)
+fn find_events(
+  edit tx: Tx,
+  reader: Reader,
+  request: http.Request,
+  search: Search,
+) -> List<GradedEvent> {
+  query = search.query(edit tx, reader, request)
   grade_count = row.required(tx.one<Int>("""
     select count(*) from {access.grades(reader)}
     where grade.event_id in (select id from {query.rows<Heading>()})

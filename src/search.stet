@@ -1,8 +1,10 @@
 // Turns an auditor's filters into a query for events.
 import error
 import filters { Filter }
+import format
 import json { Json }
 import time { Date }
+import url
 import server/db { Tx }
 import server/db_query
 import server/http
@@ -19,17 +21,38 @@ pub data Search {
   flagged: Bool? = none,  // whether any stage is flagged
 }
 
-pub Search is http.Query
+// A filter with no value, as in ?flagged, is refused. It would otherwise be ignored.
+pub Search is http.Query { null_is_none = false }
 pub Search is Json
 
-// Returns the query for the events that pass, oldest first.
-pub fn Search.query(self, edit tx: Tx, reader: Reader) -> db_query.Query {
+const filter_names = format.names_of<Search, http.InQuery>()
+
+// Returns the query for the events that pass, oldest first. `other_names` are the parameters that
+// the request may have besides filters.
+pub fn Search.query(
+  self,
+  edit tx: Tx,
+  reader: Reader,
+  request: http.Request,
+  other_names: [Str] = [],
+) -> db_query.Query {
+  refuse_unknown_names(request, other_names)
   @refuse_mistakes(edit tx, reader)
   oldest_first = filters.Sort { path: ["started_at"] }
   db_query.build("events", @filter(), [oldest_first], name => table_for(reader, name))
 }
 
-// A mistyped filter would find nothing, and that would look like a clean record.
+// The server ignores a name that it doesn't know, so ?form= would cover every date.
+fn refuse_unknown_names(request: http.Request, other_names: [Str]) {
+  (_, query) = request.target().cut('?')
+  for param in url.parse_query(query else "") {
+    if not filter_names.has(param.name) and not other_names.has(param.name) {
+      fail error.bad_request("there's no such filter", code: "unknown_filter")
+    }
+  }
+}
+
+// A mistyped value would find nothing, and that would look like a clean record.
 fn Search.refuse_mistakes(self, edit tx: Tx, reader: Reader) {
   if @from is some(first) and @to is some(last) and first > last {
     fail error.bad_request("from can't be after to", code: "empty_period")
