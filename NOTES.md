@@ -26,6 +26,7 @@
 - Uploads to a region wait while it's re-graded.
 - Filters choose whole events, so a report for `failed_stage=2` has all the stages of those events, in its total too.
 - A search or a report gets 400 if it has a parameter that isn't one of its own, a filter with no value, an unknown region, or a `from` that's after its `to`.
+- A spreadsheet's last column, `filters`, is empty except in the total's row. There it has the same text as the JSON report's `filters`.
 - A report of over 200,000 grades (stages of events) gets 422, and is never cut short. Two are made at a time, and another gets 503 if it has waited a minute.
 - A trace has 1 to 250,000 samples, of up to 100 Hz. A time is 0 to 24 hours after the start, a load is at most 10 TW, and an upload is at most 32 MiB.
 - Every account sees every region. Accounts' names are unique. The first admin's token is ADMIN_TOKEN, which no route can replace or revoke.

@@ -37,7 +37,7 @@ An engineer may do all that an auditor may, and an admin all that an engineer ma
 | Route | Who | What it does |
 |-|-|-|
 | `GET /report` | auditor | The events that pass the filters, a summary for each stage of each region, and the total |
-| `GET /report.csv` | auditor | A row for each stage of each of those events, and a last row with the total |
+| `GET /report.csv` | auditor | A row for each stage of each of those events, and a last row with the total and the filters |
 | `GET /events` | auditor | The events that pass the filters, oldest first |
 | `GET /events/:id` | auditor | An event's grades |
 | `GET /events/:id/recording` | auditor | Its trace and trips |

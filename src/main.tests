@@ -612,7 +612,7 @@ fn sheet_rows(reply: Reply) -> List<Text> {
 }
 
 const sheet_header = "event_id,region,started_at,served_kw,stage,threshold_mhz,min_bp,max_bp,"
-  + "reached_at_ms,tripped_at_ms,shed_kw,share_bp,verdict,flagged"
+  + "reached_at_ms,tripped_at_ms,shed_kw,share_bp,verdict,flagged,filters"
 
 test "a spreadsheet has a row for each stage of each event, and then the total" {
   with_events(() => {
@@ -623,18 +623,31 @@ test "a spreadsheet has a row for each stage of each event, and then the total" 
     (second, first) = ("2,north,2027-01-04T23:59:59.999999Z", "1,north,2027-01-05T00:00:00.000Z")
     expect sheet_rows(reply) == [
       sheet_header,
-      "{second},1000000,1,49000,500,1000,100,50,50000,500,passed,true",
-      "{second},1000000,2,48800,500,1000,200,250,100000,1000,passed,false",
-      "{second},1000000,3,48600,500,1000,,,0,0,not_required,false",
-      "{first},1000000,1,49000,500,1000,100,150,60000,600,passed,false",
-      "{first},1000000,2,48800,500,1000,200,,0,0,failed,false",
-      "{first},1000000,3,48600,500,1000,,,0,0,not_required,false",
-      "total,,,,,,,,,,210000,,,",
+      "{second},1000000,1,49000,500,1000,100,50,50000,500,passed,true,",
+      "{second},1000000,2,48800,500,1000,200,250,100000,1000,passed,false,",
+      "{second},1000000,3,48600,500,1000,,,0,0,not_required,false,",
+      "{first},1000000,1,49000,500,1000,100,150,60000,600,passed,false,",
+      "{first},1000000,2,48800,500,1000,200,,0,0,failed,false,",
+      "{first},1000000,3,48600,500,1000,,,0,0,not_required,false,",
+      `total,,,,,,,,,,210000,,,,{"region":["north"],"failed_stage":[]}`,
     ]
 
     nothing = admin().get("/report.csv?failed_stage=3")
-    expect sheet_rows(nothing) == [sheet_header, "total,,,,,,,,,,0,,,"]
+    expect sheet_rows(nothing)
+      == [sheet_header, `total,,,,,,,,,,0,,,,{"region":[],"failed_stage":[3]}`]
     expect anonymous().get("/report.csv").status() == 401
+  })
+}
+
+test "a spreadsheet says which filters it went by, as the JSON report does" {
+  with_events(() => {
+    query = "region=south&region=north&from=2027-01-05&to=2027-01-06&failed_stage=1&failed=true"
+      + "&flagged=false"
+    filters = `{"region":["south","north"],"from":"2027-01-05","to":"2027-01-06",`
+      + `"failed_stage":[1],"failed":true,"flagged":false}`
+    expect admin().get("/report?{query}").json_at("filters") == filters
+    expect sheet_rows(admin().get("/report.csv?{query}")).last()
+      == "total,,,,,,,,,,170001,,,,{filters}"
   })
 }
 

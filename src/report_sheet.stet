@@ -18,8 +18,10 @@ type Column =
   | share_bp
   | verdict
   | flagged
+  | filters
 
-pub fn write(shown: Report) -> csv.Writer {
+// `filters` goes beside the total, so that a saved copy says what it covers.
+pub fn write(shown: Report, filters: Str) -> csv.Writer {
   // A spreadsheet would otherwise take a region such as 3-4 for a date.
   var sheet = csv.Writer.for_people(',', Column.all.map(column => if column is :region {
     :words
@@ -34,7 +36,7 @@ pub fn write(shown: Report) -> csv.Writer {
     }
   }
 
-  sheet.write_row(Column.all.map(column => total_cell(column, shown)))
+  sheet.write_row(Column.all.map(column => total_cell(column, shown, filters)))
   sheet
 }
 
@@ -54,6 +56,7 @@ fn cell(column: Column, event: GradedEvent, grade: Grade) -> Text {
     :share_bp => "{grade.share_bp}"
     :verdict => grade.verdict.name
     :flagged => "{grade.flagged}"
+    :filters => ""
   }
 }
 
@@ -61,10 +64,11 @@ fn time_cell(offset: Offset?) -> Text {
   if offset is some(at_ms) { "{at_ms}" } else { "" }
 }
 
-fn total_cell(column: Column, shown: Report) -> Text {
+fn total_cell(column: Column, shown: Report, filters: Str) -> Text {
   match column {
     :event_id => "total"
     :shed_kw => "{shown.total.shed_kw}"
+    :filters => filters
     else => ""
   }
 }

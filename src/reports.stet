@@ -41,7 +41,8 @@ fn send_json(reader: Reader, request: http.Request, search: Search) -> http.Resp
 
 fn send_sheet(reader: Reader, request: http.Request, search: Search) -> http.Response {
   respond(reader, request, search, events => {
-    sheets.download("shed-report.csv", request.compute(() => report_sheet.write(Report(events))))
+    sheet = request.compute(() => report_sheet.write(Report(events), json.encode(search)))
+    sheets.download("shed-report.csv", sheet)
   })
 }
 
