@@ -8,3 +8,6 @@ limits src/main.stet
   // One file says which rows a statement can reach. Plain SQL can reach any.
   only src/access may use server/tables
   nobody may use db.unchecked
+
+  // Strangers see nothing, so no handler is public.
+  nobody may use http.Anyone.admit, http.IfSignedIn.admit, http.Visitor.admit

@@ -18,6 +18,11 @@ import ./regions
 import ./reports
 
 fn add_routes(edit router: http.Router<Text>) {
+  // Every route needs a token, but for the health check, which shows nothing.
+  claim before http.Router.adds(_, route, _) {
+    route.entry is :credential or route.text == "GET /healthz"
+  }
+
   // Each write can be repeated safely without a key, since the tables refuse a second copy.
   router.ignore_idempotency_keys()
 

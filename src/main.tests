@@ -6,9 +6,12 @@ import json
 import keys { FakeKeys }
 import sql
 import tasks
+import server/access_test { Customer }
 import server/db { Db, Schema }
+import server/request_search
 import server/scenarios { Reply, TestClient, anonymous, as_user, kill, start }
 import server/test_db
+import server/two_worlds
 
 with scenarios
 
@@ -691,6 +694,135 @@ test "an event can be withdrawn while its region is re-graded" {
 
     expect statuses == [200, 204] and found("failed_stage=1") == [2, 3]
   })
+}
+
+// ## Who may call what
+
+type Rank = stranger | auditor | engineer | admin
+
+// A request that works for `least` and those above, on a server with one event and a spare account.
+data Route { method: Text, path: Text, body: Text = "", least: Rank, status: Int = 200 }
+
+fn routes() -> List<Route> {
+  event = json.encode(SentEvent { region: "south" })
+  stages = `{"stages":[` + stricter_stages().join(",") + "]}"
+  account = `{"name":"eve","role":"admin"}`
+  [
+    Route { method: "GET", path: "/healthz", least: :stranger },
+    Route { method: "GET", path: "/report", least: :auditor },
+    Route { method: "GET", path: "/report.csv", least: :auditor },
+    Route { method: "GET", path: "/events", least: :auditor },
+    Route { method: "GET", path: "/events/1", least: :auditor },
+    Route { method: "GET", path: "/events/1/recording", least: :auditor },
+    Route { method: "GET", path: "/regions", least: :auditor },
+    Route { method: "GET", path: "/regions/north", least: :auditor },
+    Route { method: "POST", path: "/events", body: event, least: :engineer, status: 201 },
+    Route { method: "PUT", path: "/regions/north", body: stages, least: :admin },
+    Route { method: "DELETE", path: "/events/1", least: :admin, status: 204 },
+    Route { method: "GET", path: "/accounts", least: :admin },
+    Route { method: "POST", path: "/accounts", body: account, least: :admin, status: 201 },
+    Route { method: "POST", path: "/accounts/2/token", least: :admin, status: 201 },
+    Route { method: "DELETE", path: "/accounts/2/token", least: :admin, status: 204 },
+  ]
+}
+
+fn stored_rows() -> List<List<Text?>> {
+  test_db.rows("""
+    select account::text from account union all select region.name from region
+    union all select row(stage.*)::text from stage union all select event::text from event
+    union all select trip::text from trip union all select grade::text from grade order by 1
+    """)
+}
+
+test "each route works for its roles, and refuses everyone else without changing anything" {
+  rank = each(Rank.all)
+  with_regions(() => {
+    _ = upload(SentEvent {})
+    _ = add_account("spare", "auditor")
+    revoked = add_account("revoked", "admin")
+    expect admin().delete("/accounts/3/token").status() == 204
+
+    clients: List<TestClient> = if rank is :stranger {
+      [anonymous(), with_token("eve", "a guess at the admin's token"), revoked]
+    } else {
+      [add_account("ada", rank.name)]
+    }
+
+    for client in clients {
+      for route in routes() {
+        before = stored_rows()
+        status = client.call(route.method, route.path, route.body).status()
+        if Int(rank) >= Int(route.least) {
+          expect status == route.status
+        } else {
+          expect status == if rank is :stranger { 401 } else { 403 }
+          expect stored_rows() == before
+        }
+      }
+    }
+  })
+}
+
+test "a stranger can't tell whether an event or a region exists" {
+  set_time_limit(2m)
+  two_worlds.run(with_server, worlds => {
+    _ = worlds.secretly(owner: admin(), outsiders: [anonymous()], () => {
+      _ = configure("north", usual_stages())
+      upload(SentEvent {})
+    })
+
+    worlds.also_get(["/regions/north", "/report?region=north", "/events?region=north"])
+  })
+}
+
+// The next two tests find the routes themselves, so they cover any that's added later. They repeat
+// the set-up's requests, which would replace a token that it had made, so these two are there
+// first.
+fn with_staff(scene: fn()) {
+  accounts: Sql = """
+    insert into account (name, role, token_hash) values
+      ('eli', 'engineer', sha256('a token for the engineer')),
+      ('ann', 'auditor', sha256('a token for the auditor'))
+    """
+  test_db.run(main, database.Migrations.steps, inserts: [accounts], scene)
+}
+
+fn set_up(name: Str) -> Customer {
+  engineer = with_token("eli", "a token for the engineer")
+  auditor = with_token("ann", "a token for the auditor")
+  leaver = add_account(name, "admin")
+  leaver_id = admin().get("/accounts").int_at("items.size")
+  expect admin().delete("/accounts/{leaver_id}/token").status() == 204
+  expect configure(name, usual_stages()).status() == 200
+  expect upload(SentEvent { region: name }, engineer).status() == 201
+
+  Customer {
+    people: [admin(), engineer, auditor],
+    refused: [
+      (auditor, "POST PUT PATCH DELETE /*"),
+      (engineer, "PUT PATCH DELETE /*"),
+      (engineer, "POST /* except /events"),
+      (auditor, "/accounts/*"),
+      (engineer, "/accounts/*"),
+      (leaver, "/* except /healthz"),
+    ],
+    never_changes: [
+      ([auditor, engineer], "select * from stage"),
+      ([auditor, engineer], "select account::text from account"),
+      ([auditor], "select event::text from event"),
+      ([auditor], "select * from grade"),
+    ],
+  }
+}
+
+test "no route lets a role do more than it may" {
+  set_time_limit(5m)
+  access_test.run(with_staff, set_up, [:shared("/*")], read_rows: test_db.rows)
+}
+
+test "no request breaks a rule or gets a 500" (seed: request_search.Seed) {
+  set_time_limit(5m)
+  request_search.run(with_staff, seed, set_up, requests: 150)
 }
 
 // ## A plain model
