@@ -12,6 +12,7 @@ import server/request_search
 import server/scenarios { Reply, TestClient, anonymous, as_user, kill, start }
 import server/test_db
 import server/two_worlds
+import ./model { Model, Place, StageIndex }
 
 with scenarios
 
@@ -826,164 +827,136 @@ test "no request breaks a rule or gets a 500" (seed: request_search.Seed) {
 }
 
 // ## A plain model
-// It keeps just what was sent, and grades it afresh for each report, from the spec's words. The
-// ranges are small, so that ties and the ends of bands come up often.
 
-type Place = north | south
-type Day = Int where 1 <= it <= 3
-type Tick = Int where 0 <= it <= 3
-type Level = Int where 48_999 <= it <= 49_002
-type Quarters = Int where 0 <= it <= 2
-type Load = Int where 0 <= it <= 3
-type Served = Int where 6 <= it <= 8
-type StageIndex = Int where 0 <= it <= 1
-
-data ModelStage { threshold_mhz: Level, low: Quarters, width: Quarters }
-data ModelTrip { at_ms: Tick, shed_kw: Load }
-
-data ModelEvent {
-  place: Place,
-  day: Day,
-  served_kw: Served,
-  frequencies: [Level; 3],  // one for each millisecond
-  trips: [ModelTrip?; 2],   // one for each stage
-}
-
-data ModelSearch { place: Place?, first: Day?, last: Day?, failed: StageIndex?, flagged: Bool? }
+type PageSize = Int where 1 <= it <= 3
 
 type Action =
-  | set_stages(Place, [ModelStage; 2])
-  | send(ModelEvent)
+  | set_stages(Place, model.Stages)
+  | set_stage(Place, StageIndex, model.Stage?)  // adds, changes or removes just one
+  | send(model.Event)
+  | send_with_any_stages(model.Event)
   | withdraw_oldest
-  | ask(ModelSearch)
+  | ask(model.Search, PageSize)
 
 type Actions = List<Action> where it.size <= 12
 
-data Model { stages: [[ModelStage; 2]; 2], events: List<(Int, ModelEvent)> = [] }
-
-fn Model.verdict(self, event: ModelEvent, at: Int) -> Str {
-  stage = @stages[Int(event.place)][at]
-  its = event.trips[at] else {
-    is_reached = event.frequencies.any(mhz => mhz <= stage.threshold_mhz)
-    return if is_reached { "failed" } else { "not_required" }
-  }
-
-  // These loads are small enough for floats to compare them exactly.
-  quarters = 4.0 * F64(its.shed_kw) / F64(event.served_kw)
-  if F64(stage.low) <= quarters <= F64(stage.low + stage.width) { "passed" } else { "failed" }
-}
-
-fn Model.is_flagged(self, event: ModelEvent, at: Int) -> Bool {
-  its = event.trips[at] else return false
-  so_far = event.frequencies.first_items(its.at_ms + 1)
-  so_far.all(mhz => mhz > @stages[Int(event.place)][at].threshold_mhz)
-}
-
-fn Model.finds(self, search: ModelSearch, event: ModelEvent) -> Bool {
-  is_flagged = @is_flagged(event, 0) or @is_flagged(event, 1)
-  event.place == (search.place else event.place)
-    and (search.first else 1) <= event.day <= (search.last else 3)
-    and is_flagged == (search.flagged else is_flagged)
-    and (search.failed.map(at => @verdict(event, at) == "failed") else true)
-}
-
-fn ModelSearch.query(self) -> Text {
-  var terms = List<Text>()
-  if @place is some(place) { terms.push("region={place.name}") }
-  if @first is some(day) { terms.push("from=2027-01-0{day}") }
-  if @last is some(day) { terms.push("to=2027-01-0{day}") }
-  if @failed is some(at) { terms.push("failed_stage={at + 1}") }
-  if @flagged is some(wanted) { terms.push("flagged={wanted}") }
-  terms.join("&")
-}
-
-fn Model.expect_report(self, search: ModelSearch) {
-  reply = admin().get("/report?{search.query()}")
-  if (search.first else 1) > (search.last else 3) {
-    expect reply.status() == 400
-    return
-  }
-
-  events = @events
-    .filter(((_, event)) => @finds(search, event))
-    .sorted_by(((id, event)) => (event.day, id))
-  expect ids_in(reply, "events") == events.map(((id, _)) => id)
-
-  var total_kw = 0
-  for position, (_, event) in events {
-    for at in 0..2 {
-      path = "events.{position}.stages.{at}"
-      shed_kw = event.trips[at]?.shed_kw else 0
-      expect reply.text_at("{path}.verdict") == @verdict(event, at)
-      expect reply.json_at("{path}.flagged") == "{@is_flagged(event, at)}"
-      expect reply.int_at("{path}.shed_kw") == shed_kw
-      total_kw += shed_kw
+// Each of these sends a request, expects the model's answer, and keeps the model up to date.
+fn set_stages(edit known: Model, place: Place, stages: model.Stages) {
+  var sent = List<Text>()
+  for at, stage in stages {
+    if stage is some(its) {
+      sent.push(stage_json(at + 1, its.threshold_mhz, its.min_bp(), its.max_bp()))
     }
   }
 
-  expect reply.int_at("total.shed_kw") == total_kw
+  status = configure(place.name, sent).status()
+  expect status == known.status_of_stages(place, stages)
+  if status == 200 { known.stages[Int(place)] = stages }
 }
 
-fn send_stages(place: Place, stages: [ModelStage]) {
-  sent = List.filled_by(stages.size, at => {
-    ModelStage { threshold_mhz, low, width } = stages[at]
-    stage_json(at + 1, threshold_mhz, low * 2_500, (low + width) * 2_500)
-  })
-
-  expect configure(place.name, sent).status() == 200
-}
-
-fn Model.send(edit self, event: ModelEvent) {
+fn send_event(edit known: Model, event: model.Event) {
   var trips = List<SentTrip>()
   for at, sent in event.trips {
     if sent is some(its) { trips.push(trip(at + 1, its.at_ms, its.shed_kw)) }
   }
 
+  trace = List.filled_by(3, at_ms => SentSample { at_ms, frequency_mhz: event.frequencies[at_ms] })
   reply = upload(SentEvent {
     region: event.place.name,
-    started_at: "2027-01-0{event.day}T12:00:00Z",
+    started_at: event.started_at(),
     served_kw: event.served_kw,
-    trace: List.filled_by(3, at_ms => SentSample {
-      at_ms,
-      frequency_mhz: event.frequencies[at_ms],
-    }),
+    trace,
     trips,
   })
 
-  if @events.any(((_, stored)) => stored.place == event.place and stored.day == event.day) {
-    expect reply.status() == 409
-  } else {
-    @events.push((reply.int_at("id"), event))
+  expect reply.status() == known.status_of_upload(event)
+  if reply.status() == 201 { known.events.push((reply.int_at("id"), event)) }
+}
+
+// Leaves out the trips of stages that the region doesn't have, so that most uploads are stored.
+fn send_fitting_event(edit known: Model, take event: model.Event) {
+  for at, stage in known.stages[Int(event.place)] {
+    if stage is none { event.trips[at] = none }
+  }
+
+  send_event(edit known, event)
+}
+
+fn act(edit known: Model, action: Action) {
+  match action {
+    :set_stages(place, stages) => set_stages(edit known, place, stages)
+    :set_stage(place, at, stage) => {
+      var stages = copy known.stages[Int(place)]
+      stages[at] = stage
+      set_stages(edit known, place, stages)
+    }
+    :send(event) => send_fitting_event(edit known, event)
+    :send_with_any_stages(event) => send_event(edit known, event)
+    :withdraw_oldest => if not known.events.is_empty() {
+      (id, _) = known.events.remove(0)
+      expect admin().delete("/events/{id}").status() == 204
+    }
+    :ask(search, limit) => expect_answers(known, search, limit)
   }
 }
 
-test "reports agree with a plain model" (stages: [[ModelStage; 2]; 2], actions: Actions) {
+// Compares the JSON report with the model's, and returns its filters.
+fn expect_report(query: Str, events: [model.Graded]) -> Text {
+  reply = admin().get("/report?{query}")
+  expect reply.json_at("events") == json.encode(events)
+  expect reply.json_at("by_stage") == json.encode(model.summaries(events))
+  expect reply.json_at("total") == json.encode(model.total(events))
+  reply.json_at("filters")
+}
+
+fn expect_pages(query: Str, limit: PageSize, events: [model.Graded]) {
+  var after = "", left = events
+  loop {
+    reply = admin().get("/events?{query}&limit={limit}{after}")
+    expect reply.json_at("items") == json.encode(left.first_items(limit))
+
+    next = json.parse(reply.body).at("next").opt_text()
+    expect (next is none) == (left.size <= limit)
+    after = "&after={next else return}"
+    left = left[limit..]
+  }
+}
+
+fn expect_answers(known: Model, search: model.Search, limit: PageSize) {
+  query = search.query()
+  if search.is_backward() {
+    for path in searching_paths { expect admin().get("{path}?{query}").status() == 400 }
+    return
+  }
+
+  events = known.find(search)
+  filters = expect_report(query, events)
+  expect sheet_rows(admin().get("/report.csv?{query}"))[1..] == model.sheet_rows(events, filters)
+  expect_pages(query, limit, events)
+}
+
+// A run starts with several events, since few lists of actions would store enough to search among.
+test "reports, spreadsheets and lists agree with a plain model" (
+  stages: [[model.Stage; 2]; 2],
+  events: [model.Event; 5],
+  actions: Actions,
+  search: model.Search,
+  limit: PageSize,
+) {
   set_time_limit(5m)
   with_server(() => {
-    var model = Model { stages }
-    for place in Place.all { send_stages(place, stages[Int(place)]) }
-
-    for action in actions {
-      match action {
-        :set_stages(place, new) => {
-          send_stages(place, new)
-          model.stages[Int(place)] = new
-        }
-        :send(event) => model.send(event)
-        :withdraw_oldest => if not model.events.is_empty() {
-          (id, _) = model.events.remove(0)
-          expect admin().delete("/events/{id}").status() == 204
-        }
-        :ask(search) => model.expect_report(search)
-      }
-
-      model.expect_report(ModelSearch {
-        place: none,
-        first: none,
-        last: none,
-        failed: none,
-        flagged: none,
-      })
+    var known = Model { stages: [[none; 3]; 2] }
+    for place in Place.all {
+      [first, second] = stages[Int(place)]
+      set_stages(edit known, place, [some(first), some(second), none])
     }
+
+    for event in events { send_fitting_event(edit known, event) }
+    for action in actions {
+      act(edit known, action)
+      _ = expect_report("", known.find(model.Search {}))
+    }
+
+    for asked in [model.Search {}, search] + search.parts() { expect_answers(known, asked, limit) }
   })
 }
