@@ -396,6 +396,42 @@ test "an upload that races with a new band ends up graded against the new one" {
   })
 }
 
+test "an upload that races with a new stage ends up graded against it" {
+  with_regions(() => {
+    more_stages = usual_stages() + [stage_json(4, 48_700, 500, 1_000)]
+    replies = simulate(only: [], () => tasks.map_index(2, i => {
+      if i == 0 { upload(SentEvent {}) } else { configure("north", more_stages) }
+    }))
+
+    expect replies.map(reply => reply.status()) == [201, 200]
+    expect verdicts(1) == "passed passed not_required failed"
+  })
+}
+
+test "if an upload races with the removal of a stage that it tripped, just one is saved" {
+  with_regions(() => {
+    replies = simulate(only: [], () => tasks.map_index(2, i => {
+      if i == 0 { upload(SentEvent {}) } else { configure("north", usual_stages()[..1]) }
+    }))
+
+    statuses = replies.map(reply => reply.status())
+    is_stored = statuses[0] == 201
+    expect statuses == if is_stored { [201, 409] } else { [400, 200] }
+    expect admin().get("/regions/north").int_at("stages.size") == if is_stored { 3 } else { 1 }
+    expect admin().get("/report").int_at("total.shed_kw") == if is_stored { 130_000 } else { 0 }
+  })
+}
+
+test "whatever fails, an upload that's sent again is counted once, with all of its grades" {
+  set_time_limit(120s)
+  with_regions(() => {
+    reply = simulate(() => upload(SentEvent {}))
+    again = upload(SentEvent {}).status()
+    expect again == 409 or (again == 201 and reply.end is not :status(201))
+    expect admin().get("/report").json_at("total") == tally_json(2, 0, 1, 0, 130_000)
+  })
+}
+
 test "whatever fails, a band and its grades change together" {
   set_time_limit(120s)
   with_regions(() => {
