@@ -4,7 +4,8 @@ import concurrent.futures, csv, gzip, io, json, os, subprocess, time, urllib.err
 
 TOKEN = "the-admin-token-for-this-script"
 MAX_SAMPLES, MAX_STAGES, MAX_GRADES, MAX_KW = 250_000, 100, 200_000, 10_000_000_000
-REGION = "r" * 64
+# Writes to one region take turns, so it's quicker to spread the events. slow/ has them all in one.
+REGIONS = [f"{n:r>64}" for n in range(int(os.environ.get("REGION_COUNT", 4)))]
 EVENTS = MAX_GRADES // MAX_STAGES
 STAGE_KW = MAX_KW // MAX_STAGES  # 100 basis points
 OPENER = urllib.request.build_opener(urllib.request.ProxyHandler({}))
@@ -44,12 +45,13 @@ def configure(min_bp):
         {"stage": n, "threshold_mhz": 49_000, "min_bp": min_bp, "max_bp": 200}
         for n in range(1, MAX_STAGES + 1)
     ]
-    expect(200, "PUT", f"/regions/{REGION}", {"stages": stages})
+    with concurrent.futures.ThreadPoolExecutor(len(REGIONS)) as pool:
+        list(pool.map(lambda name: expect(200, "PUT", f"/regions/{name}", {"stages": stages}), REGIONS))
 
 
 def event(number, samples=1):
     return {
-        "region": REGION,
+        "region": REGIONS[number % len(REGIONS)],
         "started_at": time.strftime("%Y-%m-%dT%H:%M:%S.000Z", time.gmtime(number * 86_400)),
         "served_kw": MAX_KW,
         "trace": [{"at_ms": 86_400_000 - n, "frequency_mhz": 49_000} for n in range(samples)],
