@@ -65,8 +65,6 @@ pub fn grade_all(stages: [Stage], recording: Recording) -> List<Grade> {
   claim if has_own_stages(recording.trips, stages) {
     result.sum(its => its.shed_kw) == recording.trips.sum(trip => trip.shed_kw)
   } by {
-    prove result.map(its => Int(its.shed_kw))
-      == stages.map(stage => load_of(stage, recording.trips))
     loads_add_up(stages, recording.trips)
   }
 
@@ -212,7 +210,6 @@ proof fn loads_add_up(stages: [Stage], trips: [Trip]) {
   }
 
   if trips.size > 0 and has_own_stages(trips, stages) {
-    prove has_own_stages(trips[1..], stages)
     loads_add_up(stages, trips[1..])
     first_trip_adds_its_load(stages, trips)
   }

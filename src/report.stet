@@ -92,7 +92,6 @@ fn summarize(events: [GradedEvent]) -> List<StageSummary> {
     groups.map(((region, stage), group) => StageSummary { region, stage, total: Tally.of(group) })
   prove summaries.sum(summary => summary.total.shed_kw) == shed_in(events)
   prove every summary in summaries { is_summary_of(summary, events) }
-  prove every (region, stage), _ in groups { has_summary(summaries, region, stage) }
   summaries.sort_by(summary => (summary.region[..], summary.stage))
   prove every summary in summaries { is_summary_of(summary, events) }
   prove every (region, stage), _ in groups { has_summary(summaries, region, stage) }
