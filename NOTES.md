@@ -12,8 +12,8 @@
 1. A stage passes only if the load it shed, as a share of the load served before the event, is within its band, both ends included.
 2. A stage that tripped before frequency reached its threshold is flagged, whatever it shed.
 3. A report's total shed load equals the sum of its stages' loads.
-4. No grade is stale: every stage of every stored event is graded against the threshold and band that it has now.
-5. A report has every event that its filters ask for, once, and no other.
+4. No grade is stale or missing: every stage of every stored event is graded, from that event's recording, against the threshold and band that it has now.
+5. A report has every event that its filters ask for, once, and no other. It says what its filters were, and one that can't be read is refused.
 6. Only engineers and admins upload events, only admins change a band, and strangers see nothing.
 
 ## Other rules

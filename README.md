@@ -49,17 +49,37 @@ An engineer may do all that an auditor may, and an admin all that an engineer ma
 | `POST /accounts/:id/token`, `DELETE /accounts/:id/token` | admin | Replaces or revokes a token |
 | `GET /healthz` | anyone | Says that the server is up |
 
-The filters are `region` and `failed_stage` (repeat either to allow several), `from` and `to` (dates in UTC, both included), and `failed` and `flagged` (true or false, for whether any stage is). A list has up to `limit` items, 100 at most. Pass its `next` as `after` to get more. Replies of 1 KiB or more are gzipped for clients that accept it.
+The filters are `region` and `failed_stage` (repeat either to allow several), `from` and `to` (dates in UTC, both included), and `failed` and `flagged` (true or false, for whether any stage is). A misspelled one gets 400. A list has up to `limit` items, 100 at most. Pass its `next` as `after` to get more. Replies of 1 KiB or more are gzipped for clients that accept it.
 
 A stage's `verdict` is `passed`, `failed` or `not_required`, and apart from that it may be `flagged`. NOTES.md has the finer rules, the limits and the open questions.
 
 ## What's proved, and what's tested
-Proved, for every recording and list of grades (src/grading.stet and src/report.stet):
+### Proved
+For every stage and recording (src/grading.stet):
 - A stage passes exactly when it tripped and its exact share is within its band, both ends included. It's `not_required` exactly when it didn't trip and no sample reached its threshold.
 - A stage is flagged exactly when it tripped while every sample so far was above its threshold.
-- The share that's shown is off by less than a basis point, and for a stage that tripped, it's within the band exactly when the stage passed.
-- An event's total and a report's total equal the sum of their stages' loads, and the summaries add up to the report's. The report's counts of failures and flags match its stages.
+- `reached_at_ms` is the time of the earliest sample at or below the threshold, and is null only if there's none. Comparing it with `tripped_at_ms` gives the flag.
+- The share that's shown is rounded down, or up if it's above the band. For a stage that tripped, it's within the band exactly when the stage passed.
+- An event's grades have the same load in all as its trips, if each trip is of a different stage that its region has. Refusing other uploads is only tested.
 
-Checked by the database at each commit: no stored grade goes by a threshold or band that its stage no longer has, and a region has only one event with a given start.
+For every list of graded events (src/report.stet):
+- An event's total and a report's total equal the sum of their stages' loads. The report's counts of `passed`, `failed`, `not_required` and `flagged` match its stages.
+- `by_stage` has one summary for each stage of each region in those events, in order, and no other. Each has the load and the counts of just that stage in that region, and the loads add up to the report's.
 
-Only tested: saving and loading events and grades, that every stage gets a stored grade, re-grading (also under races and crashes), which events a filter finds, what each summary holds, writing JSON and CSV, compression, and who may call each route. Reports are compared with a plain model, and test/largest.py runs the largest trace and the longest report through the built server.
+Every route but `GET /healthz` needs a token (src/main.stet). That proof assumes that two of the database library's lookups always give the same answer. Which tokens are accepted, and which role a route needs, are only tested.
+
+The proofs stop at the database and at the reply. They don't say that the right recording was graded, that a report was given the right events, or that its JSON or CSV has the values that were worked out.
+
+### Checked by the database at each commit
+These hold whichever route or program writes (src/database.stet):
+- Each event has exactly one grade for each of its region's stages, with the threshold and band that the stage has now.
+- A grade's trip time, load and share agree with the stored trip and the load served. Its verdict and flag follow from those and its `reached_at_ms`.
+- A region has only one event with a given start.
+
+The database doesn't compare `reached_at_ms` with the stored trace, so that's only tested once it's saved. If an older database has a grade that breaks these checks, the server won't start on it until that's mended.
+
+### Only tested
+- **Saving, filters and replies.** A plain model (src/model.tests) follows generated uploads, withdrawals and changes of stages. Its events, summaries, totals, spreadsheet rows and pages are compared with the server's, under every filter. Examples cover mistyped filters, the filters that a report repeats, and compression.
+- **Roles.** Each route is called as a stranger, with a wrong token and a revoked one, and as each role. Another test finds the routes itself, and fails if a new one lets an auditor write, or an engineer do more than upload. A third sends generated requests, and fails on any 500.
+- **Races and crashes.** Simulations run uploads, withdrawals and reports beside a change of stages, and make uploads and re-grading fail partway.
+- **Size.** test/largest.py runs the largest trace and the longest report through the built server. slow/largest_region.sh, which CI doesn't run, does that with all the events in one region.
