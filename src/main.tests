@@ -862,6 +862,56 @@ test "no request breaks a rule or gets a 500" (seed: request_search.Seed) {
   request_search.run(with_staff, seed, set_up, requests: 150)
 }
 
+// ## Waiting for a region
+
+// Runs `f` while the regions whose names begin with busy are locked for a minute, as they are in a
+// long re-grading.
+fn while_locked(f: concurrent fn()) {
+  _ = tasks.all(lock_for_a_minute, () => {
+    _ = Timer.sleep(1s)
+    f()
+  })
+}
+
+fn lock_for_a_minute() {
+  var holder = test_db.of_scene()
+  holder.idle_transaction_timeout = none
+  with db.Pool = db.new_pool(), Db = holder {
+    db.transaction_no_retry(tx => {
+      _ = tx.all<Text>("select name from region where name like 'busy%' for update")
+      _ = Timer.sleep(1m)
+    })
+  }
+}
+
+fn expect_at_once(status: Int, send: fn() -> Reply) {
+  began = Clock.monotonic()
+  expect send().status() == status
+  expect Clock.monotonic() - began < 1s
+}
+
+fn event_in(region: Str, minute: Int) -> SentEvent {
+  SentEvent { region, started_at: "2027-01-05T10:{minute.zero_pad(2)}:00Z" }
+}
+
+test "uploads wait for their region to be re-graded, and hold up nobody else" {
+  with_regions(() => {
+    _ = configure("busy", usual_stages())
+    while_locked(() => {
+      (statuses, _) = tasks.all(
+        () => tasks.map_index(20, minute => upload(event_in("busy", minute)).status()),
+        () => {
+          _ = Timer.sleep(1s)
+          expect_at_once(200, () => admin().get("/report"))
+          expect_at_once(201, () => upload(SentEvent {}))
+        },
+      )
+
+      expect statuses == List.filled(20, 201)
+    })
+  })
+}
+
 // ## A plain model
 
 type PageSize = Int where 1 <= it <= 3
