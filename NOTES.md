@@ -15,6 +15,7 @@
 4. No grade is stale or missing: every stage of every stored event is graded, from that event's recording, against the threshold and band that it has now.
 5. A report has every event that its filters ask for, once, and no other. It says what its filters were, and one that can't be read is refused.
 6. Only engineers and admins upload events, only admins change a band, and strangers see nothing.
+7. However many writes wait for a region, they leave database connections free for everyone else.
 
 ## Other rules
 - `share_bp` is rounded down, except above the band, where it's rounded up.
@@ -23,7 +24,7 @@
 - Samples and trips may come in any order, and a trip may be outside the time that the trace covers.
 - A region's name has 1 to 64 lower-case letters, digits, hyphens or underscores. It has 1 to 100 stages, numbered from 1 to 100, with gaps allowed. A region can't be deleted.
 - A stage that tripped in a stored event can't be removed (409). Removing another removes its grades too.
-- Uploads to a region wait while it's re-graded.
+- Writes to a region take turns, so uploads and withdrawals wait while it's re-graded. Each copy of the server re-grades up to four regions at a time. A write that isn't done after 10 minutes, including its wait, fails.
 - Filters choose whole events, so a report for `failed_stage=2` has all the stages of those events, in its total too.
 - A search or a report gets 400 if it has a parameter that isn't one of its own, a filter with no value, an unknown region, or a `from` that's after its `to`.
 - A spreadsheet's last column, `filters`, is empty except in the total's row. There it has the same text as the JSON report's `filters`.

@@ -17,10 +17,14 @@ import ./search { Search }
 pub fn add_routes(edit router: http.Router<Text>) {
   router.query("GET /events", list_events)
   router.query("GET /events/:id", show_event)
-  router.change("DELETE /events/:id", withdraw)
-  router.with(http.Options { max_body: 32 << 20, cpu: 2s }, traces => {
-    traces.change("POST /events", upload)
+  router.with(http.Options { cpu: 2s }, traces => {
     traces.query("GET /events/:id/recording", show_recording)
+  })
+
+  options = http.Options { time_limit: access.write_time_limit, max_body: 32 << 20, cpu: 2s }
+  router.with(options, uploads => uploads.write("POST /events", upload))
+  router.with(http.Options { time_limit: access.write_time_limit }, withdrawals => {
+    withdrawals.write("DELETE /events/:id", withdraw)
   })
 }
 
@@ -46,24 +50,24 @@ data Upload is Json {
   trips: Trips,
 }
 
-fn upload(engineer: Engineer, edit tx: Tx, new: Upload) -> Created<GradedEvent> {
+fn upload(engineer: Engineer, new: Upload) -> Created<GradedEvent> {
   error.check(
     new.trips.sum(trip => Int(trip.shed_kw)) <= new.served_kw,
     "the stages can't shed more than served_kw",
     code: "shed_exceeds_served",
   )
 
-  region = access.lock_region(edit tx, new.region)
-    else fail error.bad_request("there's no such region", code: "unknown_region")
-  stages = regions.stages_of(edit tx, engineer.caller, region.name)
-  if new.trips.first_where(trip => not stages.any(its => its.stage == trip.stage)) is some(trip) {
-    fail error.bad_request("the region has no stage {trip.stage}", code: "unknown_stage")
-  }
-
   recording = Recording { served_kw: new.served_kw, trace: new.trace, trips: new.trips }
-  id = recordings.add(edit tx, engineer, region, new.started_at, recording)
-  grades.add(edit tx, region, stages, Map.of_pairs([(id, recording)]))
-  Created(show_event(engineer.caller, edit tx, id))
+  Created(access.change_events(new.region, (tx, region) => {
+    stages = regions.stages_of(edit tx, engineer.caller, region.name)
+    if new.trips.first_where(trip => not stages.any(its => its.stage == trip.stage)) is some(trip) {
+      fail error.bad_request("the region has no stage {trip.stage}", code: "unknown_stage")
+    }
+
+    id = recordings.add(edit tx, engineer, region, new.started_at, recording)
+    grades.add(edit tx, region, stages, Map.of_pairs([(id, recording)]))
+    show_event(engineer.caller, edit tx, id)
+  }))
 }
 
 fn list_events(
@@ -93,9 +97,10 @@ fn show_recording(reader: Reader, edit tx: Tx, id: Int) -> Upload {
 }
 
 // Removes a mistaken upload with its trips and grades, so that the right one can take its place.
-fn withdraw(admin: Admin, edit tx: Tx, id: Int) {
-  heading = error.found(tx.find<Heading>(access.events(admin.caller), id))
-  region = access.lock_region(edit tx, heading.region) else panic("a region is never deleted")
-  tx.must_change("delete from {region.events_to_delete(admin)} where id = {id}")
-  tx.log_after_commit("account {admin.caller.id} withdrew event {id} of {heading.started_at}")
+fn withdraw(admin: Admin, id: Int) {
+  heading = error.found(db.find<Heading>(access.events(admin.caller), id))
+  access.change_events(heading.region, (tx, region) => {
+    tx.must_change("delete from {region.events_to_delete(admin)} where id = {id}")
+    tx.log_after_commit("account {admin.caller.id} withdrew event {id} of {heading.started_at}")
+  })
 }

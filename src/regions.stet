@@ -13,8 +13,8 @@ import ./grading { Stage }
 pub fn add_routes(edit router: http.Router<Text>) {
   router.read("GET /regions", list_regions)
   router.query("GET /regions/:name", show_region)
-  router.with(http.Options { time_limit: 10m, cpu: 2s }, regrading => {
-    regrading.change("PUT /regions/:name", configure_region)
+  router.with(http.Options { time_limit: access.write_time_limit, cpu: 2s }, regrading => {
+    regrading.write("PUT /regions/:name", configure_region)
   })
 }
 
@@ -48,16 +48,18 @@ type Stages = List<Stage>
 data Settings is Json { stages: Stages }
 
 // Adds the region if it's new, replaces all of its stages, and re-grades its events.
-fn configure_region(admin: Admin, edit tx: Tx, name: Str, settings: Settings) -> Region {
+fn configure_region(admin: Admin, name: Str, settings: Settings) -> Region {
   error.check(
     is_valid_name(name),
     "a region's name has 1 to 64 lower-case letters, digits, hyphens or underscores",
   )
 
-  region = access.add_or_lock_region(admin, edit tx, name)
   stages = settings.stages.sorted_by(stage => stage.stage)
-  replace_stages(edit tx, admin, region, stages)
-  grades.regrade(edit tx, admin.caller, region, stages)
+  access.change_stages(admin, name, (tx, region) => {
+    replace_stages(edit tx, admin, region, stages)
+    grades.regrade(edit tx, admin.caller, region, stages)
+  })
+
   Region { name, stages }
 }
 
