@@ -1,43 +1,13 @@
 #!/usr/bin/env python3
 # Runs the built server on the largest trace and the longest report that it allows.
-import concurrent.futures, csv, gzip, io, json, os, subprocess, time, urllib.error, urllib.request
+import concurrent.futures, csv, io, json, os, time
 
-TOKEN = "the-admin-token-for-this-script"
-MAX_SAMPLES, MAX_STAGES, MAX_GRADES, MAX_KW = 250_000, 100, 200_000, 10_000_000_000
+from harness import MAX_GRADES, MAX_KW, MAX_SAMPLES, MAX_STAGES, expect, running_server
+
 # Writes to one region take turns, so it's quicker to spread the events. slow/ has them all in one.
 REGIONS = [f"{n:r>64}" for n in range(int(os.environ.get("REGION_COUNT", 4)))]
 EVENTS = MAX_GRADES // MAX_STAGES
 STAGE_KW = MAX_KW // MAX_STAGES  # 100 basis points
-OPENER = urllib.request.build_opener(urllib.request.ProxyHandler({}))
-
-
-def call(method, path, body=None):
-    request = urllib.request.Request(
-        os.environ["URL"] + path,
-        method=method,
-        data=None if body is None else json.dumps(body).encode(),
-        headers={
-            "authorization": f"Bearer {TOKEN}",
-            "content-type": "application/json",
-            "accept-encoding": "gzip",
-        },
-    )
-    try:
-        reply = OPENER.open(request, timeout=300)
-    except urllib.error.HTTPError as refusal:
-        reply = refusal
-    return reply.status, reply.headers, reply.read()
-
-
-def expect(status, method, path, body=None, compressed=False):
-    began = time.monotonic()
-    got, headers, content = call(method, path, body)
-    assert got == status, (method, path, got, content[:300])
-    is_gzip = headers["content-encoding"] == "gzip"
-    assert is_gzip or not compressed, (path, "wasn't compressed")
-    if time.monotonic() - began > 0.5:
-        print(f"{method} {path[:30]}: {time.monotonic() - began:.1f} s, {len(content)} bytes")
-    return (gzip.decompress(content) if is_gzip else content).decode("utf-8-sig")
 
 
 def configure(min_bp):
@@ -98,13 +68,5 @@ def check():
     assert len(json.loads(expect(200, "GET", "/report?to=1970-01-02"))["events"]) == 2
 
 
-server = subprocess.Popen(
-    [os.environ["PROGRAM"]], env={**os.environ, "ADMIN_TOKEN": TOKEN}, stdout=subprocess.PIPE
-)
-try:
-    assert server.stdout.readline().startswith(b"ready")
+with running_server():
     check()
-finally:
-    server.terminate()
-    server.wait()
-assert server.returncode == 0
