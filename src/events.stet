@@ -9,7 +9,7 @@ import server/verbs { Verbs }
 import ./access { Admin, Engineer, Reader }
 import ./grades
 import ./grading { Recording, Sample, ServedKilowatts, Stage, Trip }
-import ./recordings
+import ./recordings { max_samples }
 import ./regions
 import ./report { GradedEvent, Heading }
 import ./search { Search }
@@ -28,8 +28,7 @@ pub fn add_routes(edit router: http.Router<Text>) {
   })
 }
 
-// That's enough for an hour at 60 samples a second.
-type Trace = List<Sample> where 1 <= it.size <= 250_000, "must have 1 to 250,000 samples"
+type Trace = List<Sample> where 1 <= it.size <= max_samples, "must have 1 to 250,000 samples"
 
 type Trips = List<Trip>
   where Set.of(it.map(trip => trip.stage)).size == it.size, "must have each stage only once"

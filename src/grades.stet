@@ -3,13 +3,19 @@ import sql { Row }
 import server/db { Tx }
 import ./access { LockedRegion, Reader }
 import ./grading { Grade, Recording, Stage }
-import ./recordings
+import ./recordings { max_samples }
 import ./report { GradedEvent, Heading }
 
 data GradeRow is Row { event_id: Int, region: Text, grade: Grade }
 
-// Grades the recordings, which are keyed by their events' ids, and saves the grades.
-pub fn add(edit tx: Tx, region: LockedRegion, stages: [Stage], recorded: Map<Int, Recording>) {
+// Recordings by their events' ids. A batch is graded without a pause, and a request or a
+// transaction that goes on for seconds without one is ended. So it's no more work than the longest
+// upload.
+pub type Batch = Map<Int, Recording>
+  where it.map((_, recording) => recording.trace.size).sum() <= max_samples
+
+// Grades the recordings, and saves the grades.
+pub fn add(edit tx: Tx, region: LockedRegion, stages: [Stage], recorded: Batch) {
   var rows = List<GradeRow>()
   for event_id, recording in recorded {
     for grade in grading.grade_all(stages, recording) {

@@ -5,6 +5,9 @@ import server/db { Tx }
 import ./access { Engineer, LockedRegion, Reader }
 import ./grading { Millihertz, Offset, Recording, Sample, ServedKilowatts, Trip }
 
+// The longest trace. That's enough for an hour at 60 samples a second.
+pub const max_samples = 250_000
+
 // A trace is kept as two arrays of the same size.
 data RecordingRow is Row {
   id: Int,
