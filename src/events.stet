@@ -64,6 +64,8 @@ fn upload(engineer: Engineer, new: Upload) -> Created<GradedEvent> {
     }
 
     id = recordings.add(edit tx, engineer, region, new.started_at, recording)
+
+    // allow(slow-guard): it's one recording.
     grades.add(edit tx, region, stages, Map.of_pairs([(id, recording)]))
     show_event(engineer.caller, edit tx, id)
   }))

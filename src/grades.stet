@@ -26,17 +26,40 @@ pub fn add(edit tx: Tx, region: LockedRegion, stages: [Stage], recorded: Batch) 
   _ = tx.insert_all(region.grades_to_change(), rows)
 }
 
-// A region's traces may not fit in memory together.
-const events_per_batch = 16
+data EventSize is Row { id: Int, samples: Size }
 
 // Replaces the grades of all of the region's events.
 pub fn regrade(edit tx: Tx, reader: Reader, region: LockedRegion, stages: [Stage]) {
   tx.execute("delete from {region.grades_to_change()}")
-  ids = tx.all<Int>("select id from {access.events(reader)} where region = {region.name}")
-  for batch in ids.chunks(events_per_batch) {
-    recorded = recordings.load(edit tx, reader, batch)
+  events = tx.all<EventSize>("""
+    select id, cardinality(trace_at_ms) as samples from {access.events(reader)}
+    where region = {region.name} order by id
+    """)
+  for batch in in_batches(events, max_samples) {
+    recorded = recordings.load(edit tx, reader, batch.map(event => event.id))
+
+    // allow(slow-guard): it only adds up a size for each event.
     add(edit tx, region, stages, recorded)
   }
+}
+
+// Short traces may still have many trips and grades.
+const max_batch_events = 16
+
+// Splits the events into runs, each with a single event or at most `sample_limit` samples.
+fn in_batches(events: [EventSize], sample_limit: Size) -> List<List<EventSize>> {
+  var batches = List<List<EventSize>>()
+  for event in events {
+    if edit batches.last() is some(batch)
+        and batch.size < max_batch_events
+        and batch.sum(its => Int(its.samples)) + event.samples <= sample_limit {
+      batch.push(event)
+    } else {
+      batches.push([event])
+    }
+  }
+
+  batches
 }
 
 // Returns each of the events with its grades, in the same order.
