@@ -693,7 +693,7 @@ test "a spreadsheet says which filters it went by, as the JSON report does" {
 
 test "a spreadsheet can't take a region's name for a formula or a date" {
   with_server(() => {
-    for region in ["-a1", "3-4"] {
+    for region in ["-a1", "3-4", "dec-1"] {
       _ = configure(region, usual_stages())
       _ = upload(SentEvent { region })
       expect sheet_rows(admin().get("/report.csv?region={region}"))[1].contains(",'{region},")
