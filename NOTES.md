@@ -28,6 +28,7 @@
 - Filters choose whole events, so a report for `failed_stage=2` has all the stages of those events, in its total too.
 - A search or a report gets 400 if it has a parameter that isn't one of its own, a filter with no value, an unknown region, or a `from` that's after its `to`.
 - A spreadsheet's last column, `filters`, is empty except in the total's row. There it has the same text as the JSON report's `filters`.
+- In a spreadsheet, a `'` goes before a region that could be taken for a formula, a number or a date, such as `-a1`, `007` or `3-4`. If one of its regions is an English month and a number, such as `dec-1`, every name with a letter and a digit gets one.
 - A report of over 200,000 grades (stages of events) gets 422, and is never cut short. Two are made at a time, and another gets 503 if it has waited a minute.
 - A trace has 1 to 250,000 samples, of up to 100 Hz. A time is 0 to 24 hours after the start, a load is at most 10 TW, and an upload is at most 32 MiB.
 - Every account sees every region. Accounts' names are unique. The first admin's token is ADMIN_TOKEN, which no route can replace or revoke.

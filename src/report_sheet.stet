@@ -1,5 +1,6 @@
 // Lays a report out as a spreadsheet, with a row for each stage of each event, and then the total.
 import csv
+import time
 import ./grading { Grade, Offset }
 import ./report { GradedEvent, Report }
 
@@ -22,13 +23,9 @@ type Column =
 
 // `filters` goes beside the total, so that a saved copy says what it covers.
 pub fn write(shown: Report, filters: Str) -> csv.Writer {
-  // A spreadsheet would otherwise take a region such as 3-4 for a date.
-  var sheet = csv.Writer.for_people(',', Column.all.map(column => if column is :region {
-    :words
-  } else {
-    :general
-  }))
-
+  formats =
+    Column.all.map(column => if column is :region { region_format(shown) } else { :general })
+  var sheet = csv.Writer.for_people(',', formats)
   sheet.write_row(Column.all.map(column => copy column.name))
   for event in shown.events {
     for grade in event.stages {
@@ -38,6 +35,19 @@ pub fn write(shown: Report, filters: Str) -> csv.Writer {
 
   sheet.write_row(Column.all.map(column => total_cell(column, shown, filters)))
   sheet
+}
+
+// A spreadsheet would take a region such as 3-4 or dec-1 for a date. :words only marks the first of
+// those. :codes marks every name with a digit, so it's kept for the sheets that need it.
+fn region_format(shown: Report) -> csv.ColumnFormat {
+  if shown.by_stage.any(summary => is_month_and_number(summary.region)) { :codes } else { :words }
+}
+
+fn is_month_and_number(region: Str) -> Bool {
+  letters = region.split_in(ascii_set("0123456789-")).join("")
+  region.bytes.any(byte => byte.is_digit())
+    and letters.size >= 3
+    and time.month_names.any(month => month.lower_ascii().starts_with(letters))
 }
 
 fn cell(column: Column, event: GradedEvent, grade: Grade) -> Text {
