@@ -56,13 +56,13 @@ fn upload(engineer: Engineer, new: Upload) -> Created<GradedEvent> {
     code: "shed_exceeds_served",
   )
 
-  recording = Recording { served_kw: new.served_kw, trace: new.trace, trips: new.trips }
   Created(access.change_events(new.region, (tx, region) => {
     stages = regions.stages_of(edit tx, engineer.caller, region.name)
     if new.trips.first_where(trip => not stages.any(its => its.stage == trip.stage)) is some(trip) {
       fail error.bad_request("the region has no stage {trip.stage}", code: "unknown_stage")
     }
 
+    recording = Recording { served_kw: new.served_kw, trace: new.trace, trips: new.trips }
     id = recordings.add(edit tx, engineer, region, new.started_at, recording)
 
     // allow(slow-guard): it's one recording.
