@@ -7,6 +7,8 @@
 - **When has frequency "reached" a threshold?** At the earliest sample that's at or below it. Nothing is interpolated, so a coarse trace can flag a stage that tripped between two samples. A trip in the same millisecond as that sample isn't early.
 - **Does a new threshold or a new stage apply to past events, as a new band does?** Here it does, since a region has one set of stages and no history of them. So a stage that's added today fails each past event that reached its threshold.
 - **Is it a mistake to filter by a stage that no region has?** Here it isn't, so `failed_stage=9` then finds no events, and doesn't get 400 as an unknown region does.
+- **Should a sample that no grid could have be refused?** Here it counts. So one dropout that's recorded as 0, or a trace that's sent in hertz, reaches every threshold. That clears the flag of a later trip, and fails each stage that didn't trip.
+- **Should a change of band leave a record?** Here the old band and its grades are gone, and the log says who called the route, but not which region or what changed.
 
 ## Rules that must always hold
 1. A stage passes only if the load it shed, as a share of the load served before the event, is within its band, both ends included.
@@ -32,3 +34,4 @@
 - A report of over 200,000 grades (stages of events) gets 422, and is never cut short. Two are made at a time, and another gets 503 if it has waited a minute.
 - A trace has 1 to 250,000 samples, of up to 100 Hz. A time is 0 to 24 hours after the start, a load is at most 10 TW, and an upload is at most 32 MiB.
 - Every account sees every region. Accounts' names are unique. The first admin's token is ADMIN_TOKEN, which no route can replace or revoke.
+- A token is checked when a request arrives, so a write that's waiting for its region is still saved if its token is revoked meanwhile.
