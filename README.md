@@ -81,7 +81,7 @@ The database doesn't compare `reached_at_ms` with the stored trace, so that's on
 ### Only tested
 - **Saving, filters and replies.** A plain model (src/model.tests) follows generated uploads, withdrawals and changes of stages. Its events, summaries, totals, spreadsheet rows and pages are compared with the server's, under every filter. Examples cover mistyped filters, the filters that a report repeats, and compression.
 - **Roles.** Each route is called as a stranger, with a wrong token and a revoked one, and as each role. Another test finds the routes itself, and fails if a new one lets an auditor write, or an engineer do more than upload. A third sends generated requests, and fails on any 500.
-- **Races and crashes.** Simulations run uploads, withdrawals and reports beside a change of stages, and make uploads and re-grading fail partway.
+- **Races and crashes.** Simulations run uploads, withdrawals and reports beside a change of stages, and make uploads and re-grading fail partway. One test has another copy change a band while an upload waits.
 - **Waiting.** With regions locked for a minute, and more writes waiting than there are connections, every write is done in the end and the other routes answer at once.
 - **Spreadsheets.** Regions that look like formulas or dates are marked as text. No test opens one in a spreadsheet program.
 - **Size.** test/longest_traces.py re-grades 16 of the longest traces against 100 stages. test/largest.py runs the largest trace and the longest report through the built server. slow/largest_region.sh, which CI doesn't run, does that with all the events in one region.

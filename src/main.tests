@@ -865,21 +865,26 @@ test "no request breaks a rule or gets a 500" (seed: request_search.Seed) {
 // ## Waiting for a region
 
 // Runs `f` while the regions whose names begin with busy are locked for a minute, as they are in a
-// long re-grading.
-fn while_locked(f: concurrent fn()) {
-  _ = tasks.all(lock_for_a_minute, () => {
-    _ = Timer.sleep(1s)
-    f()
-  })
+// long re-grading by another copy of the server. That sets each of their bands to start at
+// `min_bp`.
+fn while_locked(min_bp: Int = 500, f: concurrent fn()) {
+  _ = tasks.all(
+    () => lock_for_a_minute(min_bp),
+    () => {
+      _ = Timer.sleep(1s)
+      f()
+    },
+  )
 }
 
-fn lock_for_a_minute() {
+fn lock_for_a_minute(min_bp: Int) {
   var holder = test_db.of_scene()
   holder.idle_transaction_timeout = none
   with db.Pool = db.new_pool(), Db = holder {
     db.transaction_no_retry(tx => {
       _ = tx.all<Text>("select name from region where name like 'busy%' for update")
       _ = Timer.sleep(1m)
+      tx.execute("update stage set min_bp = {min_bp} where region like 'busy%'")
     })
   }
 }
@@ -909,6 +914,15 @@ test "uploads wait for their region to be re-graded, and hold up nobody else" {
 
       expect statuses == List.filled(20, 201)
     })
+  })
+}
+
+// One server's writes take turns before they reach the database. Copies rely on the lock.
+test "an upload that waits for another copy's new band is graded against it" {
+  with_server(() => {
+    _ = configure("busy", usual_stages())
+    while_locked(min_bp: 601, () => { expect upload(event_in("busy", 0)).status() == 201 })
+    expect verdicts(1) == "failed passed not_required"
   })
 }
 
