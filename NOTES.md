@@ -1,14 +1,8 @@
 # Notes
 
 ## Open questions about the spec
-- **Can a flagged stage pass?** Here it can. The verdict goes by the load shed, the flag goes by the time of the trip, and reports show and count both.
-- **Is the share rounded before it's compared with the band?** Here it isn't. A stage that shed 1,000.01 basis points fails a band that ends at 1,000.
-- **What about a stage that didn't trip?** It fails if frequency reached its threshold, even if its band starts at 0. Otherwise it's `not_required`, which is neither a pass nor a failure.
-- **When has frequency "reached" a threshold?** At the earliest sample that's at or below it. Nothing is interpolated, so a coarse trace can flag a stage that tripped between two samples. A trip in the same millisecond as that sample isn't early.
-- **Does a new threshold or a new stage apply to past events, as a new band does?** Here it does, since a region has one set of stages and no history of them. So a stage that's added today fails each past event that reached its threshold.
 - **Is it a mistake to filter by a stage that no region has?** Here it isn't, so `failed_stage=9` then finds no events, and doesn't get 400 as an unknown region does.
 - **Should a sample that no grid could have be refused?** Here it counts. So one dropout that's recorded as 0, or a trace that's sent in hertz, reaches every threshold. That clears the flag of a later trip, and fails each stage that didn't trip.
-- **Should a change of band leave a record?** Here the old band and its grades are gone, and the log says who called the route, but not which region or what changed.
 
 ## Rules that must always hold
 1. A stage passes only if the load it shed, as a share of the load served before the event, is within its band, both ends included.
@@ -20,7 +14,11 @@
 7. However many writes wait for a region, they leave database connections free for everyone else.
 
 ## Other rules
-- `share_bp` is rounded down, except above the band, where it's rounded up.
+- A flagged stage can pass. The verdict goes by the load shed, the flag goes by the time of the trip, and reports show and count both.
+- The share is compared exactly, so a stage that shed 1,000.01 basis points fails a band that ends at 1,000. The `share_bp` that's shown is rounded down, except above the band, where it's rounded up.
+- A stage that didn't trip fails if frequency reached its threshold, even if its band starts at 0. Otherwise it's `not_required`, which is neither a pass nor a failure.
+- Frequency reaches a threshold at the earliest sample that's at or below it. Nothing is interpolated, so a coarse trace can flag a stage that tripped between two samples. A trip in the same millisecond as that sample isn't early.
+- A region has one set of stages, which applies to all its events, and no record of earlier ones. The log says who changed a region's stages, but not which region or what changed.
 - An event is known by its region and `started_at`, so a second upload with both the same gets 409. Its time is kept to the microsecond, and has to be in the years 1 to 9999.
 - An upload gets 400 if its region or a tripped stage isn't configured, if a stage trips twice, or if the stages together shed more than `served_kw`.
 - Samples and trips may come in any order, and a trip may be outside the time that the trace covers.
@@ -35,3 +33,5 @@
 - A trace has 1 to 250,000 samples, of up to 100 Hz. A time is 0 to 24 hours after the start, a load is at most 10 TW, and an upload is at most 32 MiB.
 - Every account sees every region. Accounts' names are unique. The first admin's token is ADMIN_TOKEN, which no route can replace or revoke.
 - A token is checked when a request arrives, so a write that's waiting for its region is still saved if its token is revoked meanwhile.
+- Uploads that wait for their region are held in memory, and one gets 503 if there's no room for it.
+- A trace that's edited in SQL keeps its old grades until its region is next re-graded.

@@ -51,7 +51,9 @@ An engineer may do all that an auditor may, and an admin all that an engineer ma
 
 The filters are `region` and `failed_stage` (repeat either to allow several), `from` and `to` (dates in UTC, both included), and `failed` and `flagged` (true or false, for whether any stage is). A misspelled one gets 400. A list has up to `limit` items, 100 at most. Pass its `next` as `after` to get more. Replies of 1 KiB or more are gzipped for clients that accept it.
 
-A stage's `verdict` is `passed`, `failed` or `not_required`, and apart from that it may be `flagged`. NOTES.md has the finer rules, the limits and the open questions.
+A stage's `verdict` is `passed`, `failed` or `not_required`, and apart from that it may be `flagged`. NOTES.md has the finer rules and the limits.
+
+A region has one set of stages, which applies to all its events, past ones too. **No record is kept of earlier stages, thresholds or bands, or of the grades that they gave.** So a wider band can turn past failures into passes, and a stage that's added today fails each past event that reached its threshold.
 
 ## What's proved, and what's tested
 ### Proved
