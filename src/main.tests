@@ -151,11 +151,13 @@ data SentEvent is json.Json {
   trips: List<SentTrip> = [trip(1, 150, 60_000), trip(2, 250, 70_000)],
 }
 
+fn trace_of(points: [(Int, Int)]) -> List<SentSample> {
+  points.map(((at_ms, frequency_mhz)) => SentSample { at_ms, frequency_mhz })
+}
+
 // It reaches stage 1's threshold at 100 ms and stage 2's at 200 ms, and never reaches stage 3's.
 fn usual_trace() -> List<SentSample> {
-  [(0, 50_000), (100, 49_000), (200, 48_700), (300, 49_900)].map(
-    ((at_ms, frequency_mhz)) => SentSample { at_ms, frequency_mhz }
-  )
+  trace_of([(0, 50_000), (100, 49_000), (200, 48_700), (300, 49_900)])
 }
 
 fn trip(stage: Int, at_ms: Int, shed_kw: Int) -> SentTrip { SentTrip { stage, at_ms, shed_kw } }
@@ -730,6 +732,70 @@ test "an event can be withdrawn while its region is re-graded" {
     }))
 
     expect statuses == [200, 204] and found("failed_stage=1") == [2, 3]
+  })
+}
+
+// ## Impossible frequencies
+
+fn stage_at(stage: Int, threshold_mhz: Int) -> Text { stage_json(stage, threshold_mhz, 500, 1_000) }
+
+// Stage 1 of north sheds 6% at 250 ms.
+fn one_trip(minute: Int, points: [(Int, Int)]) -> SentEvent {
+  SentEvent { ..event_in("north", minute), trace: trace_of(points), trips: [trip(1, 250, 60_000)] }
+}
+
+fn dropout() -> SentEvent { one_trip(0, [(0, 50_000), (100, 0), (200, 49_900)]) }
+
+// The database already has the dropout as event 1, and a region whose threshold is in hertz.
+fn with_low_frequencies(scene: fn()) {
+  rows: [Sql] = [
+    "insert into region values ('north'), ('west')",
+    """
+      insert into stage values
+        ('north', 1, 49000, 500, 1000), ('north', 2, 48800, 500, 1000), ('west', 1, 49, 500, 1000)
+      """,
+    // An event can only be committed with its grades.
+    """
+      with
+        recorded as (
+          insert into event (region, started_at, served_kw, trace_at_ms, trace_mhz)
+          values ('north', '2027-01-05T10:00:00Z', 1000000,
+            array[0, 100, 200], array[50000, 0, 49900])),
+        tripped as (insert into trip values (1, 'north', 1, 250, 60000))
+      insert into grade values
+        (1, 'north', 1, 49000, 500, 1000, 100, 250, 60000, 600, 'passed', false),
+        (1, 'north', 2, 48800, 500, 1000, 100, null, 0, 0, 'failed', false)
+      """,
+  ]
+  test_db.run(main, database.Migrations.steps, inserts: rows, scene)
+}
+
+test "a stored event with a sample below 40 Hz is still read, reported, re-graded and withdrawn" {
+  with_low_frequencies(() => {
+    expect admin().get("/events/1/recording").body
+      == json.encode(SentEvent { ..dropout(), started_at: "2027-01-05T10:00:00.000Z" })
+    expect verdicts(1) == "passed failed"
+    expect admin().get("/report").json_at("events") == "[{admin().get("/events/1").body}]"
+    expect sheet_rows(admin().get("/report.csv"))[2]
+      .ends_with(",2,48800,500,1000,100,,0,0,failed,false,")
+
+    expect configure("north", [stage_json(1, 49_000, 700, 1_000), stage_at(2, 48_800)]).status()
+      == 200
+    expect verdicts(1) == "failed failed"
+    expect admin().delete("/events/1").status() == 204
+  })
+}
+
+test "a stored threshold below 40 Hz is still shown, graded against and corrected" {
+  with_low_frequencies(() => {
+    expect admin().get("/regions/west").json_at("stages") == "[{stage_at(1, 49)}]"
+    expect upload(SentEvent { region: "west", trips: [] }).status() == 201
+    expect verdicts(2) == "not_required"
+    expect admin().get("/report?region=west").int_at("events.0.stages.0.threshold_mhz") == 49
+    expect sheet_rows(admin().get("/report.csv?region=west"))[1].contains(",1,49,500,1000,")
+
+    expect configure("west", [stage_at(1, 49_000)]).status() == 200
+    expect verdicts(2) == "failed"
   })
 }
 
