@@ -746,6 +746,59 @@ fn one_trip(minute: Int, points: [(Int, Int)]) -> SentEvent {
 
 fn dropout() -> SentEvent { one_trip(0, [(0, 50_000), (100, 0), (200, 49_900)]) }
 
+// North has stages 1 and 2, and south has stages 1 and 3.
+fn with_unlike_regions(scene: fn()) {
+  with_server(() => {
+    expect configure("north", [stage_at(1, 49_000), stage_at(2, 48_800)]).status() == 200
+    expect configure("south", [stage_at(1, 49_000), stage_at(3, 48_600)]).status() == 200
+    scene()
+  })
+}
+
+fn expect_impossible(field: Str, send: fn() -> Reply) {
+  before = stored_rows()
+  reply = send()
+  expect reply.status() == 400 and reply.text_at("field") == field
+  expect reply.text_at("error") == "{field}: must be 40000 to 100000"
+  expect stored_rows() == before
+}
+
+test "a recorder's dropout is refused, so it can't hide an early trip" {
+  with_unlike_regions(() => {
+    expect_impossible("trace[1].frequency_mhz", () => upload(dropout()))
+    expect admin().get("/report").int_at("events.size") == 0
+
+    reply = upload(one_trip(0, [(0, 50_000), (200, 49_900)]))
+    expect reply.status() == 201 and verdicts(reply.int_at("id")) == "passed! not_required"
+  })
+}
+
+test "a trace in hertz is refused, and the lowest sample that's accepted is 40 Hz" {
+  with_unlike_regions(() => {
+    expect_impossible("trace[0].frequency_mhz", () => upload(one_trip(1, [(0, 50), (200, 49)])))
+    expect_impossible("trace[1].frequency_mhz", () => upload(one_trip(2, [
+      (0, 50_000),
+      (200, 39_999),
+    ])))
+
+    reply = upload(one_trip(2, [(0, 50_000), (200, 40_000)]))
+    expect reply.status() == 201 and verdicts(reply.int_at("id")) == "passed failed"
+    for at in 0..2 { expect reply.int_at("stages.{at}.reached_at_ms") == 200 }
+  })
+}
+
+test "a threshold in hertz is refused, and the lowest that's accepted is 40 Hz" {
+  with_unlike_regions(() => {
+    expect upload(SentEvent {}).status() == 201
+    too_low = [stage_at(1, 49_000), stage_at(2, 39_999)]
+    expect_impossible("stages[1].threshold_mhz", () => configure("north", too_low))
+
+    expect_impossible("stages[0].threshold_mhz", () => configure("east", [stage_at(1, 49)]))
+    expect admin().get("/regions/east").status() == 404
+    expect configure("east", [stage_at(1, 40_000)]).status() == 200
+  })
+}
+
 // The database already has the dropout as event 1, and a region whose threshold is in hertz.
 fn with_low_frequencies(scene: fn()) {
   rows: [Sql] = [
