@@ -799,6 +799,46 @@ test "a threshold in hertz is refused, and the lowest that's accepted is 40 Hz" 
   })
 }
 
+// The ends of the range have cases of their own, so that they're drawn often.
+type SentFrequency = lowest | highest | between(Possible) | just_under | just_over | other(Int)
+type Possible = Int where 40_000 <= it <= 100_000
+type SentFrequencies = List<SentFrequency> where 1 <= it.size <= 4
+
+fn SentFrequency.mhz(self) -> Int {
+  match self {
+    :lowest => 40_000
+    :highest => 100_000
+    :between(mhz) => mhz
+    :just_under => 39_999
+    :just_over => 100_001
+    :other(mhz) => mhz
+  }
+}
+
+test "samples and thresholds are saved just if all are 40 to 100 Hz, or else the first is named" (
+  sent: SentFrequencies,
+) {
+  set_time_limit(2m)
+  values = sent.map(its => its.mhz())
+
+  // Times and stages count down, so that a place in the request isn't a place once it's sorted.
+  trace = trace_of(List.filled_by(values.size, at => (values.size - at, values[at])))
+  stages = List.filled_by(values.size, at => stage_at(values.size - at, values[at]))
+  event = SentEvent { trace, trips: [] }
+  with_unlike_regions(() => {
+    if values.find_where(mhz => mhz < 40_000 or mhz > 100_000) is some(at) {
+      expect_impossible("trace[{at}].frequency_mhz", () => upload(event))
+      for region in ["north", "east"] {
+        expect_impossible("stages[{at}].threshold_mhz", () => configure(region, stages))
+      }
+    } else {
+      expect upload(event).status() == 201 and configure("north", stages).status() == 200
+      expect admin().get("/events/1/recording").body == json.encode(event)
+      expect admin().get("/regions/north").json_at("stages") == "[{stages.reversed().join(",")}]"
+    }
+  })
+}
+
 // The database already has the dropout as event 1, and a region whose threshold is in hertz.
 fn with_low_frequencies(scene: fn()) {
   rows: [Sql] = [

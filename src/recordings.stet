@@ -26,6 +26,9 @@ pub fn add(
   started_at: Moment,
   recording: Recording,
 ) -> Int {
+  // No sample below 40 Hz is saved, whichever route it comes by.
+  proved require every sample in recording.trace { sample.frequency_mhz >= 40_000 }
+
   times = recording.trace.map(sample => sample.at_ms)
   frequencies = recording.trace.map(sample => sample.frequency_mhz)
   added = tx.execute_one<Int>("""

@@ -66,6 +66,9 @@ fn configure_region(admin: Admin, name: Str, settings: Settings) -> Region {
 data StageRow is Row { region: Text, settings: Stage }
 
 fn replace_stages(edit tx: Tx, admin: Admin, region: LockedRegion, stages: [Stage]) {
+  // No threshold below 40 Hz is saved, whichever route it comes by.
+  proved require every stage in stages { stage.threshold_mhz >= 40_000 }
+
   numbers = stages.map(stage => stage.stage)
   left_out = tx.one<Int>("""
     select stage from {access.trips(admin.caller)}
