@@ -2,7 +2,6 @@
 
 ## Open questions about the spec
 - **Is it a mistake to filter by a stage that no region has?** Here it isn't, so `failed_stage=9` then finds no events, and doesn't get 400 as an unknown region does.
-- **Should a sample that no grid could have be refused?** Here it counts. So one dropout that's recorded as 0, or a trace that's sent in hertz, reaches every threshold. That clears the flag of a later trip, and fails each stage that didn't trip.
 
 ## Rules that must always hold
 1. A stage passes only if the load it shed, as a share of the load served before the event, is within its band, both ends included.
@@ -12,6 +11,8 @@
 5. A report has every event that its filters ask for, once, and no other. It says what its filters were, and one that can't be read is refused.
 6. Only engineers and admins upload events, only admins change a band, and strangers see nothing.
 7. However many writes wait for a region, they leave database connections free for everyone else.
+8. No frequency below 40 Hz gets in, as a sample or as a threshold, and a refused request changes nothing.
+9. Whatever was stored before can still be read, reported on and re-graded.
 
 ## Other rules
 - A flagged stage can pass. The verdict goes by the load shed, the flag goes by the time of the trip, and reports show and count both.
@@ -23,6 +24,7 @@
 - An upload gets 400 if its region or a tripped stage isn't configured, if a stage trips twice, or if the stages together shed more than `served_kw`.
 - Samples and trips may come in any order, and a trip may be outside the time that the trace covers.
 - A region's name has 1 to 64 lower-case letters, digits, hyphens or underscores. It has 1 to 100 stages, numbered from 1 to 100, with gaps allowed. A region can't be deleted.
+- A stored threshold below 40 Hz still grades its region's events, new ones too. Settings that repeat it get 400, so any change to that region's stages has to correct it.
 - A stage that tripped in a stored event can't be removed (409). Removing another removes its grades too.
 - Writes to a region take turns, so uploads and withdrawals wait while it's re-graded. Each copy of the server re-grades up to four regions at a time. A write that isn't done after 10 minutes, including its wait, fails.
 - Filters choose whole events, so a report for `failed_stage=2` has all the stages of those events, in its total too.
@@ -30,7 +32,7 @@
 - A spreadsheet's last column, `filters`, is empty except in the total's row. There it has the same text as the JSON report's `filters`.
 - In a spreadsheet, a `'` goes before a region that could be taken for a formula, a number or a date, such as `-a1`, `007` or `3-4`. If one of its regions is an English month and a number, such as `dec-1`, every name with a letter and a digit gets one.
 - A report of over 200,000 grades (stages of events) gets 422, and is never cut short. Two are made at a time, and another gets 503 if it has waited a minute.
-- A trace has 1 to 250,000 samples, of up to 100 Hz. A time is 0 to 24 hours after the start, a load is at most 10 TW, and an upload is at most 32 MiB.
+- A trace has 1 to 250,000 samples. A time is 0 to 24 hours after the start, a load is at most 10 TW, and an upload is at most 32 MiB.
 - Every account sees every region. Accounts' names are unique. The first admin's token is ADMIN_TOKEN, which no route can replace or revoke.
 - A token is checked when a request arrives, so a write that's waiting for its region is still saved if its token is revoked meanwhile.
 - Uploads that wait for their region are held in memory, and one gets 503 if there's no room for it.

@@ -31,6 +31,10 @@ It listens on 127.0.0.1:8080, unless you set HOST or PORT. If it's reached by a 
 
 Numbers are whole: kilowatts (`_kw`), millihertz (`_mhz`), basis points (`_bp`, where 100 is 1%), and milliseconds since `started_at` (`_ms`).
 
+Every sample and threshold has to be from 40,000 to 100,000 mHz, both included. Otherwise the request gets 400, which names the first that isn't, as in `trace[1].frequency_mhz`, and nothing is saved. So leave out a recorder's dropouts and the dead tail of a blackout before you upload. **A false sample within the range still counts,** and can hide an early trip.
+
+Events and regions that were stored with lower values stay as they are, and are still graded by them. An admin can withdraw such an event, or correct such a threshold.
+
 ## Routes
 An engineer may do all that an auditor may, and an admin all that an engineer may.
 
@@ -68,6 +72,8 @@ For every list of graded events (src/report.stet):
 - An event's total and a report's total equal the sum of their stages' loads. The report's counts of `passed`, `failed`, `not_required` and `flagged` match its stages.
 - `by_stage` has one summary for each stage of each region in those events, in order, and no other. Each has the load and the counts of just that stage in that region, and the loads add up to the report's.
 
+The function that saves traces is never given a sample below 40 Hz, nor the one that saves stages such a threshold (src/recordings.stet and src/regions.stet). The database doesn't check this, so it doesn't cover a write in SQL. That such a request gets 400, and that the rest of the range is accepted, are only tested.
+
 Every route but `GET /healthz` needs a token (src/main.stet). That proof assumes that two of the database library's lookups always give the same answer. Which tokens are accepted, and which role a route needs, are only tested.
 
 The proofs stop at the database and at the reply. They don't say that the right recording was graded, that a report was given the right events, or that its JSON or CSV has the values that were worked out.
@@ -82,6 +88,7 @@ The database doesn't compare `reached_at_ms` with the stored trace, so that's on
 
 ### Only tested
 - **Saving, filters and replies.** A plain model (src/model.tests) follows generated uploads, withdrawals and changes of stages. Its events, summaries, totals, spreadsheet rows and pages are compared with the server's, under every filter. Examples cover mistyped filters, the filters that a report repeats, and compression.
+- **Frequencies.** Generated traces and settings are saved just if they're within the range. A refusal names the first value that isn't, and changes no row. Examples read, report on, re-grade and correct stored rows with lower values.
 - **Roles.** Each route is called as a stranger, with a wrong token and a revoked one, and as each role. Another test finds the routes itself, and fails if a new one lets an auditor write, or an engineer do more than upload. A third sends generated requests, and fails on any 500.
 - **Races and crashes.** Simulations run uploads, withdrawals and reports beside a change of stages, and make uploads and re-grading fail partway. One test has another copy change a band while an upload waits.
 - **Waiting.** With regions locked for a minute, and more writes waiting than there are connections, every write is done in the end and the other routes answer at once.

@@ -8,7 +8,7 @@ import server/owned
 import server/verbs { Verbs }
 import ./access { Admin, Engineer, Reader }
 import ./grades
-import ./grading { Recording, Sample, ServedKilowatts, Stage, Trip }
+import ./grading { GridMillihertz, Offset, Recording, Sample, ServedKilowatts, Stage, Trip }
 import ./recordings { max_samples }
 import ./regions
 import ./report { GradedEvent, Heading }
@@ -28,7 +28,9 @@ pub fn add_routes(edit router: http.Router<Text>) {
   })
 }
 
-type Trace = List<Sample> where 1 <= it.size <= max_samples, "must have 1 to 250,000 samples"
+data NewSample is Json { at_ms: Offset, frequency_mhz: GridMillihertz }
+
+type Trace = List<NewSample> where 1 <= it.size <= max_samples, "must have 1 to 250,000 samples"
 
 type Trips = List<Trip>
   where Set.of(it.map(trip => trip.stage)).size == it.size, "must have each stage only once"
@@ -62,7 +64,9 @@ fn upload(engineer: Engineer, new: Upload) -> Created<GradedEvent> {
       fail error.bad_request("the region has no stage {trip.stage}", code: "unknown_stage")
     }
 
-    recording = Recording { served_kw: new.served_kw, trace: new.trace, trips: new.trips }
+    trace =
+      new.trace.map(sample => Sample { at_ms: sample.at_ms, frequency_mhz: sample.frequency_mhz })
+    recording = Recording { served_kw: new.served_kw, trace, trips: new.trips }
     id = recordings.add(edit tx, engineer, region, new.started_at, recording)
 
     // allow(slow-guard): it's one recording.
@@ -88,13 +92,20 @@ fn show_event(reader: Reader, edit tx: Tx, id: Int) -> GradedEvent {
   grades.load(edit tx, reader, [heading])[0]
 }
 
+// It has an Upload's fields but not its limits, which an older event may be outside.
+data ShownRecording is Json {
+  region: Text,
+  started_at: Moment,
+  served_kw: ServedKilowatts,
+  trace: List<Sample>,
+  trips: List<Trip>,
+}
+
 // Returns the event as it was uploaded.
-fn show_recording(reader: Reader, edit tx: Tx, id: Int) -> Upload {
+fn show_recording(reader: Reader, edit tx: Tx, id: Int) -> ShownRecording {
   heading = error.found(tx.find<Heading>(access.events(reader), id))
   Recording { served_kw, trace, trips } = recordings.load(edit tx, reader, [id])[id]
-
-  // allow(slow-guard): an event has at most 100 trips.
-  Upload { region: heading.region, started_at: heading.started_at, served_kw, trace, trips }
+  ShownRecording { region: heading.region, started_at: heading.started_at, served_kw, trace, trips }
 }
 
 // Removes a mistaken upload with its trips and grades, so that the right one can take its place.

@@ -8,6 +8,10 @@ import sql { Row }
 pub type Kilowatts = Int where 0 <= it <= 10_000_000_000
 pub type ServedKilowatts = Int where 1 <= it <= 10_000_000_000
 pub type BasisPoints = Int where 0 <= it <= 10_000
+
+// A request may only have a frequency that a grid could have. Older rows may have lower ones, and
+// still have to load, so whatever is read from the database is a plain Millihertz.
+pub type GridMillihertz = Int where 40_000 <= it <= 100_000
 pub type Millihertz = Int where 0 <= it <= 100_000
 
 // Milliseconds since the recording started, up to a day.

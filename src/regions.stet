@@ -8,7 +8,7 @@ import server/owned
 import server/verbs { Verbs }
 import ./access { Admin, LockedRegion, Reader }
 import ./grades
-import ./grading { Stage }
+import ./grading { BasisPoints, GridMillihertz, Stage, StageNumber }
 
 pub fn add_routes(edit router: http.Router<Text>) {
   router.read("GET /regions", list_regions)
@@ -41,7 +41,18 @@ pub fn stages_of(edit tx: Tx, reader: Reader, name: Str) -> List<Stage> {
   tx.all<Stage>("select * from {access.stages(reader)} where region = {name} order by stage")
 }
 
-type Stages = List<Stage>
+data NewStage is Json {
+  stage: StageNumber,
+  threshold_mhz: GridMillihertz,
+  min_bp: BasisPoints,
+  max_bp: BasisPoints,
+} where min_bp <= max_bp, "min_bp can't be above max_bp"
+
+fn NewStage.to_stage(self) -> Stage {
+  Stage { stage: @stage, threshold_mhz: @threshold_mhz, min_bp: @min_bp, max_bp: @max_bp }
+}
+
+type Stages = List<NewStage>
   where not it.is_empty() and Set.of(it.map(stage => stage.stage)).size == it.size,
     "must have at least one stage, and each number only once"
 
@@ -54,7 +65,7 @@ fn configure_region(admin: Admin, name: Str, settings: Settings) -> Region {
     "a region's name has 1 to 64 lower-case letters, digits, hyphens or underscores",
   )
 
-  stages = settings.stages.sorted_by(stage => stage.stage)
+  stages = settings.stages.sorted_by(new => new.stage).map(new => new.to_stage())
   access.change_stages(admin, name, (tx, region) => {
     replace_stages(edit tx, admin, region, stages)
     grades.regrade(edit tx, admin.caller, region, stages)
