@@ -892,6 +892,60 @@ test "a stored threshold below 40 Hz is still shown, graded against and correcte
   })
 }
 
+// ## Stages that don't exist
+
+// Stage 2 of north failed in event 2, and no other stage has failed.
+fn with_one_failure(scene: fn()) {
+  with_unlike_regions(() => {
+    expect upload(one_trip(0, [(0, 50_000), (200, 49_900)])).status() == 201
+    expect upload(one_trip(2, [(0, 50_000), (200, 40_000)])).status() == 201
+    scene()
+  })
+}
+
+fn expect_unknown_stage(query: Str, stage: Int) {
+  for path in searching_paths {
+    reply = admin().get("{path}?{query}")
+    expect reply.status() == 400 and reply.text_at("code") == "unknown_stage"
+    expect reply.text_at("error") == "no region in the search has a stage {stage}"
+  }
+}
+
+test "a search for a stage that its regions don't have is refused, and not answered with nothing" {
+  with_one_failure(() => {
+    expect_unknown_stage("failed_stage=9", 9)
+    expect_unknown_stage("failed_stage=2&failed_stage=9", 9)
+    expect_unknown_stage("region=north&failed_stage=3", 3)
+    expect_unknown_stage("failed_stage=9&failed_stage=101&failed_stage=7", 9)
+
+    // No region can have these.
+    for stage in [0, -1, 101, Int.max_value()] {
+      expect_unknown_stage("failed_stage={stage}", stage)
+    }
+
+    for path in searching_paths {
+      for stage in [9, 101] {
+        reply = admin().get("{path}?region=nowhere&failed_stage={stage}")
+        expect reply.status() == 400 and reply.text_at("code") == "unknown_region"
+      }
+    }
+  })
+}
+
+test "a search for a stage is answered if any one of its regions has it" {
+  with_one_failure(() => {
+    both = "region=north&region=south"
+    for query in ["failed_stage=3", "{both}&failed_stage=3"] {
+      expect found(query).is_empty()
+      expect ids_in(admin().get("/report?{query}"), "events").is_empty()
+      expect sheet_rows(admin().get("/report.csv?{query}")).size == 2
+    }
+
+    reply = admin().get("/report?{both}&failed_stage=2&failed_stage=3")
+    expect ids_in(reply, "events") == [2] and reply.int_at("total.shed_kw") == 60_000
+  })
+}
+
 // ## Who may call what
 
 type Rank = stranger | auditor | engineer | admin
