@@ -946,6 +946,36 @@ test "a search for a stage is answered if any one of its regions has it" {
   })
 }
 
+// Another copy removes north's stage 2. It holds up reads of events for 2 s first, so a search that
+// starts meanwhile looks at the stages before the removal, and at the events after it.
+fn remove_failed_stage_slowly() {
+  with db.Pool = db.new_pool(), Db = test_db.of_scene() {
+    db.transaction_no_retry(tx => {
+      tx.execute("lock table event")
+      _ = Timer.sleep(2s)
+      tx.execute("delete from grade where stage = 2")
+      tx.execute("delete from stage where stage = 2")
+    })
+  }
+}
+
+test "a search for a stage that's being removed finds its failure, and is refused once it's gone" {
+  path = each(searching_paths)
+  with_one_failure(() => {
+    before = admin().get("{path}?failed_stage=2").body
+    (_, during) = tasks.all(
+      () => remove_failed_stage_slowly(),
+      () => {
+        _ = Timer.sleep(1s)
+        admin().get("{path}?failed_stage=2").body
+      },
+    )
+
+    expect during == before
+    expect_unknown_stage("failed_stage=2", 2)
+  })
+}
+
 // ## Who may call what
 
 type Rank = stranger | auditor | engineer | admin
@@ -1301,10 +1331,37 @@ fn expect_answers(known: Model, search: model.Search, limit: PageSize) {
     return
   }
 
+  if search.failed_stages.first_where(at => not known.has_stage(search, at)) is some(unknown) {
+    expect_unknown_stage(query, unknown + 1)
+
+    // Its other filters are still compared.
+    failed_stages = search.failed_stages.filter(at => at != unknown)
+    return expect_answers(known, model.Search { ..search, failed_stages }, limit)
+  }
+
   events = known.find(search)
   filters = expect_report(query, events)
   expect sheet_rows(admin().get("/report.csv?{query}"))[1..] == model.sheet_rows(events, filters)
   expect_pages(query, limit, events)
+}
+
+test "a search is refused just if it has a stage that none of its regions has" (
+  stages: [model.Stages; 2],
+  first: StageIndex,
+  second: StageIndex,
+) {
+  set_time_limit(2m)
+  with_server(() => {
+    var known = Model { stages: [[none; 3]; 2] }
+    for place in Place.all { set_stages(edit known, place, stages[Int(place)]) }
+
+    // A region with no stages was refused, so it can't be named.
+    choices: List<List<Place>> = [[], [:north], [:south], [:north, :south]]
+    for places in choices {
+      if places.any(place => stages[Int(place)].all(stage => stage is none)) { continue }
+      expect_answers(known, model.Search { places, failed_stages: [first, second] }, 1)
+    }
+  })
 }
 
 // A run starts with several events, since few lists of actions would store enough to search among.

@@ -90,6 +90,13 @@ pub fn Model.status_of_upload(self, event: Event) -> Int {
   if is_repeat { 409 } else { 201 }
 }
 
+// Whether any region that the search covers has the stage.
+pub fn Model.has_stage(self, search: Search, at: StageIndex) -> Bool {
+  Place.all.any(place => {
+    (search.places.is_empty() or search.places.has(place)) and @stages[Int(place)][at] is not none
+  })
+}
+
 fn fits(event: Event, stages: Stages) -> Bool {
   [0, 1, 2].all(at => event.trips[at] is none or stages[at] is not none)
 }
