@@ -1,7 +1,7 @@
 # Notes
 
 ## Open questions about the spec
-- **Is it a mistake to filter by a stage that no region has?** Here it isn't, so `failed_stage=9` then finds no events, and doesn't get 400 as an unknown region does.
+None.
 
 ## Rules that must always hold
 1. A stage passes only if the load it shed, as a share of the load served before the event, is within its band, both ends included.
@@ -13,6 +13,7 @@
 7. However many writes wait for a region, they leave database connections free for everyone else.
 8. No frequency below 40 Hz gets in, as a sample or as a threshold, and a refused request changes nothing.
 9. Whatever was stored before can still be read, reported on and re-graded.
+10. A search for a failed stage that none of its regions has is refused, and never answered as if the stage had not failed.
 
 ## Other rules
 - A flagged stage can pass. The verdict goes by the load shed, the flag goes by the time of the trip, and reports show and count both.
@@ -28,7 +29,7 @@
 - A stage that tripped in a stored event can't be removed (409). Removing another removes its grades too.
 - Writes to a region take turns, so uploads and withdrawals wait while it's re-graded. Each copy of the server re-grades up to four regions at a time. A write that isn't done after 10 minutes, including its wait, fails.
 - Filters choose whole events, so a report for `failed_stage=2` has all the stages of those events, in its total too.
-- A search or a report gets 400 if it has a parameter that isn't one of its own, a filter with no value, an unknown region, or a `from` that's after its `to`.
+- A search or a report gets 400 if it has a parameter that isn't one of its own, a filter with no value, an unknown region, or a `from` that's after its `to`. Those come before `unknown_stage`, which is also the code for a number that no stage can have, such as 0 or 101.
 - A spreadsheet's last column, `filters`, is empty except in the total's row. There it has the same text as the JSON report's `filters`.
 - In a spreadsheet, a `'` goes before a region that could be taken for a formula, a number or a date, such as `-a1`, `007` or `3-4`. If one of its regions is an English month and a number, such as `dec-1`, every name with a letter and a digit gets one.
 - A report of over 200,000 grades (stages of events) gets 422, and is never cut short. Two are made at a time, and another gets 503 if it has waited a minute.

@@ -53,7 +53,7 @@ An engineer may do all that an auditor may, and an admin all that an engineer ma
 | `POST /accounts/:id/token`, `DELETE /accounts/:id/token` | admin | Replaces or revokes a token |
 | `GET /healthz` | anyone | Says that the server is up |
 
-The filters are `region` and `failed_stage` (repeat either to allow several), `from` and `to` (dates in UTC, both included), and `failed` and `flagged` (true or false, for whether any stage is). A misspelled one gets 400. A list has up to `limit` items, 100 at most. Pass its `next` as `after` to get more. Replies of 1 KiB or more are gzipped for clients that accept it.
+The filters are `region` and `failed_stage` (repeat either to allow several), `from` and `to` (dates in UTC, both included), and `failed` and `flagged` (true or false, for whether any stage is). A misspelled one gets 400. So does a `failed_stage` that none of the named regions has, or that no region has if none is named. Its code is `unknown_stage`, and its message gives the first such number. A list has up to `limit` items, 100 at most. Pass its `next` as `after` to get more. Replies of 1 KiB or more are gzipped for clients that accept it.
 
 A stage's `verdict` is `passed`, `failed` or `not_required`, and apart from that it may be `flagged`. NOTES.md has the finer rules and the limits.
 
@@ -88,6 +88,7 @@ The database doesn't compare `reached_at_ms` with the stored trace, so that's on
 
 ### Only tested
 - **Saving, filters and replies.** A plain model (src/model.tests) follows generated uploads, withdrawals and changes of stages. Its events, summaries, totals, spreadsheet rows and pages are compared with the server's, under every filter. Examples cover mistyped filters, the filters that a report repeats, and compression.
+- **Unknown stages.** The model also says which searches are refused for a `failed_stage`, for generated stages and each choice of regions. A search that overlaps the removal of its stage still finds that stage's failure.
 - **Frequencies.** Generated traces and settings are saved just if they're within the range. A refusal names the first value that isn't, and changes no row. Examples read, report on, re-grade and correct stored rows with lower values.
 - **Roles.** Each route is called as a stranger, with a wrong token and a revoked one, and as each role. Another test finds the routes itself, and fails if a new one lets an auditor write, or an engineer do more than upload. A third sends generated requests, and fails on any 500.
 - **Races and crashes.** Simulations run uploads, withdrawals and reports beside a change of stages, and make uploads and re-grading fail partway. One test has another copy change a band while an upload waits.

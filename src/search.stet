@@ -9,16 +9,16 @@ import server/db { Tx }
 import server/db_query
 import server/http
 import ./access { Reader }
-import ./grading { StageNumber, Verdict }
+import ./grading { Verdict }
 
 // An event has to pass every filter that's given. Within a list, any one value will do.
 pub data Search {
   region: List<Text> = [],
   from: Date? = none,  // Both dates are included, and go by the event's start in UTC.
   to: Date? = none,
-  failed_stage: List<StageNumber> = [],
-  failed: Bool? = none,   // whether any stage failed
-  flagged: Bool? = none,  // whether any stage is flagged
+  failed_stage: List<Int> = [],  // not StageNumbers, so that 101 is an unknown stage, just as 9 is
+  failed: Bool? = none,          // whether any stage failed
+  flagged: Bool? = none,         // whether any stage is flagged
 }
 
 // A filter with no value, as in ?flagged, is refused. It would otherwise be ignored.
@@ -60,6 +60,18 @@ fn Search.refuse_mistakes(self, edit tx: Tx, reader: Reader) {
 
   known = tx.all<Text>("select name from {access.regions(reader)} where name = any({@region})")
   error.check(@region.all(name => known.has(name)), "there's no such region", "unknown_region")
+  if @first_unknown_stage(edit tx, reader) is some(stage) {
+    fail error.bad_request("no region in the search has a stage {stage}", code: "unknown_stage")
+  }
+}
+
+fn Search.first_unknown_stage(self, edit tx: Tx, reader: Reader) -> Int? {
+  if @failed_stage.is_empty() { return none }
+  known = tx.all<Int>("""
+    select distinct stage from {access.stages(reader)}
+    where {@region.is_empty()} or region = any({@region})
+    """)
+  @failed_stage.first_where(stage => not known.has(stage))
 }
 
 fn Search.filter(self) -> Filter {
