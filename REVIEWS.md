@@ -8,8 +8,8 @@ Tried on the built server: odd filters, dates, names and bodies; 200,000 events 
 2. **A new band for a region with 100 stages and 16 noisy traces of 250,000 samples.** That's within the limits, so it should re-grade. It got 500.
 3. **A spreadsheet for a region named `dec-1` or `mar12`.** The name should be marked as text, as `3-4` is. It wasn't, so a spreadsheet would read it as a date. That goes by the csv library's docs, since no spreadsheet program was at hand.
 
-### For the owner to decide
-Each was tried, and left as it is. The first five are open questions in NOTES.md.
+### Put to the owner
+Each was tried, and the review left it as it was. The owner has since had the first and third refused, and accepted the rest. NOTES.md has the rules.
 - **A bad sample hides an early trip.** A stage with a threshold of 49 Hz that trips at 49.9 Hz is flagged. With one earlier sample of 0 it isn't, and the next stage fails. A trace that's sent in hertz does the same. Uploads could be refused below some frequency, such as 40 Hz.
 - **A new stage or threshold rewrites the past,** and nothing keeps the old settings. An admin can widen a band, turn failures into passes, and leave no record of what changed. Settings could have dates instead.
 - **`failed_stage=9` finds nothing if no region has a stage 9,** which reads as a clean record. It could get 400.
