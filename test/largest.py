@@ -39,6 +39,11 @@ def check():
     assert json.loads(expect(200, "GET", f"/events/{longest_id}/recording")) == longest
     expect(400, "POST", "/events", event(1, MAX_SAMPLES + 1))
 
+    in_hertz = event(1, MAX_SAMPLES)
+    for sample in in_hertz["trace"]:
+        sample["frequency_mhz"] = 49
+    assert json.loads(expect(400, "POST", "/events", in_hertz))["field"] == "trace[0].frequency_mhz"
+
     # The band changes while the events come in, and none may keep a grade from the first one.
     with concurrent.futures.ThreadPoolExecutor(4) as pool:
         uploads = [pool.submit(expect, 201, "POST", "/events", event(n)) for n in range(1, EVENTS)]
