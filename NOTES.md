@@ -1,32 +1,37 @@
 # Notes
 
 ## Open questions about the spec
-None.
+- Should a withdrawal be recorded too? An admin can still erase a failure by withdrawing its event, and only the server's log says so. For now the record has just the changes to schemes.
+- Should a search with no `to` know a stage that only a future scheme has? It does for now, since its period has no end and an event may be dated in the future. So such a stage shows no failures before it has ever been in force.
 
 ## Rules that must always hold
 1. A stage passes only if the load it shed, as a share of the load served before the event, is within its band, both ends included.
 2. A stage that tripped before frequency reached its threshold is flagged, whatever it shed.
 3. A report's total shed load equals the sum of its stages' loads.
-4. No grade is stale or missing: every stage of every stored event is graded, from that event's recording, against the threshold and band that it has now.
+4. No grade is stale or missing: every stored event is graded, from its recording, by the scheme in force at its start, as that scheme now stands. It has just that scheme's stages, and each of its trips is of one of them.
 5. A report has every event that its filters ask for, once, and no other. It says what its filters were, and one that can't be read is refused.
-6. Only engineers and admins upload events, only admins change a band, and strangers see nothing.
+6. Only engineers and admins upload events, only admins change a scheme, and strangers see nothing.
 7. However many writes wait for a region, they leave database connections free for everyone else.
-8. No frequency below 40 Hz gets in, as a sample or as a threshold, and a refused request changes nothing.
-9. Whatever was stored before can still be read, reported on and re-graded.
-10. A search for a failed stage that none of its regions has is refused, and never answered as if the stage had not failed.
+8. No frequency below 40 Hz gets in, as a sample or as a threshold, and a refused request changes and records nothing.
+9. Whatever was stored before still opens with the same grades, and can be reported on and re-graded.
+10. A search for a failed stage that none of its regions has on any day of its period is refused, and never answered as if the stage had not failed.
+11. A change to a scheme never touches the grades of events outside the days that it covers.
+12. No scheme is added, changed or removed without its record, even in a crash or a race, and no request can alter or remove a record.
 
 ## Other rules
 - A flagged stage can pass. The verdict goes by the load shed, the flag goes by the time of the trip, and reports show and count both.
 - The share is compared exactly, so a stage that shed 1,000.01 basis points fails a band that ends at 1,000. The `share_bp` that's shown is rounded down, except above the band, where it's rounded up.
 - A stage that didn't trip fails if frequency reached its threshold, even if its band starts at 0. Otherwise it's `not_required`, which is neither a pass nor a failure.
 - Frequency reaches a threshold at the earliest sample that's at or below it. Nothing is interpolated, so a coarse trace can flag a stage that tripped between two samples. A trip in the same millisecond as that sample isn't early.
-- A region has one set of stages, which applies to all its events, and no record of earlier ones. The log says who changed a region's stages, but not which region or what changed.
+- A scheme's date is in the years 1 to 9999, as an event's start is. A bad date or body gets 400 even if the region is unknown.
+- Removing the first scheme gets 409 `first_scheme`, and adding a 101st gets 409 `too_many_schemes`.
+- Sending a scheme's own stages again re-grades nothing, and its `reason` is dropped. A new date with the same stages as the scheme before it is a change, and is recorded.
+- A record's `at` is when the change was done, after any wait and re-grading. A removal has no `reason`. A reason's characters are Unicode code points, and one with a NUL can't be recorded (400).
 - An event is known by its region and `started_at`, so a second upload with both the same gets 409. Its time is kept to the microsecond, and has to be in the years 1 to 9999.
-- An upload gets 400 if its region or a tripped stage isn't configured, if a stage trips twice, or if the stages together shed more than `served_kw`.
+- An upload gets 400 if its region isn't configured, if its scheme lacks a stage that tripped, if a stage trips twice, or if the stages together shed more than `served_kw`.
 - Samples and trips may come in any order, and a trip may be outside the time that the trace covers.
-- A region's name has 1 to 64 lower-case letters, digits, hyphens or underscores. It has 1 to 100 stages, numbered from 1 to 100, with gaps allowed. A region can't be deleted.
-- A stored threshold below 40 Hz still grades its region's events, new ones too. Settings that repeat it get 400, so any change to that region's stages has to correct it.
-- A stage that tripped in a stored event can't be removed (409). Removing another removes its grades too.
+- A region's name has 1 to 64 lower-case letters, digits, hyphens or underscores. Each of its schemes has 1 to 100 stages, numbered from 1 to 100, with gaps allowed. A region can't be deleted.
+- A stored threshold below 40 Hz still grades its scheme's events, new ones too. Settings that repeat it get 400, so any change to that scheme has to correct it.
 - Writes to a region take turns, so uploads and withdrawals wait while it's re-graded. Each copy of the server re-grades up to four regions at a time. A write that isn't done after 10 minutes, including its wait, fails.
 - Filters choose whole events, so a report for `failed_stage=2` has all the stages of those events, in its total too.
 - A search or a report gets 400 if it has a parameter that isn't one of its own, a filter with no value, an unknown region, or a `from` that's after its `to`. Those come before `unknown_stage`, which is also the code for a number that no stage can have, such as 0 or 101.
@@ -37,4 +42,4 @@ None.
 - Every account sees every region. Accounts' names are unique. The first admin's token is ADMIN_TOKEN, which no route can replace or revoke.
 - A token is checked when a request arrives, so a write that's waiting for its region is still saved if its token is revoked meanwhile.
 - Uploads that wait for their region are held in memory, and one gets 503 if there's no room for it.
-- A trace that's edited in SQL keeps its old grades until its region is next re-graded.
+- A trace that's edited in SQL keeps its old grades until a change to a scheme next covers its event.
