@@ -147,5 +147,66 @@ pub Migrations is db.Schema {
           ) tripped on tripped.stage = graded.stage)
         """,
     ).ignorable(),
+    // A scheme is the stages that share a region and a date. A first scheme's date is -infinity,
+    // since a foreign key doesn't check a null. An older build would mix a region's schemes up, so
+    // it can't start, and with no default, one that's still running can't save stages.
+    db.step(
+      "add_stage_scheme",
+      """
+        alter table stage add column scheme_from date not null default '-infinity';
+        alter table stage alter column scheme_from drop default
+        """,
+    ).block_rollback(),
+    db.step(
+      "add_grade_scheme",
+      "alter table grade add column scheme_from date not null default '-infinity'",
+    ),
+    // This is event_is_graded, for just the scheme in force at the event's start. It also refuses a
+    // trip that has no grade, since a trip's foreign key can't say which scheme has its stage.
+    db_rules.always(
+      "event_is_graded_by_scheme",
+      "event",
+      """
+        (select (min(scheme_from), max(scheme_from), count(*), count(*)) from stage
+          where stage.region = event.region and stage.scheme_from = (
+            select max(begun.scheme_from) from stage begun
+            where begun.region = event.region
+              and begun.scheme_from <= (event.started_at at time zone 'UTC')::date)
+        ) = (
+          select (min(graded.scheme_from), max(graded.scheme_from), count(*), count(*) filter (where
+            graded.tripped_at_ms is not distinct from tripped.at_ms
+            and graded.shed_kw = coalesce(tripped.shed_kw, 0)
+            and graded.share_bp = case
+              when graded.shed_kw * 10000 > graded.max_bp * event.served_kw
+                then (graded.shed_kw * 10000 + event.served_kw - 1) / event.served_kw
+              else graded.shed_kw * 10000 / event.served_kw end))
+          from (
+            select grade.scheme_from, grade.stage, grade.max_bp, grade.tripped_at_ms, grade.shed_kw,
+              grade.share_bp
+            from grade where grade.event_id = event.id and grade.region = event.region
+          ) graded full join (
+            select trip.stage, trip.at_ms, trip.shed_kw
+            from trip where trip.event_id = event.id and trip.region = event.region
+          ) tripped on tripped.stage = graded.stage)
+        """,
+    ),
+    db_rules.drop("event_is_graded"),
+    db.step("drop_trip_stage_key", "alter table trip drop constraint trip_region_stage_fkey"),
+    db.step(
+      "key_stage_by_scheme",
+      """
+        alter table grade drop constraint grade_is_current;
+        alter table stage
+          drop constraint stage_pkey,
+          drop constraint stage_region_stage_threshold_mhz_min_bp_max_bp_key,
+          add constraint stage_pkey primary key (region, scheme_from, stage),
+          add unique (region, scheme_from, stage, threshold_mhz, min_bp, max_bp);
+        alter table grade add constraint grade_is_current
+          foreign key (region, scheme_from, stage, threshold_mhz, min_bp, max_bp)
+          references stage (region, scheme_from, stage, threshold_mhz, min_bp, max_bp)
+          deferrable initially deferred not valid
+        """,
+    ),
+    db.step("validate_grade_scheme", "alter table grade validate constraint grade_is_current"),
   ]
 }

@@ -59,8 +59,9 @@ fn upload(engineer: Engineer, new: Upload) -> Created<GradedEvent> {
   )
 
   Created(access.change_events(new.region, (tx, region) => {
-    stages = regions.stages_of(edit tx, engineer.caller, region.name)
-    if new.trips.first_where(trip => not stages.any(its => its.stage == trip.stage)) is some(trip) {
+    scheme = regions.schemes_of(edit tx, engineer.caller, region.name)[0]
+    numbers = scheme.stages.map(stage => stage.stage)
+    if new.trips.first_where(trip => not numbers.has(trip.stage)) is some(trip) {
       fail error.bad_request("the region has no stage {trip.stage}", code: "unknown_stage")
     }
 
@@ -70,7 +71,7 @@ fn upload(engineer: Engineer, new: Upload) -> Created<GradedEvent> {
     id = recordings.add(edit tx, engineer, region, new.started_at, recording)
 
     // allow(slow-guard): it's one recording.
-    grades.add(edit tx, region, stages, Map.of_pairs([(id, recording)]))
+    grades.add(edit tx, region, scheme, Map.of_pairs([(id, recording)]))
     show_event(engineer.caller, edit tx, id)
   }))
 }

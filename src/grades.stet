@@ -2,11 +2,12 @@
 import sql { Row }
 import server/db { Tx }
 import ./access { LockedRegion, Reader }
-import ./grading { Grade, Recording, Stage }
+import ./grading { Grade, Recording }
 import ./recordings { max_samples }
 import ./report { GradedEvent, Heading }
+import ./schemes { Scheme, SchemeKey }
 
-data GradeRow is Row { event_id: Int, region: Text, grade: Grade }
+data GradeRow is Row { event_id: Int, region: Text, scheme_from: SchemeKey, grade: Grade }
 
 // Recordings by their events' ids. A batch is graded without a pause, and a request or a
 // transaction that goes on for seconds without one is ended. So it's no more work than the longest
@@ -15,11 +16,12 @@ pub type Batch = Map<Int, Recording>
   where it.map((_, recording) => recording.trace.size).sum() <= max_samples
 
 // Grades the recordings, and saves the grades.
-pub fn add(edit tx: Tx, region: LockedRegion, stages: [Stage], recorded: Batch) {
+pub fn add(edit tx: Tx, region: LockedRegion, scheme: Scheme, recorded: Batch) {
+  scheme_from = schemes.key(scheme.from)
   var rows = List<GradeRow>()
   for event_id, recording in recorded {
-    for grade in grading.grade_all(stages, recording) {
-      rows.push(GradeRow { event_id, region: region.name, grade })
+    for grade in grading.grade_all(scheme.stages, recording) {
+      rows.push(GradeRow { event_id, region: region.name, scheme_from, grade })
     }
   }
 
@@ -29,7 +31,7 @@ pub fn add(edit tx: Tx, region: LockedRegion, stages: [Stage], recorded: Batch) 
 data EventSize is Row { id: Int, samples: Size }
 
 // Replaces the grades of all of the region's events.
-pub fn regrade(edit tx: Tx, reader: Reader, region: LockedRegion, stages: [Stage]) {
+pub fn regrade(edit tx: Tx, reader: Reader, region: LockedRegion, scheme: Scheme) {
   tx.execute("delete from {region.grades_to_change()}")
   events = tx.all<EventSize>("""
     select id, cardinality(trace_at_ms) as samples from {access.events(reader)}
@@ -39,7 +41,7 @@ pub fn regrade(edit tx: Tx, reader: Reader, region: LockedRegion, stages: [Stage
     recorded = recordings.load(edit tx, reader, batch.map(event => event.id))
 
     // allow(slow-guard): it only adds up a size for each event.
-    add(edit tx, region, stages, recorded)
+    add(edit tx, region, scheme, recorded)
   }
 }
 
@@ -69,11 +71,14 @@ pub fn load(edit tx: Tx, reader: Reader, headings: [Heading]) -> List<GradedEven
     "select * from {access.grades(reader)} where event_id = any({ids}) order by event_id, stage"
   )
 
-  var by_event = Map<Int, List<Grade>>()
-  for row in rows { by_event.get_or_insert(row.event_id, []).push(row.grade) }
+  // The database holds all of an event's grades to one scheme.
+  var by_event = Map<Int, (SchemeKey, List<Grade>)>()
+  for row in rows {
+    by_event.get_or_insert(row.event_id, (row.scheme_from, [])).1.push(row.grade)
+  }
 
   headings.map(heading => {
-    stages = by_event.swap_remove(heading.id) else panic("every region has a stage to grade")
-    GradedEvent(heading, stages)
+    (scheme, stages) = by_event.swap_remove(heading.id) else panic("every scheme has a stage")
+    GradedEvent(heading, scheme.from, stages)
   })
 }

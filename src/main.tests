@@ -311,14 +311,14 @@ fn refused_by(statement: sql.Statement) -> Text? {
 test "the database refuses to leave a stage of an event ungraded" {
   with_regions(() => {
     _ = upload(SentEvent {})
-    ungraded = some("event_is_graded")
+    ungraded = some("event_is_graded_by_scheme")
     expect refused_by("delete from grade where stage = 1") == ungraded
     expect refused_by("delete from grade where stage = 3") == ungraded
-    expect refused_by("insert into stage values ('north', 4, 1, 0, 0)") == ungraded
+    expect refused_by("insert into stage values ('north', 4, 1, 0, 0, '-infinity')") == ungraded
     expect refused_by("insert into event values (9, 'south', now(), 1, array[0], array[50000])")
       == ungraded
 
-    expect refused_by("insert into stage values ('south', 4, 1, 0, 0)") is none
+    expect refused_by("insert into stage values ('south', 4, 1, 0, 0, '-infinity')") is none
     expect verdicts(1) == "passed passed not_required"
   })
 }
@@ -349,7 +349,7 @@ test "the database refuses a grade that disagrees with its trip" {
     }
 
     // Each of these leaves a grade that fits itself, so only the recording shows that it's wrong.
-    rule = some("event_is_graded")
+    rule = some("event_is_graded_by_scheme")
     expect refused_by("update grade set shed_kw = 60002 where stage = 1") == rule
     expect refused_by("update grade set shed_kw = 1 where stage = 3") == rule
     expect refused_by("update grade set share_bp = 601 where stage = 1") == rule
@@ -380,7 +380,7 @@ test "events from before the database checked grades still load, and can be re-g
   ]
   test_db.run(main, database.Migrations.steps[..7], inserts: rows, () => {
     expect verdicts(1) == "passed! not_required"
-    expect refused_by("delete from grade") == "event_is_graded"
+    expect refused_by("delete from grade") == "event_is_graded_by_scheme"
     expect configure("north", stricter_stages()).status() == 200
     expect verdicts(1) == "failed! not_required not_required"
   })
@@ -654,7 +654,7 @@ fn sheet_rows(reply: Reply) -> List<Text> {
 }
 
 const sheet_header = "event_id,region,started_at,served_kw,stage,threshold_mhz,min_bp,max_bp,"
-  + "reached_at_ms,tripped_at_ms,shed_kw,share_bp,verdict,flagged,filters"
+  + "reached_at_ms,tripped_at_ms,shed_kw,share_bp,verdict,flagged,scheme_from,filters"
 
 test "a spreadsheet has a row for each stage of each event, and then the total" {
   with_events(() => {
@@ -665,18 +665,18 @@ test "a spreadsheet has a row for each stage of each event, and then the total" 
     (second, first) = ("2,north,2027-01-04T23:59:59.999999Z", "1,north,2027-01-05T00:00:00.000Z")
     expect sheet_rows(reply) == [
       sheet_header,
-      "{second},1000000,1,49000,500,1000,100,50,50000,500,passed,true,",
-      "{second},1000000,2,48800,500,1000,200,250,100000,1000,passed,false,",
-      "{second},1000000,3,48600,500,1000,,,0,0,not_required,false,",
-      "{first},1000000,1,49000,500,1000,100,150,60000,600,passed,false,",
-      "{first},1000000,2,48800,500,1000,200,,0,0,failed,false,",
-      "{first},1000000,3,48600,500,1000,,,0,0,not_required,false,",
-      `total,,,,,,,,,,210000,,,,{"region":["north"],"failed_stage":[]}`,
+      "{second},1000000,1,49000,500,1000,100,50,50000,500,passed,true,,",
+      "{second},1000000,2,48800,500,1000,200,250,100000,1000,passed,false,,",
+      "{second},1000000,3,48600,500,1000,,,0,0,not_required,false,,",
+      "{first},1000000,1,49000,500,1000,100,150,60000,600,passed,false,,",
+      "{first},1000000,2,48800,500,1000,200,,0,0,failed,false,,",
+      "{first},1000000,3,48600,500,1000,,,0,0,not_required,false,,",
+      `total,,,,,,,,,,210000,,,,,{"region":["north"],"failed_stage":[]}`,
     ]
 
     nothing = admin().get("/report.csv?failed_stage=3")
     expect sheet_rows(nothing)
-      == [sheet_header, `total,,,,,,,,,,0,,,,{"region":[],"failed_stage":[3]}`]
+      == [sheet_header, `total,,,,,,,,,,0,,,,,{"region":[],"failed_stage":[3]}`]
     expect anonymous().get("/report.csv").status() == 401
   })
 }
@@ -689,7 +689,7 @@ test "a spreadsheet says which filters it went by, as the JSON report does" {
       + `"failed_stage":[1],"failed":true,"flagged":false}`
     expect admin().get("/report?{query}").json_at("filters") == filters
     expect sheet_rows(admin().get("/report.csv?{query}")).last()
-      == "total,,,,,,,,,,170001,,,,{filters}"
+      == "total,,,,,,,,,,170001,,,,,{filters}"
   })
 }
 
@@ -860,7 +860,7 @@ fn with_low_frequencies(scene: fn()) {
         (1, 'north', 2, 48800, 500, 1000, 100, null, 0, 0, 'failed', false)
       """,
   ]
-  test_db.run(main, database.Migrations.steps, inserts: rows, scene)
+  test_db.run(main, database.Migrations.steps[..steps_before_schemes], inserts: rows, scene)
 }
 
 test "a stored event with a sample below 40 Hz is still read, reported, re-graded and withdrawn" {
@@ -870,7 +870,7 @@ test "a stored event with a sample below 40 Hz is still read, reported, re-grade
     expect verdicts(1) == "passed failed"
     expect admin().get("/report").json_at("events") == "[{admin().get("/events/1").body}]"
     expect sheet_rows(admin().get("/report.csv"))[2]
-      .ends_with(",2,48800,500,1000,100,,0,0,failed,false,")
+      .ends_with(",2,48800,500,1000,100,,0,0,failed,false,,")
 
     expect configure("north", [stage_json(1, 49_000, 700, 1_000), stage_at(2, 48_800)]).status()
       == 200
@@ -973,6 +973,50 @@ test "a search for a stage that's being removed finds its failure, and is refuse
 
     expect during == before
     expect_unknown_stage("failed_stage=2", 2)
+  })
+}
+
+// ## Schemes
+
+const steps_before_schemes = 12
+
+fn original_stages() -> List<Text> { [stage_at(1, 49_000), stage_at(2, 48_800)] }
+
+fn list_json(items: [Text]) -> Text { "[{items.join(",")}]" }
+
+// A database from before schemes, with north and one event, in which stage 1 shed 6%.
+fn with_old_database(scene: fn()) {
+  rows: [Sql] = [
+    "insert into region values ('north')",
+    "insert into stage values ('north', 1, 49000, 500, 1000), ('north', 2, 48800, 500, 1000)",
+    """
+      with
+        recorded as (
+          insert into event (region, started_at, served_kw, trace_at_ms, trace_mhz)
+          values ('north', '2026-06-30T23:59:59Z', 1000000, array[0, 100], array[50000, 48850])),
+        tripped as (insert into trip values (1, 'north', 1, 150, 60000))
+      insert into grade values
+        (1, 'north', 1, 49000, 500, 1000, 100, 150, 60000, 600, 'passed', false),
+        (1, 'north', 2, 48800, 500, 1000, null, null, 0, 0, 'not_required', false)
+      """,
+  ]
+  test_db.run(main, database.Migrations.steps[..steps_before_schemes], inserts: rows, scene)
+}
+
+test "stages from before schemes become the first scheme, and their grades stay" {
+  with_old_database(() => {
+    stages = list_json(original_stages())
+    expect admin().get("/regions/north").body
+      == `{"name":"north","stages":`
+        + stages
+        + `,"schemes":[{"from":null,"stages":`
+        + stages
+        + "}]}"
+    expect admin().get("/events/1").json_at("scheme_from") == "null"
+    expect sheet_rows(admin().get("/report.csv"))[1..3] == [
+      "1,north,2026-06-30T23:59:59.000Z,1000000,1,49000,500,1000,100,150,60000,600,passed,false,,",
+      "1,north,2026-06-30T23:59:59.000Z,1000000,2,48800,500,1000,,,0,0,not_required,false,,",
+    ]
   })
 }
 

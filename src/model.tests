@@ -118,14 +118,17 @@ data Grade {
 
 Grade is Json { writes_null = true }
 
-pub data Graded is Json {
+pub data Graded {
   id: Int,
   region: Text,
   started_at: Text,
   served_kw: Int,
+  scheme_from: Text? = none,
   total_shed_kw: Int,
   stages: List<Grade>,
 }
+
+pub Graded is Json { writes_null = true }
 
 fn grade(event: Event, at: Int, stage: Stage) -> Grade {
   trip = event.trips[at]
@@ -225,9 +228,10 @@ pub fn sheet_rows(events: [Graded], filters: Str) -> List<Text> {
     "{event.id},{event.region},{event.started_at},{event.served_kw},{its.stage},"
       + "{its.threshold_mhz},{its.min_bp},{its.max_bp},{cell(its.reached_at_ms)},"
       + "{cell(its.tripped_at_ms)},{its.shed_kw},{its.share_bp},{its.verdict},{its.flagged},"
+      + "{event.scheme_from else ""},"
   }))
 
-  rows + ["total,,,,,,,,,,{total(events).shed_kw},,,,{filters}"]
+  rows + ["total,,,,,,,,,,{total(events).shed_kw},,,,,{filters}"]
 }
 
 fn cell(at_ms: Int?) -> Text {

@@ -9,6 +9,7 @@ import server/verbs { Verbs }
 import ./access { Admin, LockedRegion, Reader }
 import ./grades
 import ./grading { BasisPoints, GridMillihertz, Stage, StageNumber }
+import ./schemes { Scheme, SchemeKey }
 
 pub fn add_routes(edit router: http.Router<Text>) {
   router.read("GET /regions", list_regions)
@@ -26,7 +27,7 @@ fn is_valid_name(name: Str) -> Bool {
 }
 
 data ListedRegion is Json, Row { name: Text }
-data Region is Json { name: Text, stages: List<Stage> }
+data Region is Json { name: Text, stages: List<Stage>, schemes: List<Scheme> }
 
 fn list_regions(reader: Reader, paging: owned.Wanted<100>) -> Page<ListedRegion> {
   db.page<ListedRegion>(access.regions(reader), "name", paging.page())
@@ -34,11 +35,20 @@ fn list_regions(reader: Reader, paging: owned.Wanted<100>) -> Page<ListedRegion>
 
 fn show_region(reader: Reader, edit tx: Tx, name: Str) -> Region {
   _ = error.found(tx.one<Text>("select name from {access.regions(reader)} where name = {name}"))
-  Region { name, stages: stages_of(edit tx, reader, name) }
+  all = schemes_of(edit tx, reader, name)
+  Region { name, stages: all[0].stages, schemes: all }
 }
 
-pub fn stages_of(edit tx: Tx, reader: Reader, name: Str) -> List<Stage> {
-  tx.all<Stage>("select * from {access.stages(reader)} where region = {name} order by stage")
+data StageRow is Row { region: Text, scheme_from: SchemeKey, settings: Stage }
+
+// Returns the region's schemes, oldest first.
+pub fn schemes_of(edit tx: Tx, reader: Reader, name: Str) -> List<Scheme> {
+  rows = tx.all<StageRow>(
+    "select * from {access.stages(reader)} where region = {name} order by scheme_from, stage"
+  )
+  rows.chunks_by(row => row.scheme_from).map(run => {
+    Scheme { from: run[0].scheme_from.from, stages: run.map(row => row.settings) }
+  })
 }
 
 data NewStage is Json {
@@ -68,13 +78,10 @@ fn configure_region(admin: Admin, name: Str, settings: Settings) -> Region {
   stages = settings.stages.sorted_by(new => new.stage).map(new => new.to_stage())
   access.change_stages(admin, name, (tx, region) => {
     replace_stages(edit tx, admin, region, stages)
-    grades.regrade(edit tx, admin.caller, region, stages)
+    grades.regrade(edit tx, admin.caller, region, Scheme { from: none, stages })
+    show_region(admin.caller, edit tx, name)
   })
-
-  Region { name, stages }
 }
-
-data StageRow is Row { region: Text, settings: Stage }
 
 fn replace_stages(edit tx: Tx, admin: Admin, region: LockedRegion, stages: [Stage]) {
   // No threshold below 40 Hz is saved, whichever route it comes by.
@@ -91,5 +98,9 @@ fn replace_stages(edit tx: Tx, admin: Admin, region: LockedRegion, stages: [Stag
 
   rows = region.stages_to_change(admin)
   tx.execute("delete from {rows}")
-  _ = tx.insert_all(rows, stages.map(settings => StageRow { region: region.name, settings }))
+  _ = tx.insert_all(rows, stages.map(settings => StageRow {
+    region: region.name,
+    scheme_from: schemes.key(none),
+    settings,
+  }))
 }

@@ -1,6 +1,7 @@
 // What a report says, worked out from grades. Only this module can set a total.
 import json { Json }
 import sql { Row }
+import time { Date }
 import ./grading { Grade, ServedKilowatts, StageNumber }
 
 pub data Heading is Row { id: Int, region: Text, started_at: Moment, served_kw: ServedKilowatts }
@@ -10,21 +11,26 @@ pub type GradedEvent {
   pub readonly region: Text,
   pub readonly started_at: Moment,
   pub readonly served_kw: ServedKilowatts,
+  pub readonly scheme_from: Date?,
   pub readonly total_shed_kw: Int,
   pub readonly stages: List<Grade>,
 }
   claim @total_shed_kw == @stages.sum(grade => grade.shed_kw)
 
-pub GradedEvent is Json
+pub GradedEvent is Json { writes_null = true }
 
-pub fn GradedEvent.new(heading: Heading, take stages: List<Grade>) -> GradedEvent {
+pub fn GradedEvent.new(
+  heading: Heading,
+  scheme_from: Date?,
+  take stages: List<Grade>,
+) -> GradedEvent {
   claim result.id == heading.id and result.region == heading.region
   claim result.started_at == heading.started_at and result.served_kw == heading.served_kw
-  claim result.stages == old stages
+  claim result.scheme_from == scheme_from and result.stages == old stages
 
   Heading { id, region, started_at, served_kw } = heading
   total_shed_kw = stages.sum(grade => Int(grade.shed_kw))
-  GradedEvent { id, region, started_at, served_kw, total_shed_kw, stages }
+  GradedEvent { id, region, started_at, served_kw, scheme_from, total_shed_kw, stages }
 }
 
 // Counts grades, and adds up their loads. A flagged grade is also counted under its verdict.

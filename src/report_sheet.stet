@@ -19,6 +19,7 @@ type Column =
   | share_bp
   | verdict
   | flagged
+  | scheme_from
   | filters
 
 // `filters` goes beside the total, so that a saved copy says what it covers.
@@ -66,6 +67,7 @@ fn cell(column: Column, event: GradedEvent, grade: Grade) -> Text {
     :share_bp => "{grade.share_bp}"
     :verdict => grade.verdict.name
     :flagged => "{grade.flagged}"
+    :scheme_from => if event.scheme_from is some(date) { "{date}" } else { "" }
     :filters => ""
   }
 }

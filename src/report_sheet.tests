@@ -7,7 +7,11 @@ fn region_cells(regions: [Str]) -> List<Text> {
   stage = Stage { stage: 1, threshold_mhz: 49_000, min_bp: 500, max_bp: 1_000 }
   grades = grading.grade_all([stage], Recording { served_kw: 1, trace: [], trips: [] })
   events = regions.map(region => {
-    GradedEvent(Heading { id: 1, region, started_at: Moment.from_ms(0), served_kw: 1 }, grades)
+    GradedEvent(
+      Heading { id: 1, region, started_at: Moment.from_ms(0), served_kw: 1 },
+      none,
+      grades,
+    )
   })
 
   var sheet = write(Report(events), "")
