@@ -59,10 +59,13 @@ fn upload(engineer: Engineer, new: Upload) -> Created<GradedEvent> {
   )
 
   Created(access.change_events(new.region, (tx, region) => {
-    scheme = regions.schemes_of(edit tx, engineer.caller, region.name)[0]
+    scheme = regions.scheme_at(edit tx, engineer.caller, region.name, new.started_at)
     numbers = scheme.stages.map(stage => stage.stage)
     if new.trips.first_where(trip => not numbers.has(trip.stage)) is some(trip) {
-      fail error.bad_request("the region has no stage {trip.stage}", code: "unknown_stage")
+      fail error.bad_request(
+        "the region has no stage {trip.stage} at that time",
+        code: "unknown_stage",
+      )
     }
 
     trace =

@@ -5,7 +5,7 @@ import ./access { LockedRegion, Reader }
 import ./grading { Grade, Recording }
 import ./recordings { max_samples }
 import ./report { GradedEvent, Heading }
-import ./schemes { Scheme, SchemeKey }
+import ./schemes { Period, Scheme, SchemeKey }
 
 data GradeRow is Row { event_id: Int, region: Text, scheme_from: SchemeKey, grade: Grade }
 
@@ -30,13 +30,12 @@ pub fn add(edit tx: Tx, region: LockedRegion, scheme: Scheme, recorded: Batch) {
 
 data EventSize is Row { id: Int, samples: Size }
 
-// Replaces the grades of all of the region's events.
-pub fn regrade(edit tx: Tx, reader: Reader, region: LockedRegion, scheme: Scheme) {
-  tx.execute("delete from {region.grades_to_change()}")
-  events = tx.all<EventSize>("""
-    select id, cardinality(trace_at_ms) as samples from {access.events(reader)}
-    where region = {region.name} order by id
-    """)
+// Replaces the grades of the region's events that start in the period.
+pub fn regrade(edit tx: Tx, reader: Reader, region: LockedRegion, period: Period, scheme: Scheme) {
+  covered = region.events_in(reader, period)
+  tx.execute("delete from {region.grades_to_change()} where event_id in (select id from {covered})")
+  events =
+    tx.all<EventSize>("select id, cardinality(trace_at_ms) as samples from {covered} order by id")
   for batch in in_batches(events, max_samples) {
     recorded = recordings.load(edit tx, reader, batch.map(event => event.id))
 

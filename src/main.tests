@@ -6,6 +6,7 @@ import json
 import keys { FakeKeys }
 import sql
 import tasks
+import time
 import server/access_test { Customer }
 import server/db { Db, Schema }
 import server/request_search
@@ -1020,6 +1021,188 @@ test "stages from before schemes become the first scheme, and their grades stay"
   })
 }
 
+fn put_scheme(from: Str, stages: [Text], region: Str = "north") -> Reply {
+  configure("{region}/schemes/{from}", stages)
+}
+
+fn expect_refused(status: Int, code: Str?, send: fn() -> Reply) {
+  before = stored_rows()
+  reply = send()
+  expect reply.status() == status and stored_rows() == before
+  if code is some(wanted) { expect reply.text_at("code") == wanted }
+}
+
+// Frequency falls to 48,850 mHz. Each load is that of a stage which tripped after that.
+fn dip(started_at: Str, loads: [(Int, Int)] = [(1, 60_000)]) -> SentEvent {
+  trips = loads.map(((stage, shed_kw)) => trip(stage, 150, shed_kw))
+  SentEvent { started_at, trace: trace_of([(0, 50_000), (100, 48_850)]), trips }
+}
+
+// Returns the event's scheme, and each stage's number and verdict.
+fn graded(id: Int) -> Text {
+  shown = json.parse(admin().get("/events/{id}").body)
+  stages =
+    shown.at("stages").items().map(its => "{its.at("stage").int()} {its.at("verdict").text()}")
+  "{shown.at("scheme_from").opt_text() else "first"}: {stages.join(", ")}"
+}
+
+fn dates_in(region: Reply) -> Text {
+  listed = json.parse(region.body).at("schemes").items()
+  listed.map(scheme => scheme.at("from").opt_text() else "first").join(" ")
+}
+
+fn july_stages(min_bp: Int = 500) -> List<Text> {
+  [stage_json(1, 49_000, min_bp, 1_000), stage_at(3, 48_900)]
+}
+
+fn july_trips() -> List<(Int, Int)> { [(1, 60_000), (3, 70_000)] }
+
+// Event 1 starts a second before July, and event 2 just as it begins. Then north gets a new relay.
+fn with_new_relay(scene: fn()) {
+  with_server(() => {
+    expect configure("north", original_stages()).status() == 200
+    expect upload(dip("2026-06-30T23:59:59Z")).status() == 201
+    expect upload(dip("2026-07-01T02:00:00+02:00")).status() == 201
+    expect put_scheme("2026-07-01", july_stages()).status() == 200
+    scene()
+  })
+}
+
+test "a dated scheme grades the events from its first moment, and no earlier one" {
+  with_new_relay(() => {
+    expect graded(1) == "first: 1 passed, 2 not_required"
+    expect graded(2) == "2026-07-01: 1 passed, 3 failed"
+
+    report = admin().get("/report")
+    expect report.json_at("total") == tally_json(2, 1, 1, 0, 120_000)
+    summaries = json.parse(report.body).at("by_stage").items()
+    expect summaries.map(summary => summary.at("stage").int()) == [1, 2, 3]
+
+    cells = sheet_rows(admin().get("/report.csv")).map(row => row.split(',').list()[14])
+    expect cells.join("|") == "scheme_from|||2026-07-01|2026-07-01|"
+  })
+}
+
+test "an upload may only have trips of the stages that its scheme has" {
+  with_new_relay(() => {
+    expect upload(dip("2026-08-01T00:00:00Z", july_trips())).status() == 201
+    expect graded(3) == "2026-07-01: 1 passed, 3 passed"
+    expect_refused(400, "unknown_stage", () => upload(dip("2026-05-01T00:00:00Z", july_trips())))
+    expect_refused(400, "unknown_stage", () => upload(dip("2026-09-01T00:00:00Z", [(2, 60_000)])))
+  })
+}
+
+// Event 3 is in August, and the new relay tripped in it. Then July's scheme gets a stricter band.
+fn with_corrected_band(scene: fn()) {
+  with_new_relay(() => {
+    expect upload(dip("2026-08-01T00:00:00Z", july_trips())).status() == 201
+    expect put_scheme("2026-07-01", july_stages(700)).status() == 200
+    scene()
+  })
+}
+
+test "correcting a scheme re-grades its own events, and has to say which scheme" {
+  with_corrected_band(() => {
+    expect graded(1) == "first: 1 passed, 2 not_required"
+    expect graded(2) == "2026-07-01: 1 failed, 3 failed"
+    expect graded(3) == "2026-07-01: 1 failed, 3 passed"
+    expect put_scheme("2026-07-01", july_stages(700).reversed()).status() == 200
+    expect_refused(409, "several_schemes", () => configure("north", original_stages()))
+  })
+}
+
+test "a stage can be retired, but only after its last trip" {
+  with_corrected_band(() => {
+    before = admin().get("/report").body
+    only_one = [stage_at(1, 49_000)]
+    for from in ["2026-07-01", "2026-07-15", "2026-08-01"] {
+      expect_refused(409, "stage_in_use", () => put_scheme(from, only_one))
+    }
+
+    reply = put_scheme("2026-08-02", only_one)
+    expect reply.status() == 200 and reply.body == admin().get("/regions/north").body
+    expect dates_in(reply) == "first 2026-07-01 2026-08-02"
+    expect reply.json_at("stages") == list_json(only_one)
+    expect reply.json_at("schemes.1.stages") == list_json(july_stages(700))
+    expect admin().get("/report").body == before
+  })
+}
+
+test "a scheme needs a real date, a known region, good stages and an admin" {
+  with_new_relay(() => {
+    for from in ["2026-02-30", "2026-7-1", "0000-01-01", "10000-01-01", "-infinity", "First"] {
+      expect_refused(400, none, () => put_scheme(from, july_stages()))
+    }
+
+    for region in ["west", "North"] {
+      for from in ["first", "2026-09-01"] {
+        expect_refused(404, none, () => put_scheme(from, july_stages(), region))
+      }
+    }
+
+    expect_refused(400, none, () => put_scheme("2026-09-01", []))
+    expect_impossible("stages[0].threshold_mhz", () => put_scheme("2026-09-01", [stage_at(1, 49)]))
+    engineer = add_account("eli", "engineer")
+    expect_refused(403, none, () => configure("north/schemes/2026-09-01", july_stages(), engineer))
+  })
+}
+
+test "a region's stages are those of a future scheme once its day begins" {
+  with_new_relay(() => {
+    // The scene begins on 2027-03-01.
+    expect put_scheme("2027-03-02", usual_stages()).json_at("stages") == list_json(july_stages())
+    scenarios.wait(time.Date { year: 2027, month: 3, day: 2 }.start_of_day() - Clock.now() - 1s)
+    expect admin().get("/regions/north").json_at("stages") == list_json(july_stages())
+    scenarios.wait(1s)
+    expect admin().get("/regions/north").json_at("stages") == list_json(usual_stages())
+  })
+}
+
+test "schemes can start on the first and last dates" {
+  with_new_relay(() => {
+    for started_at in ["0001-01-01T00:00:00Z", "9999-12-31T23:59:59.999999Z"] {
+      (id, date) = (upload(dip(started_at)).int_at("id"), started_at[..10])
+      expect put_scheme(date, [stage_at(1, 49_000)]).status() == 200
+      expect graded(id) == "{date}: 1 passed"
+    }
+
+    expect dates_in(admin().get("/regions/north")) == "first 0001-01-01 2026-07-01 9999-12-31"
+  })
+}
+
+test "a region can have 100 schemes, which can still be corrected" {
+  set_time_limit(2m)
+  with_regions(() => {
+    for year in 2001..=2098 {
+      expect put_scheme("{year}-01-01", july_stages()).status() == 200
+    }
+
+    racing = tasks.map_index(2, i => put_scheme("{2099 + i}-01-01", july_stages()).status())
+    expect racing.sorted() == [200, 409]
+
+    expect_refused(409, "too_many_schemes", () => put_scheme("2000-01-01", july_stages()))
+    for from in ["first", "2050-01-01"] {
+      expect put_scheme(from, july_stages(700)).int_at("schemes.size") == 100
+    }
+
+    expect put_scheme("2000-01-01", july_stages(), "south").status() == 200
+  })
+}
+
+test "the database refuses grades from a scheme that isn't in force, and a trip with no stage" {
+  with_new_relay(() => {
+    _ = put_scheme("2026-08-01", july_stages())
+    rule = some("event_is_graded_by_scheme")
+    expect refused_by("update grade set scheme_from = '2026-08-01' where event_id = 2") == rule
+    expect refused_by("update grade set scheme_from = '-infinity' where event_id = 2 and stage = 1")
+      == rule
+    expect refused_by("update event set started_at = started_at + '2s' where id = 1") == rule
+    expect refused_by("insert into stage values ('north', 1, 49000, 0, 0, '2026-06-30')") == rule
+    expect refused_by("insert into trip values (2, 'north', 2, 150, 0)") == rule
+    expect refused_by("insert into trip values (1, 'north', 9, 150, 0)") == rule
+  })
+}
+
 // ## Who may call what
 
 type Rank = stranger | auditor | engineer | admin
@@ -1042,6 +1225,7 @@ fn routes() -> List<Route> {
     Route { method: "GET", path: "/regions/north", least: :auditor },
     Route { method: "POST", path: "/events", body: event, least: :engineer, status: 201 },
     Route { method: "PUT", path: "/regions/north", body: stages, least: :admin },
+    Route { method: "PUT", path: "/regions/north/schemes/2027-01-01", body: stages, least: :admin },
     Route { method: "DELETE", path: "/events/1", least: :admin, status: 204 },
     Route { method: "GET", path: "/accounts", least: :admin },
     Route { method: "POST", path: "/accounts", body: account, least: :admin, status: 201 },
@@ -1119,6 +1303,11 @@ fn set_up(name: Str) -> Customer {
   expect admin().delete("/accounts/{leaver_id}/token").status() == 204
   expect configure(name, usual_stages()).status() == 200
   expect upload(SentEvent { region: name }, engineer).status() == 201
+
+  // It has a region of its own, since a second scheme would close PUT /regions/:name.
+  expect configure("{name}-dated", usual_stages()).status() == 200
+  expect upload(SentEvent { region: "{name}-dated" }, engineer).status() == 201
+  expect put_scheme("2027-01-01", stricter_stages(), "{name}-dated").status() == 200
 
   Customer {
     people: [admin(), engineer, auditor],

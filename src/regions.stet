@@ -1,7 +1,8 @@
-// A region's stages, each with its threshold and its target band.
+// A region's schemes of stages, each stage with its threshold and its target band.
 import error
 import json { Json }
 import sql { Row }
+import time { Date }
 import server/db { Page, Tx }
 import server/http
 import server/owned
@@ -9,13 +10,14 @@ import server/verbs { Verbs }
 import ./access { Admin, LockedRegion, Reader }
 import ./grades
 import ./grading { BasisPoints, GridMillihertz, Stage, StageNumber }
-import ./schemes { Scheme, SchemeKey }
+import ./schemes { Period, Scheme, SchemeKey }
 
 pub fn add_routes(edit router: http.Router<Text>) {
   router.read("GET /regions", list_regions)
   router.query("GET /regions/:name", show_region)
   router.with(http.Options { time_limit: access.write_time_limit, cpu: 2s }, regrading => {
     regrading.write("PUT /regions/:name", configure_region)
+    regrading.write("PUT /regions/:name/schemes/:from", put_scheme)
   })
 }
 
@@ -35,21 +37,50 @@ fn list_regions(reader: Reader, paging: owned.Wanted<100>) -> Page<ListedRegion>
 
 fn show_region(reader: Reader, edit tx: Tx, name: Str) -> Region {
   _ = error.found(tx.one<Text>("select name from {access.regions(reader)} where name = {name}"))
-  all = schemes_of(edit tx, reader, name)
-  Region { name, stages: all[0].stages, schemes: all }
+  load_region(edit tx, reader, name)
 }
 
 data StageRow is Row { region: Text, scheme_from: SchemeKey, settings: Stage }
 
-// Returns the region's schemes, oldest first.
-pub fn schemes_of(edit tx: Tx, reader: Reader, name: Str) -> List<Scheme> {
+fn load_region(edit tx: Tx, reader: Reader, name: Str) -> Region {
   rows = tx.all<StageRow>(
     "select * from {access.stages(reader)} where region = {name} order by scheme_from, stage"
   )
-  rows.chunks_by(row => row.scheme_from).map(run => {
+  all = rows.chunks_by(row => row.scheme_from).map(run => {
     Scheme { from: run[0].scheme_from.from, stages: run.map(row => row.settings) }
   })
+
+  today = schemes.in_force(all.filter_map(scheme => scheme.from), Clock.now())
+  current =
+    all.first_where(scheme => scheme.from == today) else panic("a region has a first scheme")
+  Region { name, stages: current.stages, schemes: all }
 }
+
+// Returns the scheme that's in force at `at`.
+pub fn scheme_at(edit tx: Tx, reader: Reader, name: Str, at: Moment) -> Scheme {
+  from = schemes.in_force(dates_of(edit tx, reader, name), at)
+  Scheme { from, stages: stages_of(edit tx, reader, name, from) }
+}
+
+// Returns the dates of the region's schemes, apart from the first.
+fn dates_of(edit tx: Tx, reader: Reader, name: Str) -> List<Date> {
+  tx.all<Date>("""
+    select distinct scheme_from from {access.stages(reader)}
+    where region = {name} and scheme_from > '-infinity' order by scheme_from
+    """)
+}
+
+// There are none if the region has no such scheme.
+fn stages_of(edit tx: Tx, reader: Reader, name: Str, from: Date?) -> List<Stage> {
+  tx.all<Stage>("""
+    select * from {access.stages(reader)}
+    where region = {name} and scheme_from = {schemes.key(from)} order by stage
+    """)
+}
+
+// ## Changing a scheme
+
+const max_schemes = 100
 
 data NewStage is Json {
   stage: StageNumber,
@@ -68,39 +99,89 @@ type Stages = List<NewStage>
 
 data Settings is Json { stages: Stages }
 
-// Adds the region if it's new, replaces all of its stages, and re-grades its events.
+// In order of their numbers, as they're read back.
+fn Settings.to_stages(self) -> List<Stage> {
+  @stages.sorted_by(new => new.stage).map(new => new.to_stage())
+}
+
+// Adds the region if it's new, and sets its only scheme.
 fn configure_region(admin: Admin, name: Str, settings: Settings) -> Region {
   error.check(
     is_valid_name(name),
     "a region's name has 1 to 64 lower-case letters, digits, hyphens or underscores",
   )
 
-  stages = settings.stages.sorted_by(new => new.stage).map(new => new.to_stage())
   access.change_stages(admin, name, (tx, region) => {
-    replace_stages(edit tx, admin, region, stages)
-    grades.regrade(edit tx, admin.caller, region, Scheme { from: none, stages })
-    show_region(admin.caller, edit tx, name)
+    if not dates_of(edit tx, admin.caller, name).is_empty() {
+      fail error.conflict("the region has several schemes, so say which", code: "several_schemes")
+    }
+
+    change_scheme(edit tx, admin, region, none, settings.to_stages())
+    load_region(edit tx, admin.caller, name)
   })
 }
 
-fn replace_stages(edit tx: Tx, admin: Admin, region: LockedRegion, stages: [Stage]) {
+fn put_scheme(admin: Admin, name: Str, from: Str, settings: Settings) -> Region {
+  scheme_from = parse_from(from)
+  refuse_unknown(admin.caller, name)
+  access.change_stages(admin, name, (tx, region) => {
+    dates = dates_of(edit tx, admin.caller, name)
+    if scheme_from is some(date) and not dates.has(date) and dates.size + 1 >= max_schemes {
+      fail error.conflict("a region can have {max_schemes} schemes", code: "too_many_schemes")
+    }
+
+    change_scheme(edit tx, admin, region, scheme_from, settings.to_stages())
+    load_region(edit tx, admin.caller, name)
+  })
+}
+
+// Postgres has no year 0, and no event can be in it.
+fn parse_from(from: Str) -> Date? {
+  if from == "first" { return none }
+  if Date.parse(from) is some(date) and date.year >= 1 { return date }
+  fail error.bad_request("a scheme goes by its date, such as 2026-07-01, or else by first")
+}
+
+// A region is never deleted, so this needn't wait for its turn.
+fn refuse_unknown(reader: Reader, name: Str) {
+  _ = error.found(db.one<Text>("select name from {access.regions(reader)} where name = {name}"))
+}
+
+// Gives the scheme these stages, and re-grades the events that it covers.
+fn change_scheme(edit tx: Tx, admin: Admin, region: LockedRegion, from: Date?, stages: [Stage]) {
+  replace_stages(edit tx, admin, region, from, stages)
+  period = schemes.period_of(dates_of(edit tx, admin.caller, region.name), from)
+  scheme = Scheme { from, stages }
+  refuse_lost_trips(edit tx, admin.caller, region, period, scheme)
+  grades.regrade(edit tx, admin.caller, region, period, scheme)
+}
+
+fn replace_stages(edit tx: Tx, admin: Admin, region: LockedRegion, from: Date?, stages: [Stage]) {
   // No threshold below 40 Hz is saved, whichever route it comes by.
   proved require every stage in stages { stage.threshold_mhz >= 40_000 }
 
-  numbers = stages.map(stage => stage.stage)
+  scheme_from = schemes.key(from)
+  rows = region.stages_to_change(admin)
+  tx.execute("delete from {rows} where scheme_from = {scheme_from}")
+  added = stages.map(settings => StageRow { region: region.name, scheme_from, settings })
+  _ = tx.insert_all(rows, added)
+}
+
+fn refuse_lost_trips(
+  edit tx: Tx,
+  reader: Reader,
+  region: LockedRegion,
+  period: Period,
+  scheme: Scheme,
+) {
+  numbers = scheme.stages.map(stage => stage.stage)
   left_out = tx.one<Int>("""
-    select stage from {access.trips(admin.caller)}
-    where region = {region.name} and stage <> all({numbers}) order by stage limit 1
+    select stage from {access.trips(reader)}
+    where region = {region.name} and stage <> all({numbers})
+      and event_id in (select id from {region.events_in(reader, period)})
+    order by stage limit 1
     """)
   if left_out is some(stage) {
     fail error.conflict("stage {stage} tripped in a stored event", code: "stage_in_use")
   }
-
-  rows = region.stages_to_change(admin)
-  tx.execute("delete from {rows}")
-  _ = tx.insert_all(rows, stages.map(settings => StageRow {
-    region: region.name,
-    scheme_from: schemes.key(none),
-    settings,
-  }))
 }

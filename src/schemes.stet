@@ -23,3 +23,21 @@ pub SchemeKey is FromText {
 }
 
 pub fn key(from: Date?) -> SchemeKey { SchemeKey { from } }
+
+// ## Which is in force
+// `dates` are those of all of a region's schemes but the first, in any order.
+
+// Returns the date of the scheme that's in force at `at`, or none if that's the first.
+pub fn in_force(dates: [Date], at: Moment) -> Date? {
+  dates.filter(date => date.start_of_day() <= at).max_by(date => date.start_of_day())
+}
+
+// It includes its start but not its end. None means that it has no such limit.
+pub data Period { start: Moment?, end: Moment? }
+
+// Returns the time that the scheme `from` covers, or would cover if the region had it.
+pub fn period_of(dates: [Date], from: Date?) -> Period {
+  start = from.map(date => date.start_of_day())
+  starts = dates.map(date => date.start_of_day())
+  Period { start, end: starts.filter(other => start is not some(own) or own < other).min() }
+}
