@@ -1128,6 +1128,55 @@ test "a stage can be retired, but only after its last trip" {
   })
 }
 
+fn remove_scheme(from: Str, region: Str = "north") -> Reply {
+  admin().delete("/regions/{region}/schemes/{from}")
+}
+
+// From 2026-08-02, north only has stage 1.
+fn with_retired_relay(scene: fn()) {
+  with_corrected_band(() => {
+    expect put_scheme("2026-08-02", [stage_at(1, 49_000)]).status() == 200
+    scene()
+  })
+}
+
+test "a removed scheme's events go to the one before it, if that has the stages that tripped" {
+  with_retired_relay(() => {
+    expect upload(dip("2026-08-02T00:00:00Z")).status() == 201
+    expect_refused(409, "stage_in_use", () => remove_scheme("2026-07-01"))
+
+    expect admin().delete("/events/3").status() == 204
+    expect remove_scheme("2026-07-01").status() == 204
+    expect graded(2) == "first: 1 passed, 2 not_required"
+    expect graded(4) == "2026-08-02: 1 passed"
+    expect dates_in(admin().get("/regions/north")) == "first 2026-08-02"
+
+    expect remove_scheme("2026-08-02").status() == 204
+    expect configure("north", usual_stages()).status() == 200
+  })
+}
+
+test "a dated scheme takes over from the next, when that's removed" {
+  with_retired_relay(() => {
+    expect upload(dip("2026-08-02T00:00:00Z")).status() == 201
+    expect remove_scheme("2026-08-02").status() == 204
+    expect graded(4) == "2026-07-01: 1 failed, 3 failed"
+  })
+}
+
+test "only a dated scheme that's there can be removed" {
+  with_retired_relay(() => {
+    expect_refused(409, "first_scheme", () => remove_scheme("first"))
+    expect_refused(404, none, () => remove_scheme("2026-07-02"))
+    expect_refused(400, none, () => remove_scheme("2026-02-30"))
+    for from in ["first", "2026-08-02"] {
+      expect_refused(404, none, () => remove_scheme(from, "west"))
+    }
+
+    expect tasks.map_index(2, _ => remove_scheme("2026-08-02").status()).sorted() == [204, 404]
+  })
+}
+
 test "a scheme needs a real date, a known region, good stages and an admin" {
   with_new_relay(() => {
     for from in ["2026-02-30", "2026-7-1", "0000-01-01", "10000-01-01", "-infinity", "First"] {
@@ -1211,6 +1260,7 @@ type Rank = stranger | auditor | engineer | admin
 data Route { method: Text, path: Text, body: Text = "", least: Rank, status: Int = 200 }
 
 fn routes() -> List<Route> {
+  scheme = "/regions/north/schemes/2027-01-01"
   event = json.encode(SentEvent { region: "south" })
   stages = `{"stages":[` + stricter_stages().join(",") + "]}"
   account = `{"name":"eve","role":"admin"}`
@@ -1225,7 +1275,8 @@ fn routes() -> List<Route> {
     Route { method: "GET", path: "/regions/north", least: :auditor },
     Route { method: "POST", path: "/events", body: event, least: :engineer, status: 201 },
     Route { method: "PUT", path: "/regions/north", body: stages, least: :admin },
-    Route { method: "PUT", path: "/regions/north/schemes/2027-01-01", body: stages, least: :admin },
+    Route { method: "PUT", path: scheme, body: stages, least: :admin },
+    Route { method: "DELETE", path: scheme, least: :admin, status: 204 },
     Route { method: "DELETE", path: "/events/1", least: :admin, status: 204 },
     Route { method: "GET", path: "/accounts", least: :admin },
     Route { method: "POST", path: "/accounts", body: account, least: :admin, status: 201 },
@@ -1454,7 +1505,10 @@ test "whatever waits for its region is done in the end, and other routes answer 
     with_backlog(regions, write, () => {
       for route in routes() {
         // Another re-grading may have to wait for its turn.
-        if route.method == "PUT" and regions > 3 { continue }
+        if route.method != "GET" and route.path.starts_with("/regions/") and regions > 3 {
+          continue
+        }
+
         expect_at_once(route.status, () => admin().call(route.method, route.path, route.body))
       }
     })

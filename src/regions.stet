@@ -18,6 +18,7 @@ pub fn add_routes(edit router: http.Router<Text>) {
   router.with(http.Options { time_limit: access.write_time_limit, cpu: 2s }, regrading => {
     regrading.write("PUT /regions/:name", configure_region)
     regrading.write("PUT /regions/:name/schemes/:from", put_scheme)
+    regrading.write("DELETE /regions/:name/schemes/:from", remove_scheme)
   })
 }
 
@@ -135,6 +136,17 @@ fn put_scheme(admin: Admin, name: Str, from: Str, settings: Settings) -> Region 
   })
 }
 
+fn remove_scheme(admin: Admin, name: Str, from: Str) {
+  scheme_from = parse_from(from)
+  refuse_unknown(admin.caller, name)
+  date = scheme_from
+    else fail error.conflict("a region's first scheme can't be removed", code: "first_scheme")
+  access.change_stages(admin, name, (tx, region) => {
+    if not dates_of(edit tx, admin.caller, name).has(date) { fail error.not_found() }
+    change_scheme(edit tx, admin, region, date, [])
+  })
+}
+
 // Postgres has no year 0, and no event can be in it.
 fn parse_from(from: Str) -> Date? {
   if from == "first" { return none }
@@ -147,11 +159,17 @@ fn refuse_unknown(reader: Reader, name: Str) {
   _ = error.found(db.one<Text>("select name from {access.regions(reader)} where name = {name}"))
 }
 
-// Gives the scheme these stages, and re-grades the events that it covers.
+// Gives the scheme these stages, and re-grades the events that it covers. With no stages it's
+// removed, and the scheme before it takes over those events.
 fn change_scheme(edit tx: Tx, admin: Admin, region: LockedRegion, from: Date?, stages: [Stage]) {
   replace_stages(edit tx, admin, region, from, stages)
   period = schemes.period_of(dates_of(edit tx, admin.caller, region.name), from)
-  scheme = Scheme { from, stages }
+  scheme = if stages.is_empty() and period.start is some(start) {
+    scheme_at(edit tx, admin.caller, region.name, start)
+  } else {
+    Scheme { from, stages }
+  }
+
   refuse_lost_trips(edit tx, admin.caller, region, period, scheme)
   grades.regrade(edit tx, admin.caller, region, period, scheme)
 }
