@@ -513,6 +513,8 @@ test "a mistyped filter is refused, and not answered with nothing" {
       "region=%00",
       "from=2027-01-06&to=2027-01-05",
       "from=2027-02-30",
+      "from=0000-01-01",
+      "failed_stage=1&to=0000-01-01",
       "failed_stage=0",
       "flagged=maybe",
       "flagged",
@@ -905,10 +907,11 @@ fn with_one_failure(scene: fn()) {
 }
 
 fn expect_unknown_stage(query: Str, stage: Int) {
+  when = if query.contains("from=") or query.contains("to=") { " in that period" } else { "" }
   for path in searching_paths {
     reply = admin().get("{path}?{query}")
     expect reply.status() == 400 and reply.text_at("code") == "unknown_stage"
-    expect reply.text_at("error") == "no region in the search has a stage {stage}"
+    expect reply.text_at("error") == "no region in the search has a stage {stage}{when}"
   }
 }
 
@@ -1174,6 +1177,32 @@ test "only a dated scheme that's there can be removed" {
     }
 
     expect tasks.map_index(2, _ => remove_scheme("2026-08-02").status()).sorted() == [204, 404]
+  })
+}
+
+fn expect_found(query: Str, ids: [Int]) {
+  expect found(query) == ids and ids_in(admin().get("/report?{query}"), "events") == ids
+  rows = sheet_rows(admin().get("/report.csv?{query}"))
+  expect Set.of(rows[1..rows.size - 1].filter_map(row => row.cut(',').0.to_int())) == Set.of(ids)
+}
+
+test "a failed stage is known only if a scheme has it on some day of the period" {
+  with_retired_relay(() => {
+    expect_found("failed_stage=3", [2])
+    expect_found("failed_stage=3&to=2026-07-01", [2])
+    expect_found("failed_stage=3&from=0001-01-01&to=9999-12-31", [2])
+    expect_found("failed_stage=3&from=2026-08-01", [])
+    expect_found("failed_stage=2", [])
+    expect_found("failed_stage=2&from=2026-06-30", [])
+    expect_found("failed_stage=2&to=0001-01-01", [])
+    expect_unknown_stage("failed_stage=3&to=2026-06-30", 3)
+    expect_unknown_stage("failed_stage=3&from=2026-08-02", 3)
+    expect_unknown_stage("failed_stage=2&from=2026-07-01", 2)
+
+    // One region's dates don't end another's schemes.
+    expect configure("south", original_stages()).status() == 200
+    expect_found("failed_stage=2&from=2026-07-01", [])
+    expect_unknown_stage("region=north&failed_stage=2&from=2026-07-01", 2)
   })
 }
 

@@ -61,15 +61,30 @@ fn Search.refuse_mistakes(self, edit tx: Tx, reader: Reader) {
   known = tx.all<Text>("select name from {access.regions(reader)} where name = any({@region})")
   error.check(@region.all(name => known.has(name)), "there's no such region", "unknown_region")
   if @first_unknown_stage(edit tx, reader) is some(stage) {
-    fail error.bad_request("no region in the search has a stage {stage}", code: "unknown_stage")
+    message: error.Sentence = if @from is none and @to is none {
+      "no region in the search has a stage {stage}"
+    } else {
+      "no region in the search has a stage {stage} in that period"
+    }
+
+    fail error.bad_request(message, code: "unknown_stage")
   }
 }
 
 fn Search.first_unknown_stage(self, edit tx: Tx, reader: Reader) -> Int? {
   if @failed_stage.is_empty() { return none }
+
+  // A period's schemes are the one in force on its first day, and those that start by its last.
+  stages = access.stages(reader)
   known = tx.all<Int>("""
-    select distinct stage from {access.stages(reader)}
-    where {@region.is_empty()} or region = any({@region})
+    select distinct own.stage from {stages} own
+    where ({@region.is_empty()} or own.region = any({@region}))
+      and own.stage = any({@failed_stage}::bigint[])
+      and own.scheme_from <= coalesce({@to}::date, 'infinity')
+      and own.scheme_from >= (
+        select max(begun.scheme_from) from {stages} begun
+        where begun.region = own.region
+          and begun.scheme_from <= coalesce({@from}::date, '-infinity'))
     """)
   @failed_stage.first_where(stage => not known.has(stage))
 }
