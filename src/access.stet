@@ -69,6 +69,9 @@ Trips is tables.Shared { name = "trip" }
 pub type Grades {}
 Grades is tables.Shared { name = "grade" }
 
+pub type Changes {}
+Changes is tables.Shared { name = "scheme_change" }
+
 pub fn accounts(_: Admin) -> sql.Writable<Accounts, sql.Everyone> { Accounts.rows() }
 
 pub fn regions(_: Reader) -> sql.Rows<Regions> { Regions.rows().read_only() }
@@ -80,6 +83,8 @@ pub fn events(_: Reader) -> sql.Rows<Events> { Events.rows().read_only() }
 pub fn trips(_: Reader) -> sql.Rows<Trips> { Trips.rows().read_only() }
 
 pub fn grades(_: Reader) -> sql.Rows<Grades> { Grades.rows().read_only() }
+
+pub fn changes(_: Reader) -> sql.Rows<Changes> { Changes.rows().read_only() }
 
 // ## Changing a region
 
@@ -141,6 +146,10 @@ pub fn LockedRegion.events_in(self, reader: Reader, period: Period) -> sql.Rows<
 
 pub fn LockedRegion.stages_to_change(self, _: Admin) -> sql.Writable<Stages, sql.Everyone> {
   Stages.rows().where("region = {@name}")
+}
+
+pub fn LockedRegion.changes_to_add(self, _: Admin) -> sql.Writable<Changes, sql.Everyone> {
+  Changes.rows().where("region = {@name}")
 }
 
 pub fn LockedRegion.events_to_add(self, _: Engineer) -> sql.Writable<Events, sql.Everyone> {

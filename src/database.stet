@@ -208,5 +208,26 @@ pub Migrations is db.Schema {
         """,
     ),
     db.step("validate_grade_scheme", "alter table grade validate constraint grade_is_current"),
+    // Here a first scheme's date is null, as it is in a reply.
+    db.step(
+      "create_scheme_change",
+      """
+        create table scheme_change (
+          id bigserial primary key,
+          region text not null references region,
+          at timestamptz not null,
+          by text not null,
+          scheme_from date,
+          reason text,
+          before jsonb,
+          after jsonb,
+          total_before jsonb not null,
+          total_after jsonb not null,
+          check (before is distinct from after));
+        create index scheme_change_by_region on scheme_change (region, id)
+        """,
+    ).block_rollback(),
+    db_rules.on_update("record_is_never_altered", "scheme_change", "false"),
+    db_rules.on_delete("record_is_never_removed", "scheme_change", "false"),
   ]
 }

@@ -1,10 +1,11 @@
 // Keeps each stored event's grades. They're stored so that a search can go by them.
 import sql { Row }
 import server/db { Tx }
+import server/row
 import ./access { LockedRegion, Reader }
 import ./grading { Grade, Recording }
 import ./recordings { max_samples }
-import ./report { GradedEvent, Heading }
+import ./report { GradedEvent, Heading, Tally }
 import ./schemes { Period, Scheme, SchemeKey }
 
 data GradeRow is Row { event_id: Int, region: Text, scheme_from: SchemeKey, grade: Grade }
@@ -63,6 +64,19 @@ fn in_batches(events: [EventSize], sample_limit: Size) -> List<List<EventSize>> 
   batches
 }
 
+// Returns the total of a report on the whole region, which may be too long to make.
+pub fn total(edit tx: Tx, reader: Reader, region: LockedRegion) -> Tally {
+  row.required(tx.one<Tally>("""
+    select
+      count(*) filter (where verdict = 'passed') as passed,
+      count(*) filter (where verdict = 'failed') as failed,
+      count(*) filter (where verdict = 'not_required') as not_required,
+      count(*) filter (where flagged) as flagged,
+      coalesce(sum(shed_kw), 0)::bigint as shed_kw
+    from {access.grades(reader)} where region = {region.name}
+    """))
+}
+
 // Returns each of the events with its grades, in the same order.
 pub fn load(edit tx: Tx, reader: Reader, headings: [Heading]) -> List<GradedEvent> {
   ids = headings.map(heading => heading.id)
@@ -72,8 +86,8 @@ pub fn load(edit tx: Tx, reader: Reader, headings: [Heading]) -> List<GradedEven
 
   // The database holds all of an event's grades to one scheme.
   var by_event = Map<Int, (SchemeKey, List<Grade>)>()
-  for row in rows {
-    by_event.get_or_insert(row.event_id, (row.scheme_from, [])).1.push(row.grade)
+  for its in rows {
+    by_event.get_or_insert(its.event_id, (its.scheme_from, [])).1.push(its.grade)
   }
 
   headings.map(heading => {

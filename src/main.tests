@@ -1028,6 +1028,13 @@ fn put_scheme(from: Str, stages: [Text], region: Str = "north") -> Reply {
   configure("{region}/schemes/{from}", stages)
 }
 
+fn put_with_reason(path: Str, stages: [Text], reason: Str, client: TestClient = admin()) -> Reply {
+  client.put(
+    "/regions/{path}",
+    `{"stages":` + list_json(stages) + `,"reason":` + json.quote(reason) + "}",
+  )
+}
+
 fn expect_refused(status: Int, code: Str?, send: fn() -> Reply) {
   before = stored_rows()
   reply = send()
@@ -1066,7 +1073,7 @@ fn with_new_relay(scene: fn()) {
     expect configure("north", original_stages()).status() == 200
     expect upload(dip("2026-06-30T23:59:59Z")).status() == 201
     expect upload(dip("2026-07-01T02:00:00+02:00")).status() == 201
-    expect put_scheme("2026-07-01", july_stages()).status() == 200
+    expect put_with_reason("north/schemes/2026-07-01", july_stages(), "New relay").status() == 200
     scene()
   })
 }
@@ -1281,6 +1288,105 @@ test "the database refuses grades from a scheme that isn't in force, and a trip 
   })
 }
 
+// ## The record of changes
+
+// Returns one field of each of north's records, as JSON.
+fn recorded(field: Str, client: TestClient = admin()) -> List<Text> {
+  reply = client.get("/regions/north/changes")
+  List.filled_by(reply.int_at("items.size"), at => reply.json_at("items.{at}.{field}"))
+}
+
+test "each accepted change is recorded, in order, with the totals before and after it" {
+  with_retired_relay(() => {
+    expect put_scheme("2026-07-01", july_stages(700).reversed()).status() == 200
+    expect remove_scheme("2026-07-01").status() == 409
+    expect admin().delete("/events/3").status() == 204
+    expect remove_scheme("2026-07-01").status() == 204
+
+    auditor = add_account("ann", "auditor")
+    kill()
+    start([])
+    july = `"2026-07-01"`
+    expect recorded("by", auditor) == List.filled(5, Text(`"admin"`))
+    expect recorded("from", auditor) == ["null", july, july, `"2026-08-02"`, july]
+    expect recorded("reason", auditor) == ["null", `"New relay"`, "null", "null", "null"]
+
+    (wide, strict) = (list_json(july_stages()), list_json(july_stages(700)))
+    expect recorded("before", auditor) == ["null", "null", wide, "null", strict]
+    expect recorded("after", auditor)
+      == [list_json(original_stages()), wide, strict, list_json([stage_at(1, 49_000)]), "null"]
+    expect recorded("total_before", auditor) == [
+      tally_json(0, 0, 0, 0, 0),
+      tally_json(2, 0, 2, 0, 120_000),
+      tally_json(4, 1, 1, 0, 250_000),
+      tally_json(2, 3, 1, 0, 250_000),
+      tally_json(1, 2, 1, 0, 120_000),
+    ]
+    expect recorded("total_after", auditor) == [
+      tally_json(0, 0, 0, 0, 0),
+      tally_json(2, 1, 1, 0, 120_000),
+      tally_json(2, 3, 1, 0, 250_000),
+      tally_json(2, 3, 1, 0, 250_000),
+      tally_json(2, 0, 2, 0, 120_000),
+    ]
+  })
+}
+
+test "a region from before the record starts with none, and its next change is recorded" {
+  with_old_database(() => {
+    expect configure("north", original_stages().reversed()).status() == 200
+    expect recorded("at").is_empty()
+
+    expect put_scheme("first", [stage_json(1, 49_000, 700, 1_000), stage_at(2, 48_800)]).status()
+      == 200
+    expect graded(1) == "first: 1 failed, 2 not_required"
+    expect recorded("before") == [list_json(original_stages())]
+    expect recorded("total_before.failed") == ["0"] and recorded("total_after.failed") == ["1"]
+  })
+}
+
+test "a record says who made the change, when and why" {
+  with_regions(() => {
+    ada = add_account("ada", "admin")
+    scenarios.wait(1h)
+    (longest, began) = ("é".repeat(500), Clock.now())
+    expect put_with_reason("north", july_stages(), longest, ada).status() == 200
+    expect recorded("by") == [`"admin"`, `"ada"`] and recorded("reason")[1] == json.quote(longest)
+    expect began <= json.decode<Moment>(recorded("at")[1]) <= Clock.now()
+
+    for path in ["north", "north/schemes/2026-07-01", "west"] {
+      for reason in ["", "{longest}é", "a\u{0}b"] {
+        expect_refused(400, none, () => put_with_reason(path, usual_stages(), reason))
+      }
+    }
+  })
+}
+
+test "a region's records are paged, and have no other region's" {
+  with_regions(() => {
+    for year in 2001..=2004 { _ = put_scheme("{year}-01-01", usual_stages()) }
+    first = admin().get("/regions/north/changes?limit=3")
+    expect first.int_at("items.size") == 3 and first.text_at("items.2.from") == "2002-01-01"
+    rest = admin().get("/regions/north/changes?after={first.text_at("next")}")
+    expect rest.int_at("items.size") == 2 and rest.text_at("items.0.from") == "2003-01-01"
+    expect json.parse(rest.body).at("next").opt_text() is none
+
+    expect admin().get("/regions/south/changes").int_at("items.size") == 1
+    expect admin().get("/regions/west/changes").status() == 404
+  })
+}
+
+test "no request or statement can alter or remove a record" {
+  with_regions(() => {
+    for method in ["POST", "PUT", "PATCH", "DELETE"] {
+      expect_refused(405, none, () => admin().call(method, "/regions/north/changes", ""))
+    }
+
+    expect refused_by("update scheme_change set reason = 'Routine'") == "record_is_never_altered"
+    expect refused_by("delete from scheme_change") == "record_is_never_removed"
+  })
+}
+
 // ## Who may call what
 
 type Rank = stranger | auditor | engineer | admin
@@ -1302,6 +1408,7 @@ fn routes() -> List<Route> {
     Route { method: "GET", path: "/events/1/recording", least: :auditor },
     Route { method: "GET", path: "/regions", least: :auditor },
     Route { method: "GET", path: "/regions/north", least: :auditor },
+    Route { method: "GET", path: "/regions/north/changes", least: :auditor },
     Route { method: "POST", path: "/events", body: event, least: :engineer, status: 201 },
     Route { method: "PUT", path: "/regions/north", body: stages, least: :admin },
     Route { method: "PUT", path: scheme, body: stages, least: :admin },
@@ -1318,7 +1425,8 @@ fn stored_rows() -> List<List<Text?>> {
   test_db.rows("""
     select account::text from account union all select region.name from region
     union all select row(stage.*)::text from stage union all select event::text from event
-    union all select trip::text from trip union all select grade::text from grade order by 1
+    union all select trip::text from trip union all select grade::text from grade
+    union all select scheme_change::text from scheme_change order by 1
     """)
 }
 
@@ -1359,7 +1467,9 @@ test "a stranger can't tell whether an event or a region exists" {
       upload(SentEvent {})
     })
 
-    worlds.also_get(["/regions/north", "/report?region=north", "/events?region=north"])
+    worlds.also_get([
+      "/regions/north", "/regions/north/changes", "/report?region=north", "/events?region=north",
+    ])
   })
 }
 
@@ -1385,9 +1495,10 @@ fn set_up(name: Str) -> Customer {
   expect upload(SentEvent { region: name }, engineer).status() == 201
 
   // It has a region of its own, since a second scheme would close PUT /regions/:name.
-  expect configure("{name}-dated", usual_stages()).status() == 200
+  expect put_with_reason("{name}-dated", usual_stages(), "New").status() == 200
   expect upload(SentEvent { region: "{name}-dated" }, engineer).status() == 201
-  expect put_scheme("2027-01-01", stricter_stages(), "{name}-dated").status() == 200
+  expect put_with_reason("{name}-dated/schemes/2027-01-01", stricter_stages(), "Reset").status()
+    == 200
 
   Customer {
     people: [admin(), engineer, auditor],
@@ -1401,6 +1512,7 @@ fn set_up(name: Str) -> Customer {
     ],
     never_changes: [
       ([auditor, engineer], "select * from stage"),
+      ([auditor, engineer], "select * from scheme_change"),
       ([auditor, engineer], "select account::text from account"),
       ([auditor], "select event::text from event"),
       ([auditor], "select * from grade"),

@@ -1,6 +1,6 @@
 // A region's schemes of stages, each stage with its threshold and its target band.
 import error
-import json { Json }
+import json { AsText, Json }
 import sql { Row }
 import time { Date }
 import server/db { Page, Tx }
@@ -8,6 +8,7 @@ import server/http
 import server/owned
 import server/verbs { Verbs }
 import ./access { Admin, LockedRegion, Reader }
+import ./changes { Change, Reason }
 import ./grades
 import ./grading { BasisPoints, GridMillihertz, Stage, StageNumber }
 import ./schemes { Period, Scheme, SchemeKey }
@@ -15,6 +16,7 @@ import ./schemes { Period, Scheme, SchemeKey }
 pub fn add_routes(edit router: http.Router<Text>) {
   router.read("GET /regions", list_regions)
   router.query("GET /regions/:name", show_region)
+  router.read("GET /regions/:name/changes", list_changes)
   router.with(http.Options { time_limit: access.write_time_limit, cpu: 2s }, regrading => {
     regrading.write("PUT /regions/:name", configure_region)
     regrading.write("PUT /regions/:name/schemes/:from", put_scheme)
@@ -39,6 +41,11 @@ fn list_regions(reader: Reader, paging: owned.Wanted<100>) -> Page<ListedRegion>
 fn show_region(reader: Reader, edit tx: Tx, name: Str) -> Region {
   _ = error.found(tx.one<Text>("select name from {access.regions(reader)} where name = {name}"))
   load_region(edit tx, reader, name)
+}
+
+fn list_changes(reader: Reader, name: Str, paging: owned.Wanted<100>) -> Page<changes.Recorded> {
+  refuse_unknown(reader, name)
+  changes.page(reader, name, paging)
 }
 
 data StageRow is Row { region: Text, scheme_from: SchemeKey, settings: Stage }
@@ -98,7 +105,7 @@ type Stages = List<NewStage>
   where not it.is_empty() and Set.of(it.map(stage => stage.stage)).size == it.size,
     "must have at least one stage, and each number only once"
 
-data Settings is Json { stages: Stages }
+data Settings is Json { stages: Stages, reason: Reason? }
 
 // In order of their numbers, as they're read back.
 fn Settings.to_stages(self) -> List<Stage> {
@@ -117,7 +124,7 @@ fn configure_region(admin: Admin, name: Str, settings: Settings) -> Region {
       fail error.conflict("the region has several schemes, so say which", code: "several_schemes")
     }
 
-    change_scheme(edit tx, admin, region, none, settings.to_stages())
+    change_scheme(edit tx, admin, region, none, settings.to_stages(), settings.reason)
     load_region(edit tx, admin.caller, name)
   })
 }
@@ -131,7 +138,7 @@ fn put_scheme(admin: Admin, name: Str, from: Str, settings: Settings) -> Region 
       fail error.conflict("a region can have {max_schemes} schemes", code: "too_many_schemes")
     }
 
-    change_scheme(edit tx, admin, region, scheme_from, settings.to_stages())
+    change_scheme(edit tx, admin, region, scheme_from, settings.to_stages(), settings.reason)
     load_region(edit tx, admin.caller, name)
   })
 }
@@ -143,7 +150,7 @@ fn remove_scheme(admin: Admin, name: Str, from: Str) {
     else fail error.conflict("a region's first scheme can't be removed", code: "first_scheme")
   access.change_stages(admin, name, (tx, region) => {
     if not dates_of(edit tx, admin.caller, name).has(date) { fail error.not_found() }
-    change_scheme(edit tx, admin, region, date, [])
+    change_scheme(edit tx, admin, region, date, [], none)
   })
 }
 
@@ -154,14 +161,25 @@ fn parse_from(from: Str) -> Date? {
   fail error.bad_request("a scheme goes by its date, such as 2026-07-01, or else by first")
 }
 
-// A region is never deleted, so this needn't wait for its turn.
+// A region is never deleted, so this needn't share a transaction with what follows.
 fn refuse_unknown(reader: Reader, name: Str) {
   _ = error.found(db.one<Text>("select name from {access.regions(reader)} where name = {name}"))
 }
 
-// Gives the scheme these stages, and re-grades the events that it covers. With no stages it's
-// removed, and the scheme before it takes over those events.
-fn change_scheme(edit tx: Tx, admin: Admin, region: LockedRegion, from: Date?, stages: [Stage]) {
+// Gives the scheme these stages, re-grades the events that it covers, and records that. With no
+// stages it's removed, and the scheme before it takes over those events.
+fn change_scheme(
+  edit tx: Tx,
+  admin: Admin,
+  region: LockedRegion,
+  from: Date?,
+  stages: [Stage],
+  reason: Reason?,
+) {
+  before = stages_of(edit tx, admin.caller, region.name, from)
+  if before == stages { return }
+
+  total_before = grades.total(edit tx, admin.caller, region)
   replace_stages(edit tx, admin, region, from, stages)
   period = schemes.period_of(dates_of(edit tx, admin.caller, region.name), from)
   scheme = if stages.is_empty() and period.start is some(start) {
@@ -172,6 +190,16 @@ fn change_scheme(edit tx: Tx, admin: Admin, region: LockedRegion, from: Date?, s
 
   refuse_lost_trips(edit tx, admin.caller, region, period, scheme)
   grades.regrade(edit tx, admin.caller, region, period, scheme)
+
+  total_after = grades.total(edit tx, admin.caller, region)
+  changes.record(edit tx, admin, region, Change {
+    from,
+    reason,
+    before: if before.is_empty() { none } else { AsText(before) },
+    after: if stages.is_empty() { none } else { AsText(copy stages) },
+    total_before: AsText(total_before),
+    total_after: AsText(total_after),
+  })
 }
 
 fn replace_stages(edit tx: Tx, admin: Admin, region: LockedRegion, from: Date?, stages: [Stage]) {

@@ -42,6 +42,9 @@ pub data Tally {
   shed_kw: Int = 0,
 }
 
+pub Tally is Json
+pub Tally is Row
+
 fn Tally.of(grades: [Grade]) -> Tally {
   claim is_tally_of(result, grades)
 

@@ -1,0 +1,52 @@
+// The record of each change to a region's schemes. The database lets rows be added, and no more.
+import format
+import json { AsText, Json }
+import sql { Row }
+import time { Date }
+import server/db { Page, Tx }
+import server/owned
+import ./access { Admin, LockedRegion, Reader }
+import ./grading { Stage }
+import ./report { Tally }
+
+pub type Reason = Text where 1 <= it.char_count() <= 500, "must have 1 to 500 characters"
+
+// The stages are none where the scheme didn't exist. The totals are of the whole region.
+pub data Change {
+  from: Date?,
+  reason: Reason?,
+  before: AsText<List<Stage>>?,
+  after: AsText<List<Stage>>?,
+  total_before: AsText<Tally>,
+  total_after: AsText<Tally>,
+}
+
+pub Change is Json { writes_null = true }
+pub Change is Row { from as "scheme_from" }
+
+// The region is locked, so its records' ids and times are in the order that they took effect.
+// now() wouldn't be, since it's from before the wait for the lock.
+pub fn record(edit tx: Tx, admin: Admin, region: LockedRegion, change: Change) {
+  account_id = admin.caller.id.to_int() else panic("a caller's id is their account's")
+  tx.execute("""
+    insert into {region.changes_to_add(admin)}
+      (region, at, by, scheme_from, reason, before, after, total_before, total_after)
+    values (
+      {region.name}, clock_timestamp(),
+      (select name from {access.accounts(admin)} where id = {account_id}),
+      {change.from}, {change.reason}, {change.before}, {change.after},
+      {change.total_before}, {change.total_after})
+    """)
+}
+
+data ChangeRow is Row { id: Int, at: Moment, by: Text, change: Change }
+pub data Recorded { at: Moment, by: Text, change: format.Flat<Change> }
+pub Recorded is Json
+
+// Returns a page of the region's records, oldest first.
+pub fn page(reader: Reader, name: Str, paging: owned.Wanted<100>) -> Page<Recorded> {
+  found = db.page<ChangeRow>(access.changes(reader).where("region = {name}"), "id", paging.page())
+  items =
+    found.items.map(row => Recorded { at: row.at, by: row.by, change: format.Flat(row.change) })
+  Page { items, next: found.next }
+}
