@@ -1662,7 +1662,9 @@ type PageSize = Int where 1 <= it <= 3
 
 type Action =
   | set_stages(Place, model.Stages)
-  | set_stage(Place, StageIndex, model.Stage?)  // adds, changes or removes just one
+  | set_scheme(Place, model.Start, model.Stages)
+  | set_stage(Place, model.Start, StageIndex, model.Stage?)  // differs from that day's by just one
+  | remove_scheme(Place, model.Start)
   | send(model.Event)
   | send_with_any_stages(model.Event)
   | withdraw_oldest
@@ -1672,16 +1674,35 @@ type Actions = List<Action> where it.size <= 12
 
 // Each of these sends a request, expects the model's answer, and keeps the model up to date.
 fn set_stages(edit known: Model, place: Place, stages: model.Stages) {
-  var sent = List<Text>()
-  for at, stage in stages {
-    if stage is some(its) {
-      sent.push(stage_json(at + 1, its.threshold_mhz, its.min_bp(), its.max_bp()))
-    }
+  status = configure(place.name, stages_json(stages)).status()
+  if not model.exists(stages) {
+    expect status == 400
+  } else {
+    is_changed = not known.has_several_schemes(place) and known.change(place, 0, stages)
+    expect status == if is_changed { 200 } else { 409 }
+  }
+}
+
+// With no stages, it removes the scheme.
+fn set_scheme(edit known: Model, place: Place, start: model.Start, stages: model.Stages) {
+  from = model.date_of(start) else "first"
+  (reply, success) = if model.exists(stages) {
+    (put_scheme(from, stages_json(stages), place.name), 200)
+  } else {
+    (remove_scheme(from, place.name), 204)
   }
 
-  status = configure(place.name, sent).status()
-  expect status == known.status_of_stages(place, stages)
-  if status == 200 { known.stages[Int(place)] = stages }
+  is_there = model.exists(known.schemes[Int(place)][start])
+  if not known.has_region(place) or (success == 204 and not is_there) {
+    expect reply.status() == 404
+  } else {
+    is_changed = (success == 200 or start > 0) and known.change(place, start, stages)
+    expect reply.status() == if is_changed { success } else { 409 }
+  }
+}
+
+fn stages_json(stages: model.Stages) -> List<Text> {
+  (model.shown(stages) else []).map(stage => json.encode(stage))
 }
 
 fn send_event(edit known: Model, event: model.Event) {
@@ -1703,9 +1724,9 @@ fn send_event(edit known: Model, event: model.Event) {
   if reply.status() == 201 { known.events.push((reply.int_at("id"), event)) }
 }
 
-// Leaves out the trips of stages that the region doesn't have, so that most uploads are stored.
+// Leaves out the trips of stages that its scheme doesn't have, so that most uploads are stored.
 fn send_fitting_event(edit known: Model, take event: model.Event) {
-  for at, stage in known.stages[Int(event.place)] {
+  for at, stage in known.stages_on(event.place, event.day) {
     if stage is none { event.trips[at] = none }
   }
 
@@ -1715,11 +1736,13 @@ fn send_fitting_event(edit known: Model, take event: model.Event) {
 fn act(edit known: Model, action: Action) {
   match action {
     :set_stages(place, stages) => set_stages(edit known, place, stages)
-    :set_stage(place, at, stage) => {
-      var stages = copy known.stages[Int(place)]
+    :set_scheme(place, start, stages) => set_scheme(edit known, place, start, stages)
+    :set_stage(place, start, at, stage) => {
+      var stages = known.stages_on(place, start)
       stages[at] = stage
-      set_stages(edit known, place, stages)
+      set_scheme(edit known, place, start, stages)
     }
+    :remove_scheme(place, start) => set_scheme(edit known, place, start, [none; 3])
     :send(event) => send_fitting_event(edit known, event)
     :send_with_any_stages(event) => send_event(edit known, event)
     :withdraw_oldest => if not known.events.is_empty() {
@@ -1737,6 +1760,13 @@ fn expect_report(query: Str, events: [model.Graded]) -> Text {
   expect reply.json_at("by_stage") == json.encode(model.summaries(events))
   expect reply.json_at("total") == json.encode(model.total(events))
   reply.json_at("filters")
+}
+
+fn expect_schemes_and_records(known: Model, place: Place) {
+  listed = admin().get("/regions/{place.name}").json_at("schemes")
+  expect json.decode<List<model.Scheme>>(listed) == known.schemes_of(place)
+  records = admin().get("/regions/{place.name}/changes").json_at("items")
+  expect json.decode<List<model.Record>>(records) == known.records[Int(place)]
 }
 
 fn expect_pages(query: Str, limit: PageSize, events: [model.Graded]) {
@@ -1780,7 +1810,7 @@ test "a search is refused just if it has a stage that none of its regions has" (
 ) {
   set_time_limit(2m)
   with_server(() => {
-    var known = Model { stages: [[none; 3]; 2] }
+    var known = Model {}
     for place in Place.all { set_stages(edit known, place, stages[Int(place)]) }
 
     // A region with no stages was refused, so it can't be named.
@@ -1792,9 +1822,32 @@ test "a search is refused just if it has a stage that none of its regions has" (
   })
 }
 
-// A run starts with several events, since few lists of actions would store enough to search among.
-test "reports, spreadsheets and lists agree with a plain model" (
+test "a search is refused just if its stage isn't in force on any of its days" (
+  stages: [model.Stages; 4],
+  at: StageIndex,
+) {
+  set_time_limit(2m)
+  with_server(() => {
+    var known = Model {}
+    set_stages(edit known, :north, stages[0])
+    for start in 1..=3 { set_scheme(edit known, :north, start, stages[start]) }
+
+    days: List<model.Day?> = [none, 1, 2, 3]
+    for first in days {
+      for last in days {
+        search = model.Search { first, last, failed_stages: [at] }
+        is_known = not search.is_backward() and known.has_stage(search, at)
+        expect admin().get("/events?{search.query()}").status() == if is_known { 200 } else { 400 }
+      }
+    }
+  })
+}
+
+// A run starts with several events and some dated schemes, since few lists of actions would store
+// enough to search among.
+test "reports, spreadsheets, lists and records agree with a plain model" (
   stages: [[model.Stage; 2]; 2],
+  dated: [(Place, model.Day, model.Stages); 2],
   events: [model.Event; 5],
   actions: Actions,
   search: model.Search,
@@ -1802,18 +1855,20 @@ test "reports, spreadsheets and lists agree with a plain model" (
 ) {
   set_time_limit(5m)
   with_server(() => {
-    var known = Model { stages: [[none; 3]; 2] }
+    var known = Model {}
     for place in Place.all {
       [first, second] = stages[Int(place)]
       set_stages(edit known, place, [some(first), some(second), none])
     }
 
+    for (place, day, its) in dated { set_scheme(edit known, place, day, its) }
     for event in events { send_fitting_event(edit known, event) }
     for action in actions {
       act(edit known, action)
       _ = expect_report("", known.find(model.Search {}))
     }
 
+    for place in Place.all { expect_schemes_and_records(known, place) }
     for asked in [model.Search {}, search] + search.parts() { expect_answers(known, asked, limit) }
   })
 }

@@ -8,7 +8,7 @@ import json { Json }
 pub type Place = north | south
 pub type StageIndex = Int where 0 <= it <= 2  // one less than the stage's number
 
-type Day = Int where 1 <= it <= 3
+pub type Day = Int where 1 <= it <= 3
 type Tick = Int where 0 <= it <= 3
 type Level = Int where 48_999 <= it <= 49_002
 type Quarters = Int where 0 <= it <= 2
@@ -20,6 +20,13 @@ pub type Stages = [Stage?; 3]
 
 pub fn Stage.min_bp(self) -> Int { @low * 2_500 }
 pub fn Stage.max_bp(self) -> Int { (@low + @width) * 2_500 }
+
+// A scheme's day, or 0 for a first scheme. As a day, 0 stands for all that are before day 1.
+pub type Start = Int where 0 <= it <= 3
+
+pub fn date_of(start: Int) -> Text? {
+  if start == 0 { none } else { "2027-01-0{start}" }
+}
 
 pub data Trip { at_ms: Tick, shed_kw: Load }
 
@@ -73,16 +80,57 @@ pub fn Search.parts(self) -> List<Search> {
 
 // ## What is stored
 
-pub data Model { stages: [Stages; 2], events: List<(Int, Event)> = [] }
+// Each region has a place for its first scheme and for one on each day, which has no stages if
+// there's no such scheme.
+pub data Model {
+  schemes: [[Stages; 4]; 2] = [[[none; 3]; 4]; 2],
+  events: List<(Int, Event)> = [],
+  records: [List<Record>; 2] = [[], []],
+}
 
-pub fn Model.status_of_stages(self, place: Place, stages: Stages) -> Int {
-  if stages.all(stage => stage is none) { return 400 }
-  drops_trip = @events.any(((_, event)) => event.place == place and not fits(event, stages))
-  if drops_trip { 409 } else { 200 }
+pub fn exists(stages: Stages) -> Bool { stages.any(stage => stage is not none) }
+
+pub fn Model.has_region(self, place: Place) -> Bool { exists(@schemes[Int(place)][0]) }
+
+pub fn Model.has_several_schemes(self, place: Place) -> Bool {
+  @schemes[Int(place)].count(stages => exists(stages)) > 1
+}
+
+fn Model.start_on(self, place: Place, day: Start) -> Int {
+  @schemes[Int(place)][..day + 1].find_last_where(stages => exists(stages)) else 0
+}
+
+pub fn Model.stages_on(self, place: Place, day: Start) -> Stages {
+  @schemes[Int(place)][@start_on(place, day)]
+}
+
+// Gives the scheme these stages, or removes it if there are none. Returns false, and changes
+// nothing, if that would leave a trip without its stage.
+pub fn Model.change(edit self, place: Place, start: Start, stages: Stages) -> Bool {
+  var changed = copy self
+  changed.schemes[Int(place)][start] = stages
+  if @events.any(((_, event)) => not fits(event, changed.stages_on(event.place, event.day))) {
+    return false
+  }
+
+  before = @schemes[Int(place)][start]
+  if before != stages {
+    whole_region = Search { places: [place] }
+    changed.records[Int(place)].push(Record {
+      from: date_of(start),
+      before: shown(before),
+      after: shown(stages),
+      total_before: total(@find(whole_region)),
+      total_after: total(changed.find(whole_region)),
+    })
+  }
+
+  self = changed
+  true
 }
 
 pub fn Model.status_of_upload(self, event: Event) -> Int {
-  if not fits(event, @stages[Int(event.place)]) { return 400 }
+  if not fits(event, @stages_on(event.place, event.day)) { return 400 }
   if event.trips.sum(trip => Int(trip?.shed_kw else 0)) > event.served_kw { return 400 }
   is_repeat = @events.any(
     ((_, stored)) => stored.place == event.place and stored.started_at() == event.started_at()
@@ -90,11 +138,16 @@ pub fn Model.status_of_upload(self, event: Event) -> Int {
   if is_repeat { 409 } else { 201 }
 }
 
-// Whether any region that the search covers has the stage.
+// Whether any region that the search covers has the stage on any of its days.
 pub fn Model.has_stage(self, search: Search, at: StageIndex) -> Bool {
-  Place.all.any(place => {
-    (search.places.is_empty() or search.places.has(place)) and @stages[Int(place)][at] is not none
-  })
+  for place in Place.all {
+    if not search.places.is_empty() and not search.places.has(place) { continue }
+    for day in (search.first else 0)..=(search.last else 3) {
+      if @stages_on(place, day)[at] is not none { return true }
+    }
+  }
+
+  false
 }
 
 fn fits(event: Event, stages: Stages) -> Bool {
@@ -102,6 +155,37 @@ fn fits(event: Event, stages: Stages) -> Bool {
 }
 
 // ## What is shown
+
+pub data ShownStage is Json { stage: Int, threshold_mhz: Int, min_bp: Int, max_bp: Int }
+
+pub fn shown(stages: Stages) -> List<ShownStage>? {
+  var found = List<ShownStage>()
+  for at, stage in stages {
+    if stage is some(its) {
+      (min_bp, max_bp) = (its.min_bp(), its.max_bp())
+      found.push(ShownStage { stage: at + 1, threshold_mhz: its.threshold_mhz, min_bp, max_bp })
+    }
+  }
+
+  if found.is_empty() { none } else { found }
+}
+
+pub data Scheme is Json { from: Text?, stages: List<ShownStage> }
+
+pub fn Model.schemes_of(self, place: Place) -> List<Scheme> {
+  starts: List<Start> = [0, 1, 2, 3]
+  starts.filter_map(start => {
+    Scheme { from: date_of(start), stages: try shown(@schemes[Int(place)][start]) }
+  })
+}
+
+pub data Record is Json {
+  from: Text?,
+  before: List<ShownStage>?,
+  after: List<ShownStage>?,
+  total_before: Tally,
+  total_after: Tally,
+}
 
 data Grade {
   stage: Int,
@@ -123,7 +207,7 @@ pub data Graded {
   region: Text,
   started_at: Text,
   served_kw: Int,
-  scheme_from: Text? = none,
+  scheme_from: Text?,
   total_shed_kw: Int,
   stages: List<Grade>,
 }
@@ -174,7 +258,7 @@ pub fn Model.find(self, search: Search) -> List<Graded> {
   var found = List<Graded>()
   for (id, event) in @events {
     var grades = List<Grade>()
-    for at, stage in @stages[Int(event.place)] {
+    for at, stage in @stages_on(event.place, event.day) {
       if stage is some(settings) { grades.push(grade(event, at, settings)) }
     }
 
@@ -184,6 +268,7 @@ pub fn Model.find(self, search: Search) -> List<Graded> {
       region: event.place.name,
       started_at: event.started_at(),
       served_kw: event.served_kw,
+      scheme_from: date_of(@start_on(event.place, event.day)),
       total_shed_kw: event.trips.sum(trip => Int(trip?.shed_kw else 0)),
       stages: grades,
     })
