@@ -1387,6 +1387,77 @@ test "no request or statement can alter or remove a record" {
   })
 }
 
+type SchemeChange = add | correct | remove
+
+test "whatever fails, a scheme, its grades and its record change together" {
+  set_time_limit(5m)
+  change = each(SchemeChange.all)
+  with_new_relay(() => {
+    before = stored_rows()
+    reply = simulate(() => match change {
+      :add => put_scheme("2026-06-30", july_stages())
+      :correct => put_scheme("2026-07-01", july_stages(700))
+      :remove => remove_scheme("2026-07-01")
+    })
+
+    is_changed = stored_rows() != before
+    if reply.end is :status(200) | :status(204) { expect is_changed }
+    if is_changed {
+      (dates, total) = match change {
+        :add => ("first 2026-06-30 2026-07-01", tally_json(2, 2, 0, 0, 120_000))
+        :correct => ("first 2026-07-01", tally_json(1, 2, 1, 0, 120_000))
+        :remove => ("first", tally_json(2, 0, 2, 0, 120_000))
+      }
+
+      expect dates_in(admin().get("/regions/north")) == dates
+      expect admin().get("/report").json_at("total") == total
+      expect recorded("total_after")[2..] == [total]
+    }
+  })
+}
+
+test "changes that race are each recorded, and each starts from what the last one left" {
+  set_time_limit(2m)
+  with_new_relay(() => {
+    statuses = simulate(only: [], () => tasks.map_index(3, i => {
+      if i == 0 { return remove_scheme("2026-07-01").status() }
+      put_scheme("2026-07-01", july_stages(500 + 100 * i)).status()
+    }))
+
+    expect statuses == [204, 200, 200] and recorded("at").size == 5
+    expect recorded("at").map(at => json.decode<Moment>(at)).is_sorted()
+    expect recorded("before")[2..] == recorded("after")[1..4]
+    expect recorded("total_before")[2..] == recorded("total_after")[1..4]
+    expect recorded("total_after")[4] == admin().get("/report").json_at("total")
+  })
+}
+
+test "if an upload races with a scheme that lacks its stage, just one is saved" {
+  set_time_limit(2m)
+  is_removal = each(true, false)
+  with_new_relay(() => {
+    statuses = simulate(only: [], () => tasks.map_index(2, i => {
+      if i == 0 {
+        return upload(dip("2026-08-01T00:00:00Z", july_trips())).status()
+      }
+
+      if is_removal { return remove_scheme("2026-07-01").status() }
+      put_scheme("2026-07-15", original_stages()).status()
+    }))
+
+    is_stored = statuses[0] == 201
+    expect statuses
+      == if is_stored {
+        [201, 409]
+      } else {
+        [400, if is_removal { 204 } else { 200 }]
+      }
+
+    expect recorded("at").size == if is_stored { 2 } else { 3 }
+    expect count_events() == if is_stored { 3 } else { 2 }
+  })
+}
+
 // ## Who may call what
 
 type Rank = stranger | auditor | engineer | admin
@@ -1591,6 +1662,18 @@ test "an upload that waits for another copy's new band is graded against it" {
     _ = configure("busy", usual_stages())
     while_locked(min_bp: 601, () => { expect upload(event_in("busy", 0)).status() == 201 })
     expect verdicts(1) == "failed passed not_required"
+  })
+}
+
+test "a change that waits for another copy's is recorded as following it" {
+  with_server(() => {
+    _ = configure("busy", usual_stages())
+    began = Clock.now()
+    while_locked(min_bp: 601, () => { expect configure("busy", usual_stages()).status() == 200 })
+
+    reply = admin().get("/regions/busy/changes")
+    expect reply.int_at("items.1.before.0.min_bp") == 601
+    expect json.decode<Moment>(reply.json_at("items.1.at")) >= began + 1m
   })
 }
 
