@@ -12,7 +12,6 @@ import server/marks
 import server/slots
 import server/tables
 import server/verbs
-import ./schemes { Period }
 
 // ## Callers
 
@@ -134,14 +133,6 @@ fn in_slot<R: Owned>(key: Str, slot_count: Int, work: fn() -> R fails error.Erro
 fn lock_region(edit tx: Tx, name: Str) -> LockedRegion? {
   found = tx.one<Text>("select name from {Regions.rows()} where name = {name} for update")
   LockedRegion { name: try found }
-}
-
-pub fn LockedRegion.events_in(self, reader: Reader, period: Period) -> sql.Rows<Events> {
-  events(reader).where("""
-    region = {@name}
-    and started_at >= coalesce({period.start}::timestamptz, '-infinity')
-    and started_at < coalesce({period.end}::timestamptz, 'infinity')
-    """)
 }
 
 pub fn LockedRegion.stages_to_change(self, _: Admin) -> sql.Writable<Stages, sql.Everyone> {

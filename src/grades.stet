@@ -33,10 +33,18 @@ data EventSize is Row { id: Int, samples: Size }
 
 // Replaces the grades of the region's events that start in the period.
 pub fn regrade(edit tx: Tx, reader: Reader, region: LockedRegion, period: Period, scheme: Scheme) {
-  covered = region.events_in(reader, period)
-  tx.execute("delete from {region.grades_to_change()} where event_id in (select id from {covered})")
-  events =
-    tx.all<EventSize>("select id, cardinality(trace_at_ms) as samples from {covered} order by id")
+  // Each grade looks its event up by id. Postgres runs a join here in quadratic time, if the region
+  // is newer than its statistics.
+  tx.execute("""
+    delete from {region.grades_to_change()}
+    where (select started_at from {access.events(reader)} where event.id = grade.event_id)
+      <@ tstzrange({period.start}, {period.end})
+    """)
+  events = tx.all<EventSize>("""
+    select id, cardinality(trace_at_ms) as samples from {access.events(reader)}
+    where region = {region.name} and started_at <@ tstzrange({period.start}, {period.end})
+    order by id
+    """)
   for batch in in_batches(events, max_samples) {
     recorded = recordings.load(edit tx, reader, batch.map(event => event.id))
 

@@ -220,11 +220,13 @@ fn refuse_lost_trips(
   period: Period,
   scheme: Scheme,
 ) {
+  // It avoids a join, as grades.regrade does.
   numbers = scheme.stages.map(stage => stage.stage)
   left_out = tx.one<Int>("""
     select stage from {access.trips(reader)}
     where region = {region.name} and stage <> all({numbers})
-      and event_id in (select id from {region.events_in(reader, period)})
+      and (select started_at from {access.events(reader)} where event.id = trip.event_id)
+        <@ tstzrange({period.start}, {period.end})
     order by stage limit 1
     """)
   if left_out is some(stage) {

@@ -32,7 +32,7 @@ pub fn in_force(dates: [Date], at: Moment) -> Date? {
   dates.filter(date => date.start_of_day() <= at).max_by(date => date.start_of_day())
 }
 
-// It includes its start but not its end. None means that it has no such limit.
+// Like a tstzrange in SQL, it includes its start but not its end, and none means no limit.
 pub data Period { start: Moment?, end: Moment? }
 
 // Returns the time that the scheme `from` covers, or would cover if the region had it.
