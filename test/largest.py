@@ -10,11 +10,15 @@ EVENTS = MAX_GRADES // MAX_STAGES
 STAGE_KW = MAX_KW // MAX_STAGES  # 100 basis points
 
 
-def configure(min_bp):
-    stages = [
+def stages_from(min_bp):
+    return [
         {"stage": n, "threshold_mhz": 49_000, "min_bp": min_bp, "max_bp": 200}
         for n in range(1, MAX_STAGES + 1)
     ]
+
+
+def configure(min_bp):
+    stages = stages_from(min_bp)
     with concurrent.futures.ThreadPoolExecutor(len(REGIONS)) as pool:
         list(pool.map(lambda name: expect(200, "PUT", f"/regions/{name}", {"stages": stages}), REGIONS))
 
@@ -71,6 +75,19 @@ def check():
     assert "report_too_long" in expect(422, "GET", "/report")
     assert "report_too_long" in expect(422, "GET", "/report.csv")
     assert len(json.loads(expect(200, "GET", "/report?to=1970-01-02"))["events"]) == 2
+
+    # A change's record has the region's totals, even where its report would be too long. The last
+    # event is the only one on its day or after.
+    last = event(EVENTS)
+    region, stored = last["region"], EVENTS // len(REGIONS) + 1
+    scheme = f"/regions/{region}/schemes/{last['started_at'][:10]}"
+    expect(200, "PUT", scheme, {"stages": stages_from(101)})
+    expect(204, "DELETE", scheme)
+    added, removed = json.loads(expect(200, "GET", f"/regions/{region}/changes"))["items"][-2:]
+    clean = dict(passed=stored * MAX_STAGES, failed=0, not_required=0, flagged=0, shed_kw=stored * MAX_KW)
+    strict = {**clean, "passed": clean["passed"] - MAX_STAGES, "failed": MAX_STAGES}
+    assert (added["total_before"], added["total_after"]) == (clean, strict)
+    assert (removed["total_before"], removed["total_after"]) == (strict, clean)
 
 
 with running_server():
