@@ -12,10 +12,16 @@ import server/db { Db }
 import server/http
 import ./access
 import ./accounts
+import ./changes
 import ./database
 import ./events
 import ./regions
 import ./reports
+
+// Stages are only changed by the function that records it, and records are only written for it.
+claim never uses access.LockedRegion.stages_to_change except [regions.change_scheme]
+claim never uses access.LockedRegion.changes_to_add except [changes.record]
+claim never uses changes.record except [regions.change_scheme]
 
 fn add_routes(edit router: http.Router<Text>) {
   // Every route needs a token, but for the health check, which shows nothing.

@@ -176,6 +176,15 @@ fn change_scheme(
   stages: [Stage],
   reason: Reason?,
 ) {
+  proved require every stage in stages { stage.threshold_mhz >= 40_000 }
+
+  // It doesn't succeed with new stages saved unless it has re-graded, and recorded the change.
+  claim if succeeds {
+    replace_stages never failed and after replace_stages(_, _, _, _, _) returned _ {
+      grades.regrade returned _ and changes.record returned _
+    }
+  }
+
   before = stages_of(edit tx, admin.caller, region.name, from)
   if before == stages { return }
 
