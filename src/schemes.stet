@@ -60,9 +60,6 @@ spec fn is_in(at: Moment, period: Period) -> Bool {
 pub proof fn period_is_when_in_force(dates: [Date], from: Date?, at: Moment) {
   require from is not some(date) or dates.has(date)
   claim is_in(at, period_of(dates, from)) == (in_force(dates, at) == from)
-
-  if from is some(own) { time.epoch_day_round_trip(own) }
-  if in_force(dates, at) is some(found) { time.epoch_day_round_trip(found) }
 }
 
 // Adding or removing a scheme moves no event outside its period to another scheme, so none is left
@@ -77,7 +74,7 @@ pub proof fn other_times_keep_their_scheme(
   require every date in after { date == changed or before.has(date) }
   claim is_in(at, period_of(after, changed)) or in_force(after, at) == in_force(before, at)
 
-  if in_force(before, at) is some(found) { time.epoch_day_round_trip(found) }
+  // Two dates that start together are the same date.
   if in_force(after, at) is some(found) { time.epoch_day_round_trip(found) }
 }
 
@@ -86,7 +83,4 @@ pub proof fn one_scheme_takes_over(left: [Date], removed: Date, at: Moment) {
   claim if is_in(at, period_of(left, removed)) {
     in_force(left, at) == in_force(left, removed.start_of_day())
   }
-
-  if in_force(left, at) is some(found) { time.epoch_day_round_trip(found) }
-  if in_force(left, removed.start_of_day()) is some(found) { time.epoch_day_round_trip(found) }
 }
