@@ -10,6 +10,8 @@ Build it with `stet build`, which writes tmp/main. It needs Postgres 14 or later
 
 It listens on 127.0.0.1:8080, unless you set HOST or PORT. If it's reached by a name, list that in HOSTS. Don't set SQL_POOL below its default of 16, or long writes can take every connection.
 
+To upgrade from a build without schemes, stop its copies first. Stored stages become each region's first scheme, with the same grades. **The older build won't start on the database after that.**
+
     api() { curl -sS --compressed -H "Authorization: Bearer $ADMIN_TOKEN" "127.0.0.1:8080$1" "${@:2}"; }
 
     # Stage 1 should trip at 49 Hz, and shed 5% to 10% of the load.
@@ -21,6 +23,11 @@ It listens on 127.0.0.1:8080, unless you set HOST or PORT. If it's reached by a 
     api /events --json '{"region": "north", "started_at": "2027-01-05T10:00:00Z", "served_kw": 1000000,
       "trace": [{"at_ms": 0, "frequency_mhz": 50000}, {"at_ms": 100, "frequency_mhz": 48750}],
       "trips": [{"stage": 1, "at_ms": 150, "shed_kw": 60000}, {"stage": 2, "at_ms": 180, "shed_kw": 30000}]}'
+
+    # From February, stage 2 is retired. The event above keeps its grades.
+    api /regions/north/schemes/2027-02-01 -X PUT --json '{"reason": "Relay 2 removed", "stages": [
+      {"stage": 1, "threshold_mhz": 49000, "min_bp": 500, "max_bp": 1000}]}'
+    api /regions/north/changes
 
     api '/report?region=north&from=2027-01-01&to=2027-03-31'
     api '/report.csv?failed_stage=2'
@@ -45,19 +52,36 @@ An engineer may do all that an auditor may, and an admin all that an engineer ma
 | `GET /events` | auditor | The events that pass the filters, oldest first |
 | `GET /events/:id` | auditor | An event's grades |
 | `GET /events/:id/recording` | auditor | Its trace and trips |
-| `GET /regions`, `GET /regions/:name` | auditor | The regions, and one's stages |
+| `GET /regions`, `GET /regions/:name` | auditor | The regions, and one's schemes |
+| `GET /regions/:name/changes` | auditor | A list of the changes to its schemes, in the order they took effect |
 | `POST /events` | engineer | Stores an event and grades it |
 | `DELETE /events/:id` | admin | Withdraws a mistaken upload |
-| `PUT /regions/:name` | admin | Adds a region or replaces all of its stages, and re-grades its events |
+| `PUT /regions/:name` | admin | Adds a region or replaces its only scheme, and re-grades its events |
+| `PUT /regions/:name/schemes/:from` | admin | Adds or corrects a scheme, and re-grades the events that it covers |
+| `DELETE /regions/:name/schemes/:from` | admin | Removes a dated scheme. The one before it takes over its events |
 | `GET /accounts`, `POST /accounts` | admin | Lists or adds accounts |
 | `POST /accounts/:id/token`, `DELETE /accounts/:id/token` | admin | Replaces or revokes a token |
 | `GET /healthz` | anyone | Says that the server is up |
 
-The filters are `region` and `failed_stage` (repeat either to allow several), `from` and `to` (dates in UTC, both included), and `failed` and `flagged` (true or false, for whether any stage is). A misspelled one gets 400. So does a `failed_stage` that none of the named regions has, or that no region has if none is named. Its code is `unknown_stage`, and its message gives the first such number. A list has up to `limit` items, 100 at most. Pass its `next` as `after` to get more. Replies of 1 KiB or more are gzipped for clients that accept it.
+The filters are `region` and `failed_stage` (repeat either to allow several), `from` and `to` (dates in UTC, both included), and `failed` and `flagged` (true or false, for whether any stage is). A misspelled one gets 400. So does a `failed_stage` that none of the searched regions has in a scheme that's in force on some day of the period. Its code is `unknown_stage`, and its message gives the first such number. A list has up to `limit` items, 100 at most. Pass its `next` as `after` to get more. Replies of 1 KiB or more are gzipped for clients that accept it.
 
 A stage's `verdict` is `passed`, `failed` or `not_required`, and apart from that it may be `flagged`. NOTES.md has the finer rules and the limits.
 
-A region has one set of stages, which applies to all its events, past ones too. **No record is kept of earlier stages, thresholds or bands, or of the grades that they gave.** So a wider band can turn past failures into passes, and a stage that's added today fails each past event that reached its threshold.
+## Schemes
+A region has 1 to 100 schemes, each a full set of stages. The first has no date. Each later one starts at 00:00 UTC on its date, past or future, and lasts until the next. An event is graded by the scheme in force at its start, and has just that scheme's stages. Its `scheme_from`, which is also a column of the spreadsheet, is that scheme's date, or null for the first. A report's `by_stage` has one summary for each region and stage number, across schemes.
+
+In a path, `:from` is a date, such as `2026-07-01`, or `first`. A region's reply has its `schemes`, oldest first, and as `stages` those in force today, in UTC.
+
+When relays are reset, add a scheme from that day, so that earlier events keep their grades. Once a region has several, `PUT /regions/:name` gets 409 `several_schemes`. A change that would leave a stored trip without its stage gets 409 `stage_in_use`, and an upload with a trip that its scheme has no stage for gets 400 `unknown_stage`.
+
+## The record of changes
+Correcting a scheme can turn past failures into passes, so each change is recorded, including a region's creation. Either PUT may carry a `reason`, of 1 to 500 characters. A record has:
+- `at`, the time, and `by`, the account's name.
+- `from`, the scheme's date or null, and `reason`, or null.
+- `before` and `after`: that scheme's stages, or null where it didn't exist.
+- `total_before` and `total_after`: the `total` of a report on the whole region just before and after the change, even if that report would be too long.
+
+A refused request records nothing, and nor does sending a scheme's own stages again. Changes from before the record was kept aren't in it. **Nor are withdrawals of events,** which only the server's log shows, or edits in SQL.
 
 ## What's proved, and what's tested
 ### Proved
@@ -66,11 +90,18 @@ For every stage and recording (src/grading.stet):
 - A stage is flagged exactly when it tripped while every sample so far was above its threshold.
 - `reached_at_ms` is the time of the earliest sample at or below the threshold, and is null only if there's none. Comparing it with `tripped_at_ms` gives the flag.
 - The share that's shown is rounded down, or up if it's above the band. For a stage that tripped, it's within the band exactly when the stage passed.
-- An event's grades have the same load in all as its trips, if each trip is of a different stage that its region has. Refusing other uploads is only tested.
+- An event's grades have the same load in all as its trips, if each trip is of a different stage that its scheme has. Refusing other uploads is only tested.
 
 For every list of graded events (src/report.stet):
 - An event's total and a report's total equal the sum of their stages' loads. The report's counts of `passed`, `failed`, `not_required` and `flagged` match its stages.
 - `by_stage` has one summary for each stage of each region in those events, in order, and no other. Each has the load and the counts of just that stage in that region, and the loads add up to the report's.
+
+For every list of schemes' dates (src/schemes.stet):
+- The scheme that's chosen for a time is the latest that has started by then, or the first if no other has.
+- The period that's worked out for a scheme has just the times at which it's in force.
+- Adding or removing a scheme moves no time outside its period to another scheme, and after a removal, one scheme is in force for all of that period. That the SQL re-grades just the events in the period is only tested.
+
+Only one function gets to write stages, and once it has, it can't succeed without calling the ones that re-grade and that write the record (src/regions.stet and src/main.stet). What the record says, and that all three are saved together, are only tested.
 
 The function that saves traces is never given a sample below 40 Hz, nor the one that saves stages such a threshold (src/recordings.stet and src/regions.stet). The database doesn't check this, so it doesn't cover a write in SQL. That such a request gets 400, and that the rest of the range is accepted, are only tested.
 
@@ -80,18 +111,20 @@ The proofs stop at the database and at the reply. They don't say that the right 
 
 ### Checked by the database at each commit
 These hold whichever route or program writes (src/database.stet):
-- Each event has exactly one grade for each of its region's stages, with the threshold and band that the stage has now.
+- Each event has exactly one grade for each stage of the scheme in force at its start, and no other, with the threshold and band that the stage has now. Each of its trips has a grade.
 - A grade's trip time, load and share agree with the stored trip and the load served. Its verdict and flag follow from those and its `reached_at_ms`.
 - A region has only one event with a given start.
+- No record of a change is updated or deleted. That doesn't stop the database's owner from truncating or dropping the table.
 
 The database doesn't compare `reached_at_ms` with the stored trace, so that's only tested once it's saved. If an older database has a grade that breaks these checks, the server won't start on it until that's mended.
 
 ### Only tested
-- **Saving, filters and replies.** A plain model (src/model.tests) follows generated uploads, withdrawals and changes of stages. Its events, summaries, totals, spreadsheet rows and pages are compared with the server's, under every filter. Examples cover mistyped filters, the filters that a report repeats, and compression.
-- **Unknown stages.** The model also says which searches are refused for a `failed_stage`, for generated stages and each choice of regions. A search that overlaps the removal of its stage still finds that stage's failure.
+- **Saving, filters and replies.** A plain model (src/model.tests) follows generated uploads, withdrawals and changes of schemes. Its events, summaries, totals, spreadsheet rows and pages are compared with the server's, under every filter, and so are its schemes and records. Examples cover mistyped filters, the filters that a report repeats, and compression.
+- **Unknown stages.** The model also says which searches are refused for a `failed_stage`, for generated stages and each choice of regions, and for generated schemes and each period. A search that overlaps the removal of its stage still finds that stage's failure.
 - **Frequencies.** Generated traces and settings are saved just if they're within the range. A refusal names the first value that isn't, and changes no row. Examples read, report on, re-grade and correct stored rows with lower values.
 - **Roles.** Each route is called as a stranger, with a wrong token and a revoked one, and as each role. Another test finds the routes itself, and fails if a new one lets an auditor write, or an engineer do more than upload. A third sends generated requests, and fails on any 500.
-- **Races and crashes.** Simulations run uploads, withdrawals and reports beside a change of stages, and make uploads and re-grading fail partway. One test has another copy change a band while an upload waits.
+- **Races and crashes.** Simulations run uploads, withdrawals and reports beside a change of stages, and make uploads and re-grading fail partway. Others race changes of a scheme, or make one fail, and look for its record. Two tests have another copy change a band while an upload or a change waits.
+- **Older data.** The server starts on a database from before schemes, keeps its grades, and records its next change.
 - **Waiting.** With regions locked for a minute, and more writes waiting than there are connections, every write is done in the end and the other routes answer at once.
 - **Spreadsheets.** Regions that look like formulas or dates are marked as text. No test opens one in a spreadsheet program.
-- **Size.** test/longest_traces.py re-grades 16 of the longest traces against 100 stages. test/largest.py runs the largest trace and the longest report through the built server. slow/largest_region.sh, which CI doesn't run, does that with all the events in one region.
+- **Size.** test/longest_traces.py re-grades 16 of the longest traces against 100 stages. test/largest.py runs the largest trace and the longest report through the built server. slow/largest_region.sh, which CI doesn't run, does that with all the events in one region, whose record then has the totals of a report that's too long. test/most_schemes.py gives a region 100 schemes of 100 stages.
