@@ -1,14 +1,14 @@
 # Notes
 
 ## Open questions about the spec
-- Should a withdrawal be recorded too? An admin can still erase a failure by withdrawing its event, and only the server's log says so. For now the record has just the changes to schemes.
-- Should a search with no `to` know a stage that only a future scheme has? It does for now, since its period has no end and an event may be dated in the future. So such a stage shows no failures before it has ever been in force.
+- Should an event come back "as it was" if its scheme changed while it was withdrawn? That would break rule 4, so it's graded by the scheme as it now stands, and gets 409 `unknown_stage` if that lacks a stage that tripped. So an admin can withdraw a failure, widen its band and restore it as a pass, and the change's totals won't show that. The two entries do.
+- Should an event that was stored with samples below 40 Hz be restorable? It is for now. Its recording never left the database, so this counts as keeping what was stored (rule 9), and not as letting a frequency in (rule 8).
 
 ## Rules that must always hold
 1. A stage passes only if the load it shed, as a share of the load served before the event, is within its band, both ends included.
 2. A stage that tripped before frequency reached its threshold is flagged, whatever it shed.
 3. A report's total shed load equals the sum of its stages' loads.
-4. No grade is stale or missing: every stored event is graded, from its recording, by the scheme in force at its start, as that scheme now stands. It has just that scheme's stages, and each of its trips is of one of them.
+4. No grade is stale or missing: every event that isn't withdrawn is graded, from its recording, by the scheme in force at its start, as that scheme now stands. It has just that scheme's stages, and each of its trips is of one of them.
 5. A report has every event that its filters ask for, once, and no other. It says what its filters were, and one that can't be read is refused.
 6. Only engineers and admins upload events, only admins change a scheme, and strangers see nothing.
 7. However many writes wait for a region, they leave database connections free for everyone else.
@@ -17,6 +17,8 @@
 10. A search for a failed stage that none of its regions has on any day of its period is refused, and never answered as if the stage had not failed.
 11. A change to a scheme never touches the grades of events outside the days that it covers.
 12. No scheme is added, changed or removed without its record, even in a crash or a race, and no request can alter or remove a record.
+13. No event is withdrawn or restored without its entry, even in a crash or a race, and an entry never changes or disappears.
+14. A restored event has exactly the recording that was uploaded.
 
 ## Other rules
 - A flagged stage can pass. The verdict goes by the load shed, the flag goes by the time of the trip, and reports show and count both.
@@ -27,14 +29,17 @@
 - Removing the first scheme gets 409 `first_scheme`, and adding a 101st gets 409 `too_many_schemes`.
 - Sending a scheme's own stages again re-grades nothing, and its `reason` is dropped. A new date with the same stages as the scheme before it is a change, and is recorded.
 - A record's `at` is when the change was done, after any wait and re-grading. A removal has no `reason`. A reason's characters are Unicode code points, and one with a NUL can't be recorded (400).
+- A withdrawn event's trips don't stop a scheme from losing their stages, and its grades aren't in a record's totals. Its recording is kept for good.
+- A restoring that meets both `already_uploaded` and `unknown_stage` gets the first. An entry's `at` is when it was done, after any wait.
 - An event is known by its region and `started_at`, so a second upload with both the same gets 409. Its time is kept to the microsecond, and has to be in the years 1 to 9999.
 - An upload gets 400 if its region isn't configured, if its scheme lacks a stage that tripped, if a stage trips twice, or if the stages together shed more than `served_kw`.
 - Samples and trips may come in any order, and a trip may be outside the time that the trace covers.
 - A region's name has 1 to 64 lower-case letters, digits, hyphens or underscores. Each of its schemes has 1 to 100 stages, numbered from 1 to 100, with gaps allowed. A region can't be deleted.
 - A stored threshold below 40 Hz still grades its scheme's events, new ones too. Settings that repeat it get 400, so any change to that scheme has to correct it.
-- Writes to a region take turns, so uploads and withdrawals wait while it's re-graded. Each copy of the server re-grades up to four regions at a time. A write that isn't done after 10 minutes, including its wait, fails.
+- Writes to a region take turns, so uploads, withdrawals and restorings wait while it's re-graded. Each copy of the server re-grades up to four regions at a time. A write that isn't done after 10 minutes, including its wait, fails.
 - Filters choose whole events, so a report for `failed_stage=2` has all the stages of those events, in its total too.
 - A search or a report gets 400 if it has a parameter that isn't one of its own, a filter with no value, an unknown region, or a `from` that's after its `to`. Those come before `unknown_stage`, which is also the code for a number that no stage can have, such as 0 or 101.
+- A search with no `to` knows a stage that only a future scheme has, so that stage shows no failures before it has ever been in force.
 - A spreadsheet's last column, `filters`, is empty except in the total's row. There it has the same text as the JSON report's `filters`.
 - In a spreadsheet, a `'` goes before a region that could be taken for a formula, a number or a date, such as `-a1`, `007` or `3-4`. If one of its regions is an English month and a number, such as `dec-1`, every name with a letter and a digit gets one.
 - A report of over 200,000 grades (stages of events) gets 422, and is never cut short. Two are made at a time, and another gets 503 if it has waited a minute.
@@ -42,4 +47,4 @@
 - Every account sees every region. Accounts' names are unique. The first admin's token is ADMIN_TOKEN, which no route can replace or revoke.
 - A token is checked when a request arrives, so a write that's waiting for its region is still saved if its token is revoked meanwhile.
 - Uploads that wait for their region are held in memory, and one gets 503 if there's no room for it.
-- A trace that's edited in SQL keeps its old grades until a change to a scheme next covers its event.
+- A trace that's edited in SQL keeps its old grades until a change to a scheme next covers its event, or it's withdrawn and restored.
