@@ -71,6 +71,9 @@ Grades is tables.Shared { name = "grade" }
 pub type Changes {}
 Changes is tables.Shared { name = "scheme_change" }
 
+pub type Withdrawals {}
+Withdrawals is tables.Shared { name = "withdrawal" }
+
 pub fn accounts(_: Admin) -> sql.Writable<Accounts, sql.Everyone> { Accounts.rows() }
 
 pub fn regions(_: Reader) -> sql.Rows<Regions> { Regions.rows().read_only() }
@@ -84,6 +87,8 @@ pub fn trips(_: Reader) -> sql.Rows<Trips> { Trips.rows().read_only() }
 pub fn grades(_: Reader) -> sql.Rows<Grades> { Grades.rows().read_only() }
 
 pub fn changes(_: Reader) -> sql.Rows<Changes> { Changes.rows().read_only() }
+
+pub fn withdrawals(_: Reader) -> sql.Rows<Withdrawals> { Withdrawals.rows().read_only() }
 
 // ## Changing a region
 
@@ -141,6 +146,10 @@ pub fn LockedRegion.stages_to_change(self, _: Admin) -> sql.Writable<Stages, sql
 
 pub fn LockedRegion.changes_to_add(self, _: Admin) -> sql.Writable<Changes, sql.Everyone> {
   Changes.rows().where("region = {@name}")
+}
+
+pub fn LockedRegion.withdrawals_to_add(self, _: Admin) -> sql.Writable<Withdrawals, sql.Everyone> {
+  Withdrawals.rows().where("region = {@name}")
 }
 
 pub fn LockedRegion.events_to_add(self, _: Engineer) -> sql.Writable<Events, sql.Everyone> {

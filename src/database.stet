@@ -229,5 +229,24 @@ pub Migrations is db.Schema {
     ).block_rollback(),
     db_rules.on_update("record_is_never_altered", "scheme_change", "false"),
     db_rules.on_delete("record_is_never_removed", "scheme_change", "false"),
+    // An entry's event is the text that was shown, which jsonb would reorder. An older build would
+    // withdraw events with no entry, so it can't start.
+    db.step(
+      "create_withdrawal",
+      """
+        create table withdrawal (
+          id bigserial primary key,
+          region text not null references region,
+          event_id bigint not null,
+          action text not null check (action in ('withdrawn', 'restored')),
+          at timestamptz not null,
+          by text not null,
+          event text not null);
+        create index withdrawal_by_region on withdrawal (region, id);
+        create index withdrawal_by_event on withdrawal (event_id, id)
+        """,
+    ).block_rollback(),
+    db_rules.on_update("entry_is_never_altered", "withdrawal", "false"),
+    db_rules.on_delete("entry_is_never_removed", "withdrawal", "false"),
   ]
 }

@@ -13,6 +13,7 @@ import ./recordings { max_samples }
 import ./regions
 import ./report { GradedEvent, Heading }
 import ./search { Search }
+import ./withdrawals
 
 pub fn add_routes(edit router: http.Router<Text>) {
   router.query("GET /events", list_events)
@@ -116,7 +117,9 @@ fn show_recording(reader: Reader, edit tx: Tx, id: Int) -> ShownRecording {
 fn withdraw(admin: Admin, id: Int) {
   heading = error.found(db.find<Heading>(access.events(admin.caller), id))
   access.change_events(heading.region, (tx, region) => {
+    event = show_event(admin.caller, edit tx, id)
     tx.must_change("delete from {region.events_to_delete(admin)} where id = {id}")
+    withdrawals.record(edit tx, admin, region, :withdrawn, event)
     tx.log_after_commit("account {admin.caller.id} withdrew event {id} of {heading.started_at}")
   })
 }

@@ -1458,6 +1458,99 @@ test "if an upload races with a scheme that lacks its stage, just one is saved" 
   })
 }
 
+// ## The list of withdrawals
+
+fn withdraw(id: Int, client: TestClient = admin()) -> Reply { client.delete("/events/{id}") }
+
+// Frequency falls to 48,750 mHz. Stage 1 sheds 6%, and stage 2 trips with it.
+fn two_trips(started_at: Str, second_kw: Int) -> SentEvent {
+  trips = [trip(1, 150, 60_000), trip(2, 150, second_kw)]
+  SentEvent { started_at, trace: trace_of([(0, 50_000), (100, 48_750)]), trips }
+}
+
+fn failing_event() -> SentEvent { two_trips("2026-03-01T10:00:00.000Z", 30_000) }
+fn passing_event() -> SentEvent { two_trips("2026-04-01T10:00:00.000Z", 70_000) }
+
+// North has the failing event as 1, and the passing one as 2. The scene is given the reply to the
+// first's upload.
+fn with_two_events(scene: fn(Text)) {
+  with_server(() => {
+    expect configure("north", original_stages()).status() == 200
+    uploaded = upload(failing_event())
+    expect uploaded.int_at("id") == 1 and upload(passing_event()).int_at("id") == 2
+    scene(uploaded.body)
+  })
+}
+
+fn north_entries(query: Str = "", client: TestClient = admin()) -> Reply {
+  client.get("/regions/north/withdrawals?{query}")
+}
+
+// Returns each entry's event, action and account.
+fn entries_in(page: Reply) -> List<Text> {
+  json.parse(page.body).at("items").items().map(entry => {
+    "{entry.at("event").at("id").int()} {entry.at("action").text()} by {entry.at("by").text()}"
+  })
+}
+
+test "a withdrawn failure leaves the report, but an auditor still sees it in an entry" {
+  with_two_events(uploaded => {
+    auditor = add_account("ann", "auditor")
+    expect entries_in(north_entries("", auditor)).is_empty()
+    expect withdraw(1).status() == 204
+
+    for path in ["/events/1", "/events/1/recording"] { expect auditor.get(path).status() == 404 }
+    expect auditor.get("/report").json_at("total") == tally_json(2, 0, 0, 0, 130_000)
+
+    page = north_entries("", auditor)
+    expect entries_in(page) == ["1 withdrawn by admin"]
+    expect page.json_at("items.0.event") == uploaded
+    expect page.text_at("items.0.event.stages.1.verdict") == "failed"
+    expect page.int_at("items.0.event.total_shed_kw") == 90_000
+  })
+}
+
+test "an entry says who withdrew the event and when, and has its grades as they were just then" {
+  with_two_events(uploaded => {
+    boss = add_account("boss", "admin")
+    expect configure("north", stricter_stages()).status() == 200
+    scenarios.wait(1h)
+    (shown, began) = (admin().get("/events/1").body, Clock.now())
+    expect withdraw(1, boss).status() == 204
+
+    page = north_entries()
+    expect entries_in(page) == ["1 withdrawn by boss"]
+    expect page.json_at("items.0.event") == shown and shown != uploaded
+    expect began <= json.decode<Moment>(page.json_at("items.0.at")) <= Clock.now()
+
+    expect configure("north", original_stages()).status() == 200
+    expect north_entries().body == page.body
+  })
+}
+
+test "a region's entries have no other region's, and none for a withdrawal that was refused" {
+  with_events(() => {
+    for id in [2, 3, 1] { expect withdraw(id).status() == 204 }
+    for id in [1, 99] { expect_refused(404, none, () => withdraw(id)) }
+
+    expect entries_in(north_entries()) == ["2 withdrawn by admin", "1 withdrawn by admin"]
+    expect entries_in(admin().get("/regions/south/withdrawals")) == ["3 withdrawn by admin"]
+    expect admin().get("/regions/nowhere/withdrawals").status() == 404
+  })
+}
+
+test "no request or statement can alter or remove an entry" {
+  with_two_events(_ => {
+    expect withdraw(1).status() == 204
+    for method in ["POST", "PUT", "PATCH", "DELETE"] {
+      expect_refused(405, none, () => admin().call(method, "/regions/north/withdrawals", ""))
+    }
+
+    expect refused_by("update withdrawal set by = 'eve'") == "entry_is_never_altered"
+    expect refused_by("delete from withdrawal") == "entry_is_never_removed"
+  })
+}
+
 // ## Who may call what
 
 type Rank = stranger | auditor | engineer | admin
@@ -1480,6 +1573,7 @@ fn routes() -> List<Route> {
     Route { method: "GET", path: "/regions", least: :auditor },
     Route { method: "GET", path: "/regions/north", least: :auditor },
     Route { method: "GET", path: "/regions/north/changes", least: :auditor },
+    Route { method: "GET", path: "/regions/north/withdrawals", least: :auditor },
     Route { method: "POST", path: "/events", body: event, least: :engineer, status: 201 },
     Route { method: "PUT", path: "/regions/north", body: stages, least: :admin },
     Route { method: "PUT", path: scheme, body: stages, least: :admin },
@@ -1497,7 +1591,8 @@ fn stored_rows() -> List<List<Text?>> {
     select account::text from account union all select region.name from region
     union all select row(stage.*)::text from stage union all select event::text from event
     union all select trip::text from trip union all select grade::text from grade
-    union all select scheme_change::text from scheme_change order by 1
+    union all select scheme_change::text from scheme_change
+    union all select withdrawal::text from withdrawal order by 1
     """)
 }
 
@@ -1539,7 +1634,8 @@ test "a stranger can't tell whether an event or a region exists" {
     })
 
     worlds.also_get([
-      "/regions/north", "/regions/north/changes", "/report?region=north", "/events?region=north",
+      "/regions/north", "/regions/north/changes", "/regions/north/withdrawals",
+      "/report?region=north", "/events?region=north",
     ])
   })
 }
@@ -1565,6 +1661,9 @@ fn set_up(name: Str) -> Customer {
   expect configure(name, usual_stages()).status() == 200
   expect upload(SentEvent { region: name }, engineer).status() == 201
 
+  mistake = upload(event_in(name, 30), engineer).int_at("id")
+  expect withdraw(mistake).status() == 204
+
   // It has a region of its own, since a second scheme would close PUT /regions/:name.
   expect put_with_reason("{name}-dated", usual_stages(), "New").status() == 200
   expect upload(SentEvent { region: "{name}-dated" }, engineer).status() == 201
@@ -1584,6 +1683,7 @@ fn set_up(name: Str) -> Customer {
     never_changes: [
       ([auditor, engineer], "select * from stage"),
       ([auditor, engineer], "select * from scheme_change"),
+      ([auditor, engineer], "select * from withdrawal"),
       ([auditor, engineer], "select account::text from account"),
       ([auditor], "select event::text from event"),
       ([auditor], "select * from grade"),

@@ -12,11 +12,13 @@ import ./changes { Change, Reason }
 import ./grades
 import ./grading { BasisPoints, GridMillihertz, Stage, StageNumber }
 import ./schemes { Period, Scheme, SchemeKey }
+import ./withdrawals { Entry }
 
 pub fn add_routes(edit router: http.Router<Text>) {
   router.read("GET /regions", list_regions)
   router.query("GET /regions/:name", show_region)
   router.read("GET /regions/:name/changes", list_changes)
+  router.read("GET /regions/:name/withdrawals", list_withdrawals)
   router.with(http.Options { time_limit: access.write_time_limit, cpu: 2s }, regrading => {
     regrading.write("PUT /regions/:name", configure_region)
     regrading.write("PUT /regions/:name/schemes/:from", put_scheme)
@@ -46,6 +48,11 @@ fn show_region(reader: Reader, edit tx: Tx, name: Str) -> Region {
 fn list_changes(reader: Reader, name: Str, paging: owned.Wanted<100>) -> Page<changes.Recorded> {
   refuse_unknown(reader, name)
   changes.page(reader, name, paging)
+}
+
+fn list_withdrawals(reader: Reader, name: Str, paging: owned.Wanted<100>) -> Page<Entry> {
+  refuse_unknown(reader, name)
+  withdrawals.page(reader, name, paging)
 }
 
 data StageRow is Row { region: Text, scheme_from: SchemeKey, settings: Stage }
