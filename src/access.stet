@@ -71,6 +71,9 @@ Grades is tables.Shared { name = "grade" }
 pub type Changes {}
 Changes is tables.Shared { name = "scheme_change" }
 
+pub type WithdrawnEvents {}
+WithdrawnEvents is tables.Shared { name = "withdrawn_event" }
+
 pub type Withdrawals {}
 Withdrawals is tables.Shared { name = "withdrawal" }
 
@@ -87,6 +90,10 @@ pub fn trips(_: Reader) -> sql.Rows<Trips> { Trips.rows().read_only() }
 pub fn grades(_: Reader) -> sql.Rows<Grades> { Grades.rows().read_only() }
 
 pub fn changes(_: Reader) -> sql.Rows<Changes> { Changes.rows().read_only() }
+
+pub fn withdrawn_events(_: Admin) -> sql.Rows<WithdrawnEvents> {
+  WithdrawnEvents.rows().read_only()
+}
 
 pub fn withdrawals(_: Reader) -> sql.Rows<Withdrawals> { Withdrawals.rows().read_only() }
 
@@ -156,11 +163,22 @@ pub fn LockedRegion.events_to_add(self, _: Engineer) -> sql.Writable<Events, sql
   Events.rows().where("region = {@name}")
 }
 
-pub fn LockedRegion.events_to_delete(self, _: Admin) -> sql.Writable<Events, sql.Everyone> {
+pub fn LockedRegion.events_to_move(self, _: Admin) -> sql.Writable<Events, sql.Everyone> {
   Events.rows().where("region = {@name}")
 }
 
+pub fn LockedRegion.withdrawn_to_move(
+  self,
+  _: Admin,
+) -> sql.Writable<WithdrawnEvents, sql.Everyone> {
+  WithdrawnEvents.rows().where("region = {@name}")
+}
+
 pub fn LockedRegion.trips_to_add(self, _: Engineer) -> sql.Writable<Trips, sql.Everyone> {
+  Trips.rows().where("region = {@name}")
+}
+
+pub fn LockedRegion.trips_to_put_back(self, _: Admin) -> sql.Writable<Trips, sql.Everyone> {
   Trips.rows().where("region = {@name}")
 }
 

@@ -248,5 +248,20 @@ pub Migrations is db.Schema {
     ).block_rollback(),
     db_rules.on_update("entry_is_never_altered", "withdrawal", "false"),
     db_rules.on_delete("entry_is_never_removed", "withdrawal", "false"),
+    // An event moves here while it's withdrawn, so no search, re-grading or unique key sees it. It
+    // has no grades, since its scheme may change meanwhile.
+    db.step(
+      "create_withdrawn_event",
+      """
+        create table withdrawn_event (
+          id bigint primary key,
+          region text not null references region,
+          started_at timestamptz not null,
+          served_kw bigint not null,
+          trace_at_ms integer[] not null,
+          trace_mhz integer[] not null,
+          trips jsonb not null)
+        """,
+    ),
   ]
 }

@@ -24,8 +24,12 @@ pub fn add_routes(edit router: http.Router<Text>) {
 
   options = http.Options { time_limit: access.write_time_limit, max_body: 32 << 20, cpu: 2s }
   router.with(options, uploads => uploads.write("POST /events", upload))
-  router.with(http.Options { time_limit: access.write_time_limit }, withdrawals => {
-    withdrawals.write("DELETE /events/:id", withdraw)
+  router.with(http.Options { time_limit: access.write_time_limit }, withdrawing => {
+    withdrawing.write("DELETE /events/:id", withdraw)
+  })
+
+  router.with(http.Options { time_limit: access.write_time_limit, cpu: 2s }, restoring => {
+    restoring.write("POST /events/:id/restore", restore)
   })
 }
 
@@ -61,8 +65,7 @@ fn upload(engineer: Engineer, new: Upload) -> Created<GradedEvent> {
 
   Created(access.change_events(new.region, (tx, region) => {
     scheme = regions.scheme_at(edit tx, engineer.caller, region.name, new.started_at)
-    numbers = scheme.stages.map(stage => stage.stage)
-    if new.trips.first_where(trip => not numbers.has(trip.stage)) is some(trip) {
+    if trip_without_stage(new.trips, scheme.stages) is some(trip) {
       fail error.bad_request(
         "the region has no stage {trip.stage} at that time",
         code: "unknown_stage",
@@ -78,6 +81,10 @@ fn upload(engineer: Engineer, new: Upload) -> Created<GradedEvent> {
     grades.add(edit tx, region, scheme, Map.of_pairs([(id, recording)]))
     show_event(engineer.caller, edit tx, id)
   }))
+}
+
+fn trip_without_stage(trips: [Trip], stages: [Stage]) -> Trip? {
+  trips.first_where(trip => stages.all(stage => stage.stage != trip.stage))
 }
 
 fn list_events(
@@ -113,13 +120,40 @@ fn show_recording(reader: Reader, edit tx: Tx, id: Int) -> ShownRecording {
   ShownRecording { region: heading.region, started_at: heading.started_at, served_kw, trace, trips }
 }
 
-// Removes a mistaken upload with its trips and grades, so that the right one can take its place.
+// Sets a mistaken upload aside, so that the right one can take its place.
 fn withdraw(admin: Admin, id: Int) {
   heading = error.found(db.find<Heading>(access.events(admin.caller), id))
   access.change_events(heading.region, (tx, region) => {
     event = show_event(admin.caller, edit tx, id)
-    tx.must_change("delete from {region.events_to_delete(admin)} where id = {id}")
+    recordings.set_aside(edit tx, admin, region, id)
     withdrawals.record(edit tx, admin, region, :withdrawn, event)
     tx.log_after_commit("account {admin.caller.id} withdrew event {id} of {heading.started_at}")
+  })
+}
+
+// Puts a withdrawn event back. It's graded afresh, since its scheme may have changed meanwhile.
+fn restore(admin: Admin, id: Int) -> GradedEvent {
+  // It's one statement, or it could miss an event that's moving between the two.
+  name = error.found(db.one<Text>("""
+    select region from {access.withdrawn_events(admin)} where id = {id}
+    union all select region from {access.events(admin.caller)} where id = {id}
+    """))
+  access.change_events(name, (tx, region) => {
+    started_at = recordings.put_back(edit tx, admin, region, id)
+    recorded = recordings.load(edit tx, admin.caller, [id])
+    scheme = regions.scheme_at(edit tx, admin.caller, name, started_at)
+    if trip_without_stage(recorded[id].trips, scheme.stages) is some(trip) {
+      fail error.conflict(
+        "stage {trip.stage} tripped in the event, and its scheme no longer has that stage",
+        code: "unknown_stage",
+      )
+    }
+
+    // allow(slow-guard): it's one recording.
+    grades.add(edit tx, region, scheme, recorded)
+    event = show_event(admin.caller, edit tx, id)
+    withdrawals.record(edit tx, admin, region, :restored, event)
+    tx.log_after_commit("account {admin.caller.id} restored event {id} of {started_at}")
+    event
   })
 }

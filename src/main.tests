@@ -1551,6 +1551,168 @@ test "no request or statement can alter or remove an entry" {
   })
 }
 
+// ## Restoring
+
+const steps_before_withdrawals = 22
+
+fn restore(id: Int, client: TestClient = admin()) -> Reply {
+  client.post("/events/{id}/restore", "")
+}
+
+fn expect_both_events_reported() {
+  report = admin().get("/report")
+  expect ids_in(report, "events") == [1, 2]
+  expect report.json_at("total") == tally_json(3, 1, 0, 0, 220_000)
+  expect_found("failed_stage=2", [1])
+}
+
+test "after a restart, another admin restores an event just as it was uploaded" {
+  with_two_events(uploaded => {
+    boss = add_account("boss", "admin")
+    expect withdraw(1).status() == 204
+    first_entry = north_entries().json_at("items.0")
+
+    kill()
+    start([])
+    reply = restore(1, boss)
+    expect reply.status() == 200 and reply.body == uploaded
+    expect admin().get("/events/1/recording").body == json.encode(failing_event())
+    expect_both_events_reported()
+
+    page = north_entries()
+    expect entries_in(page) == ["1 withdrawn by admin", "1 restored by boss"]
+    expect page.json_at("items.0") == first_entry and page.json_at("items.1.event") == uploaded
+  })
+}
+
+test "only a withdrawn event can be restored, and only by an admin" {
+  with_two_events(_ => {
+    expect withdraw(1).status() == 204 and restore(1).status() == 200
+    for id in [1, 2] { expect_refused(409, "not_withdrawn", () => restore(id)) }
+    for id in [999_999, 0, Int.max_value()] { expect_refused(404, none, () => restore(id)) }
+
+    expect withdraw(1).status() == 204 and withdraw(1).status() == 404
+    for role in ["engineer", "auditor"] {
+      client = add_account(role, role)
+      expect_refused(403, none, () => restore(1, client))
+    }
+
+    expect_refused(401, none, () => restore(1, anonymous()))
+    expect entries_in(north_entries()).size == 3
+  })
+}
+
+test "an event and its correction can't both be in place, and each swap is listed in order" {
+  with_two_events(_ => {
+    expect withdraw(1).status() == 204 and restore(1).status() == 200
+    expect withdraw(1).status() == 204
+    corrected = upload(two_trips(failing_event().started_at, 50_000))
+    expect corrected.status() == 201 and corrected.int_at("id") == 3
+    expect verdicts(3) == "passed passed"
+
+    expect_refused(409, "already_uploaded", () => restore(1))
+    expect withdraw(3).status() == 204 and restore(1).status() == 200
+    expect_refused(409, "already_uploaded", () => restore(3))
+    expect_both_events_reported()
+
+    auditor = add_account("ann", "auditor")
+    first = north_entries("limit=2", auditor)
+    second = north_entries("limit=2&after={first.text_at("next")}", auditor)
+    third = north_entries("limit=2&after={second.text_at("next")}", auditor)
+    expect entries_in(first) == ["1 withdrawn by admin", "1 restored by admin"]
+    expect entries_in(second) == ["1 withdrawn by admin", "3 withdrawn by admin"]
+    expect entries_in(third) == ["1 restored by admin"]
+    expect json.parse(third.body).at("next").opt_text() is none
+
+    expect recorded("before") == ["null"]
+    expect north_entries("", anonymous()).status() == 401
+  })
+}
+
+test "a restored event is graded by its scheme as that now stands" {
+  with_two_events(uploaded => {
+    expect withdraw(1).status() == 204
+    wider = [stage_json(2, 48_800, 300, 1_000), stage_at(1, 49_000), stage_at(3, 48_600)]
+    expect put_scheme("2026-03-01", wider).status() == 200
+    expect recorded("total_before")[1] == tally_json(2, 0, 0, 0, 130_000)
+
+    reply = restore(1)
+    expect graded(1) == "2026-03-01: 1 passed, 2 passed, 3 not_required"
+    expect reply.body == admin().get("/events/1").body
+    expect north_entries().json_at("items.0.event") == uploaded
+    expect north_entries().json_at("items.1.event") == reply.body
+  })
+}
+
+test "a withdrawn event doesn't keep its stages in use, and can't come back without them" {
+  with_two_events(uploaded => {
+    expect withdraw(1).status() == 204 and withdraw(2).status() == 204
+    expect configure("north", original_stages()[..1]).status() == 200
+    expect_refused(409, "unknown_stage", () => restore(1))
+
+    expect upload(dip(passing_event().started_at)).status() == 201
+    expect_refused(409, "already_uploaded", () => restore(2))
+
+    expect configure("north", original_stages()).status() == 200
+    expect restore(1).body == uploaded
+  })
+}
+
+test "a restored recording has its samples in the order they were sent, with or without trips" {
+  trace = trace_of([(200, 40_000), (0, 100_000), (200, 49_000), (86_400_000, 50_000)])
+  trips: List<SentTrip> = if each(true, false) { [trip(1, 86_400_000, 0)] } else { [] }
+  event = SentEvent {
+    started_at: each("0001-01-01T00:00:00.000Z", "9999-12-31T23:59:59.999999Z"),
+    trace,
+    trips,
+  }
+
+  with_regions(() => {
+    uploaded = upload(event).body
+    expect withdraw(1).status() == 204 and restore(1).body == uploaded
+    expect admin().get("/events/1/recording").body == json.encode(event)
+  })
+}
+
+test "a stored event with a sample below 40 Hz is restored as it was" {
+  with_low_frequencies(() => {
+    (shown, recording) = (admin().get("/events/1").body, admin().get("/events/1/recording").body)
+    expect withdraw(1).status() == 204 and restore(1).body == shown
+    expect admin().get("/events/1/recording").body == recording
+  })
+}
+
+test "an event that an older build withdrew is gone, and one that it kept can be restored" {
+  rows: [Sql] = [
+    "insert into region values ('north')",
+    """
+      insert into stage values
+        ('north', 1, 49000, 500, 1000, '-infinity'), ('north', 2, 48800, 500, 1000, '-infinity')
+      """,
+    """
+      with
+        recorded as (
+          insert into event (region, started_at, served_kw, trace_at_ms, trace_mhz)
+          values ('north', '2026-03-01T10:00:00Z', 1000000, array[0, 100], array[50000, 48750])),
+        tripped as (insert into trip values (1, 'north', 1, 150, 60000), (1, 'north', 2, 150, 30000))
+      insert into grade values
+        (1, 'north', 1, 49000, 500, 1000, 100, 150, 60000, 600, 'passed', false),
+        (1, 'north', 2, 48800, 500, 1000, 100, 150, 30000, 300, 'failed', false)
+      """,
+    // This is all that's left of event 2.
+    "select setval('event_id_seq', 2)",
+  ]
+  test_db.run(main, database.Migrations.steps[..steps_before_withdrawals], inserts: rows, () => {
+    expect entries_in(north_entries()).is_empty()
+    expect_refused(404, none, () => restore(2))
+
+    shown = admin().get("/events/1").body
+    expect withdraw(1).status() == 204 and restore(1).body == shown
+    expect verdicts(1) == "passed failed"
+    expect entries_in(north_entries()) == ["1 withdrawn by admin", "1 restored by admin"]
+  })
+}
+
 // ## Who may call what
 
 type Rank = stranger | auditor | engineer | admin
@@ -1579,6 +1741,7 @@ fn routes() -> List<Route> {
     Route { method: "PUT", path: scheme, body: stages, least: :admin },
     Route { method: "DELETE", path: scheme, least: :admin, status: 204 },
     Route { method: "DELETE", path: "/events/1", least: :admin, status: 204 },
+    Route { method: "POST", path: "/events/1/restore", least: :admin },
     Route { method: "GET", path: "/accounts", least: :admin },
     Route { method: "POST", path: "/accounts", body: account, least: :admin, status: 201 },
     Route { method: "POST", path: "/accounts/2/token", least: :admin, status: 201 },
@@ -1592,6 +1755,7 @@ fn stored_rows() -> List<List<Text?>> {
     union all select row(stage.*)::text from stage union all select event::text from event
     union all select trip::text from trip union all select grade::text from grade
     union all select scheme_change::text from scheme_change
+    union all select withdrawn_event::text from withdrawn_event
     union all select withdrawal::text from withdrawal order by 1
     """)
 }
@@ -1662,6 +1826,7 @@ fn set_up(name: Str) -> Customer {
   expect upload(SentEvent { region: name }, engineer).status() == 201
 
   mistake = upload(event_in(name, 30), engineer).int_at("id")
+  expect withdraw(mistake).status() == 204 and restore(mistake).status() == 200
   expect withdraw(mistake).status() == 204
 
   // It has a region of its own, since a second scheme would close PUT /regions/:name.
@@ -1684,6 +1849,7 @@ fn set_up(name: Str) -> Customer {
       ([auditor, engineer], "select * from stage"),
       ([auditor, engineer], "select * from scheme_change"),
       ([auditor, engineer], "select * from withdrawal"),
+      ([auditor, engineer], "select withdrawn_event::text from withdrawn_event"),
       ([auditor, engineer], "select account::text from account"),
       ([auditor], "select event::text from event"),
       ([auditor], "select * from grade"),

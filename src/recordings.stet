@@ -1,8 +1,9 @@
 // Saves and loads what was recorded in each event.
 import error
+import json { AsText }
 import sql { Row }
 import server/db { Tx }
-import ./access { Engineer, LockedRegion, Reader }
+import ./access { Admin, Engineer, LockedRegion, Reader }
 import ./grading { Millihertz, Offset, Recording, Sample, ServedKilowatts, Trip }
 
 // The longest trace. That's enough for an hour at 60 samples a second.
@@ -38,12 +39,48 @@ pub fn add(
       ({region.name}, {started_at}, {recording.served_kw}, {times}::int[], {frequencies}::int[])
     on conflict (region, started_at) do nothing returning id
     """)
-  event_id = added
-    else fail error.conflict("the region has an event with that start", code: "already_uploaded")
+  event_id = added else fail start_is_taken()
 
   trips = recording.trips.map(trip => TripRow { event_id, region: region.name, trip })
   _ = tx.insert_all(region.trips_to_add(engineer), trips)
   event_id
+}
+
+fn start_is_taken() -> error.Error {
+  error.conflict("the region has an event with that start", code: "already_uploaded")
+}
+
+// Moves the event among the withdrawn ones, and drops its grades.
+pub fn set_aside(edit tx: Tx, admin: Admin, region: LockedRegion, id: Int) {
+  trips =
+    tx.all<Trip>("select * from {access.trips(admin.caller)} where event_id = {id} order by stage")
+  tx.execute("""
+    insert into {region.withdrawn_to_move(admin)}
+      (id, region, started_at, served_kw, trace_at_ms, trace_mhz, trips)
+    select id, region, started_at, served_kw, trace_at_ms, trace_mhz, {AsText(trips)}::jsonb
+    from {access.events(admin.caller)} where id = {id}
+    """)
+  tx.must_change("delete from {region.events_to_move(admin)} where id = {id}")
+}
+
+// Moves a withdrawn event back, and returns its start. It has to be graded before the commit.
+pub fn put_back(edit tx: Tx, admin: Admin, region: LockedRegion, id: Int) -> Moment {
+  withdrawn = access.withdrawn_events(admin)
+  kept = tx.one<AsText<List<Trip>>>("select trips from {withdrawn} where id = {id}")
+    else fail error.conflict("the event isn't withdrawn", code: "not_withdrawn")
+  added = tx.execute_one<Moment>("""
+    insert into {region.events_to_move(admin)}
+      (id, region, started_at, served_kw, trace_at_ms, trace_mhz)
+    select id, region, started_at, served_kw, trace_at_ms, trace_mhz
+    from {withdrawn} where id = {id}
+    on conflict (region, started_at) do nothing returning started_at
+    """)
+  started_at = added else fail start_is_taken()
+
+  trips = kept.value.map(trip => TripRow { event_id: id, region: region.name, trip })
+  _ = tx.insert_all(region.trips_to_put_back(admin), trips)
+  tx.must_change("delete from {region.withdrawn_to_move(admin)} where id = {id}")
+  started_at
 }
 
 // Returns the recordings of those of `ids` that exist, by id.
