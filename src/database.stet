@@ -263,5 +263,61 @@ pub Migrations is db.Schema {
           trips jsonb not null)
         """,
     ),
+    // An event can only leave or come back whole, and with its entry. So an older build that's
+    // still running can't withdraw one. Its trips are gone by the commit, so they're only compared
+    // on its return.
+    db_rules.on_delete(
+      "deleted_event_is_kept",
+      "event",
+      """
+        exists (
+          select 1 from withdrawn_event kept
+          where kept.id = old.id and kept.region = old.region and kept.started_at = old.started_at
+            and kept.served_kw = old.served_kw
+            and kept.trace_at_ms = old.trace_at_ms and kept.trace_mhz = old.trace_mhz)
+        """,
+    ),
+    db_rules.on_insert(
+      "added_event_is_not_withdrawn",
+      "event",
+      "not exists (select 1 from withdrawn_event where id = new.id and region = new.region)",
+    ),
+    db_rules.on_update("kept_event_is_never_altered", "withdrawn_event", "false"),
+    db_rules.on_delete(
+      "kept_event_comes_back_whole",
+      "withdrawn_event",
+      """
+        exists (
+          select 1 from event
+          where event.id = old.id and event.region = old.region
+            and event.started_at = old.started_at and event.served_kw = old.served_kw
+            and event.trace_at_ms = old.trace_at_ms and event.trace_mhz = old.trace_mhz)
+        and old.trips = (
+          select coalesce(
+            jsonb_agg(
+              jsonb_build_object('stage', trip.stage, 'at_ms', trip.at_ms, 'shed_kw', trip.shed_kw)
+              order by trip.stage),
+            '[]')
+          from trip where trip.event_id = old.id and trip.region = old.region)
+        """,
+    ),
+    db_rules.on_insert(
+      "withdrawing_has_its_entry",
+      "withdrawn_event",
+      """
+        'withdrawn' = (
+          select action from withdrawal where event_id = new.id and region = new.region
+          order by id desc limit 1)
+        """,
+    ),
+    db_rules.on_delete(
+      "restoring_has_its_entry",
+      "withdrawn_event",
+      """
+        'restored' = (
+          select action from withdrawal where event_id = old.id and region = old.region
+          order by id desc limit 1)
+        """,
+    ),
   ]
 }

@@ -1713,6 +1713,98 @@ test "an event that an older build withdrew is gone, and one that it kept can be
   })
 }
 
+// What a faulty route might do to the quiet event below.
+type SqlStep = copy_out | delete_event | copy_back | delete_copy | add_entry(Text) | alter(Part)
+type Part = start | load | times | frequencies | trips
+
+fn send_step(edit tx: db.Tx, step: SqlStep) {
+  match step {
+    :copy_out => tx.execute("insert into withdrawn_event select *, '[]' from event")
+    :delete_event => tx.execute("delete from event")
+    :copy_back => {
+      tx.execute("""
+        insert into event
+        select id, region, started_at, served_kw, trace_at_ms, trace_mhz from withdrawn_event
+        """)
+      tx.execute("""
+        insert into grade values
+          (1, 'north', 1, 49000, 500, 1000, null, null, 0, 0, 'not_required', false)
+        """)
+    }
+    :delete_copy => tx.execute("delete from withdrawn_event")
+    :add_entry(action) => tx.execute("""
+      insert into withdrawal (region, event_id, action, at, by, event)
+      values ('north', 1, {action}, now(), 'eve', 'null')
+      """)
+    :alter(:start) => tx.execute("update event set started_at = started_at + '1s'")
+    :alter(:load) => tx.execute("update event set served_kw = 1")
+    :alter(:times) => tx.execute("update event set trace_at_ms = array[1]")
+    :alter(:frequencies) => tx.execute("update event set trace_mhz = array[49999]")
+    :alter(:trips) => {
+      tx.execute("insert into trip values (1, 'north', 1, 0, 0)")
+      tx.execute("update grade set tripped_at_ms = 0, verdict = 'failed', flagged = true")
+    }
+  }
+}
+
+// Sends the steps as one transaction. Returns the name of the rule that refused it.
+fn commit_refused_by(steps: [SqlStep]) -> Text? {
+  with db.Pool = db.new_pool(), Db = test_db.of_scene() {
+    db.transaction_no_retry(tx => {
+      for step in steps { send_step(edit tx, step) }
+    }) catch e {
+      rule = "{e.reason}".strip_prefix("it broke the rule ") else fail e
+      return rule
+    }
+  }
+
+  none
+}
+
+// North has one stage and one event, in which nothing tripped. It has been withdrawn and restored,
+// so there's an earlier entry of each kind.
+fn with_quiet_event(scene: fn()) {
+  with_server(() => {
+    expect configure("north", [stage_at(1, 49_000)]).status() == 200
+    expect upload(SentEvent { trace: trace_of([(0, 50_000)]), trips: [] }).status() == 201
+    expect withdraw(1).status() == 204 and restore(1).status() == 200
+    scene()
+  })
+}
+
+test "the database refuses to withdraw or restore an event without its entry" {
+  with_quiet_event(() => {
+    // This is how an older build withdraws one.
+    expect commit_refused_by([:delete_event]) == "deleted_event_is_kept"
+
+    expect commit_refused_by([:copy_out, :delete_event]) == "withdrawing_has_its_entry"
+    expect commit_refused_by([:copy_out, :delete_event, :add_entry("withdrawn")]) is none
+
+    expect commit_refused_by([:copy_back]) == "added_event_is_not_withdrawn"
+    expect commit_refused_by([:copy_back, :delete_copy]) == "restoring_has_its_entry"
+    expect commit_refused_by([:copy_back, :delete_copy, :add_entry("restored")]) is none
+  })
+}
+
+test "the database refuses to change or lose a recording as it's withdrawn or restored" {
+  with_quiet_event(() => {
+    for part in [Part.start, Part.load, Part.times, Part.frequencies] {
+      expect commit_refused_by([:copy_out, :alter(part), :delete_event, :add_entry("withdrawn")])
+        == "deleted_event_is_kept"
+    }
+
+    expect withdraw(1).status() == 204
+    expect refused_by("update withdrawn_event set served_kw = 1") == "kept_event_is_never_altered"
+
+    rule = some("kept_event_comes_back_whole")
+    expect commit_refused_by([:delete_copy, :add_entry("restored")]) == rule
+    for part in Part.all {
+      expect commit_refused_by([:copy_back, :alter(part), :delete_copy, :add_entry("restored")])
+        == rule
+    }
+  })
+}
+
 // ## Who may call what
 
 type Rank = stranger | auditor | engineer | admin
