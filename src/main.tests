@@ -2101,6 +2101,9 @@ test "whatever waits for its region is done in the end, and other routes answer 
 
 type PageSize = Int where 1 <= it <= 3
 
+// Some of these are never used, and some go to uploads that were refused.
+type EventId = Int where 1 <= it <= 6
+
 type Action =
   | set_stages(Place, model.Stages)
   | set_scheme(Place, model.Start, model.Stages)
@@ -2109,6 +2112,8 @@ type Action =
   | send(model.Event)
   | send_with_any_stages(model.Event)
   | withdraw_oldest
+  | withdraw(EventId)
+  | restore(EventId)
   | ask(model.Search, PageSize)
 
 type Actions = List<Action> where it.size <= 12
@@ -2146,21 +2151,24 @@ fn stages_json(stages: model.Stages) -> List<Text> {
   (model.shown(stages) else []).map(stage => json.encode(stage))
 }
 
-fn send_event(edit known: Model, event: model.Event) {
+fn as_sent(event: model.Event) -> SentEvent {
   var trips = List<SentTrip>()
   for at, sent in event.trips {
     if sent is some(its) { trips.push(trip(at + 1, its.at_ms, its.shed_kw)) }
   }
 
   trace = List.filled_by(3, at_ms => SentSample { at_ms, frequency_mhz: event.frequencies[at_ms] })
-  reply = upload(SentEvent {
+  SentEvent {
     region: event.place.name,
     started_at: event.started_at(),
     served_kw: event.served_kw,
     trace,
     trips,
-  })
+  }
+}
 
+fn send_event(edit known: Model, event: model.Event) {
+  reply = upload(as_sent(event))
   expect reply.status() == known.status_of_upload(event)
   if reply.status() == 201 { known.events.push((reply.int_at("id"), event)) }
 }
@@ -2172,6 +2180,24 @@ fn send_fitting_event(edit known: Model, take event: model.Event) {
   }
 
   send_event(edit known, event)
+}
+
+fn send_withdrawal(edit known: Model, id: Int) {
+  is_withdrawn = known.withdraw(id)
+  expect withdraw(id).status() == if is_withdrawn { 204 } else { 404 }
+}
+
+fn send_restoring(edit known: Model, id: Int) {
+  (reply, outcome) = (restore(id), known.restore(id))
+  match outcome {
+    :done => {
+      expect reply.status() == 200 and reply.body == json.encode(known.graded(id))
+    }
+    :not_found => { expect reply.status() == 404 }
+    else => {
+      expect reply.status() == 409 and reply.text_at("code") == outcome.name
+    }
+  }
 }
 
 fn act(edit known: Model, action: Action) {
@@ -2187,9 +2213,10 @@ fn act(edit known: Model, action: Action) {
     :send(event) => send_fitting_event(edit known, event)
     :send_with_any_stages(event) => send_event(edit known, event)
     :withdraw_oldest => if not known.events.is_empty() {
-      (id, _) = known.events.remove(0)
-      expect admin().delete("/events/{id}").status() == 204
+      send_withdrawal(edit known, known.events[0].0)
     }
+    :withdraw(id) => send_withdrawal(edit known, id)
+    :restore(id) => send_restoring(edit known, id)
     :ask(search, limit) => expect_answers(known, search, limit)
   }
 }
@@ -2208,6 +2235,9 @@ fn expect_schemes_and_records(known: Model, place: Place) {
   expect json.decode<List<model.Scheme>>(listed) == known.schemes_of(place)
   records = admin().get("/regions/{place.name}/changes").json_at("items")
   expect json.decode<List<model.Record>>(records) == known.records[Int(place)]
+  entries = admin().get("/regions/{place.name}/withdrawals").json_at("items")
+  expect json.decode<List<model.Entry>>(entries)
+    == known.entries.filter(entry => entry.event.region == place.name)
 }
 
 fn expect_pages(query: Str, limit: PageSize, events: [model.Graded]) {
@@ -2311,5 +2341,36 @@ test "reports, spreadsheets, lists and records agree with a plain model" (
 
     for place in Place.all { expect_schemes_and_records(known, place) }
     for asked in [model.Search {}, search] + search.parts() { expect_answers(known, asked, limit) }
+  })
+}
+
+// Few of the runs above would change anything between an event's withdrawal and its restoring.
+test "whatever happens while events are withdrawn, they come back as the model says" (
+  stages: [model.Stage; 3],
+  events: [model.Event; 4],
+  actions: Actions,
+) {
+  set_time_limit(5m)
+  with_server(() => {
+    var known = Model {}
+    for place in Place.all {
+      set_stages(edit known, place, [some(stages[0]), some(stages[1]), some(stages[2])])
+    }
+
+    // Each is withdrawn at once, so two may have the same start.
+    for event in events {
+      send_event(edit known, event)
+      act(edit known, :withdraw_oldest)
+    }
+
+    for action in actions { act(edit known, action) }
+    for id in known.withdrawn.map(kept => kept.0) { send_restoring(edit known, id) }
+
+    for (id, event) in known.events {
+      expect admin().get("/events/{id}/recording").body == json.encode(as_sent(event))
+    }
+
+    for place in Place.all { expect_schemes_and_records(known, place) }
+    expect_answers(known, model.Search {}, 3)
   })
 }

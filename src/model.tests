@@ -86,6 +86,8 @@ pub data Model {
   schemes: [[Stages; 4]; 2] = [[[none; 3]; 4]; 2],
   events: List<(Int, Event)> = [],
   records: [List<Record>; 2] = [[], []],
+  withdrawn: List<(Int, Event)> = [],
+  entries: List<Entry> = [],
 }
 
 pub fn exists(stages: Stages) -> Bool { stages.any(stage => stage is not none) }
@@ -132,10 +134,35 @@ pub fn Model.change(edit self, place: Place, start: Start, stages: Stages) -> Bo
 pub fn Model.status_of_upload(self, event: Event) -> Int {
   if not fits(event, @stages_on(event.place, event.day)) { return 400 }
   if event.trips.sum(trip => Int(trip?.shed_kw else 0)) > event.served_kw { return 400 }
-  is_repeat = @events.any(
+  if @has_start_of(event) { 409 } else { 201 }
+}
+
+fn Model.has_start_of(self, event: Event) -> Bool {
+  @events.any(
     ((_, stored)) => stored.place == event.place and stored.started_at() == event.started_at()
   )
-  if is_repeat { 409 } else { 201 }
+}
+
+// Returns false if there's no such event.
+pub fn Model.withdraw(edit self, id: Int) -> Bool {
+  at = @events.find_where(stored => stored.0 == id) else return false
+  @entries.push(Entry { action: "withdrawn", event: @graded(id) })
+  @withdrawn.push(@events.remove(at))
+  true
+}
+
+pub type Restoring = done | not_found | not_withdrawn | already_uploaded | unknown_stage
+
+pub fn Model.restore(edit self, id: Int) -> Restoring {
+  if @events.any(stored => stored.0 == id) { return :not_withdrawn }
+  at = @withdrawn.find_where(kept => kept.0 == id) else return :not_found
+  event = @withdrawn[at].1
+  if @has_start_of(event) { return :already_uploaded }
+  if not fits(event, @stages_on(event.place, event.day)) { return :unknown_stage }
+
+  @events.push(@withdrawn.remove(at))
+  @entries.push(Entry { action: "restored", event: @graded(id) })
+  :done
 }
 
 // Whether any region that the search covers has the stage on any of its days.
@@ -186,6 +213,8 @@ pub data Record is Json {
   total_before: Tally,
   total_after: Tally,
 }
+
+pub data Entry is Json { action: Text, event: Graded }
 
 data Grade {
   stage: Int,
@@ -275,6 +304,10 @@ pub fn Model.find(self, search: Search) -> List<Graded> {
   }
 
   found.sorted_by(event => (event.started_at[..], event.id))
+}
+
+pub fn Model.graded(self, id: Int) -> Graded {
+  @find(Search {}).first_where(event => event.id == id) else panic("it isn't withdrawn")
 }
 
 pub data Tally is Json { passed: Int, failed: Int, not_required: Int, flagged: Int, shed_kw: Int }
