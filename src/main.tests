@@ -1713,6 +1713,92 @@ test "an event that an older build withdrew is gone, and one that it kept can be
   })
 }
 
+test "whatever fails, an event and its entry change together" {
+  set_time_limit(5m)
+  is_restoring = each(false, true)
+  with_two_events(uploaded => {
+    if is_restoring { expect withdraw(1).status() == 204 }
+    before = stored_rows()
+    reply = simulate(() => if is_restoring { restore(1) } else { withdraw(1) })
+
+    is_changed = stored_rows() != before
+    if reply.end is :status(200) | :status(204) { expect is_changed }
+
+    // Wherever it stopped, the event can still be brought back, and no step is missing or repeated.
+    if not is_restoring {
+      expect withdraw(1).status() == if is_changed { 404 } else { 204 }
+    }
+
+    expect restore(1).status() == if is_restoring and is_changed { 409 } else { 200 }
+    expect entries_in(north_entries()) == ["1 withdrawn by admin", "1 restored by admin"]
+    expect admin().get("/events/1").body == uploaded
+    expect admin().get("/events/1/recording").body == json.encode(failing_event())
+  })
+}
+
+test "withdrawals and restorings that race take turns, and each that's done has one entry" {
+  set_time_limit(2m)
+  with_two_events(_ => {
+    statuses = simulate(only: [], () => tasks.map_index(4, i => {
+      if i % 2 == 0 { withdraw(1).status() } else { restore(1).status() }
+    }))
+
+    for i, status in statuses {
+      expect (if i % 2 == 0 { [204, 404] } else { [200, 409] }).has(status)
+    }
+
+    done = statuses.count(status => status < 300)
+    expect entries_in(north_entries()) == List.filled_by(
+      done,
+      at => "1 {if at % 2 == 0 { "withdrawn" } else { "restored" }} by admin",
+    )
+    expect found("") == if done % 2 == 0 { [1, 2] } else { [2] }
+  })
+}
+
+test "if a restoring races with an upload of its start, just one is saved" {
+  set_time_limit(2m)
+  with_two_events(_ => {
+    expect withdraw(1).status() == 204
+    statuses = simulate(only: [], () => tasks.map_index(2, i => {
+      if i == 0 { restore(1).status() } else { upload(failing_event()).status() }
+    }))
+
+    is_restored = statuses[0] == 200
+    expect statuses == if is_restored { [200, 409] } else { [409, 201] }
+    expect found("") == if is_restored { [1, 2] } else { [3, 2] }
+    expect entries_in(north_entries()).size == if is_restored { 2 } else { 1 }
+  })
+}
+
+test "if a restoring races with the removal of a stage that it tripped, just one is saved" {
+  set_time_limit(2m)
+  with_two_events(_ => {
+    expect withdraw(1).status() == 204 and withdraw(2).status() == 204
+    statuses = simulate(only: [], () => tasks.map_index(2, i => {
+      if i == 0 { restore(1).status() } else { configure("north", original_stages()[..1]).status() }
+    }))
+
+    is_restored = statuses[0] == 200
+    expect statuses == if is_restored { [200, 409] } else { [409, 200] }
+    expect admin().get("/report").int_at("total.shed_kw") == if is_restored { 90_000 } else { 0 }
+  })
+}
+
+test "a withdrawal that races with a new band shows the grades that it took away" {
+  set_time_limit(2m)
+  with_two_events(_ => {
+    statuses = simulate(only: [], () => tasks.map_index(2, i => {
+      if i == 0 { withdraw(1).status() } else { configure("north", stricter_stages()).status() }
+    }))
+
+    expect statuses == [204, 200]
+    was_regraded = recorded("total_before.shed_kw")[1] == "220000"
+    expect north_entries().int_at("items.0.event.stages.0.min_bp")
+      == if was_regraded { 601 } else { 500 }
+  })
+}
+
 // What a faulty route might do to the quiet event below.
 type SqlStep = copy_out | delete_event | copy_back | delete_copy | add_entry(Text) | alter(Part)
 type Part = start | load | times | frequencies | trips
@@ -2035,7 +2121,20 @@ test "a change that waits for another copy's is recorded as following it" {
   })
 }
 
-type Write = upload | withdraw | configure
+test "a restoring that waits for another copy's new band is graded against it, and dated after it" {
+  with_server(() => {
+    _ = configure("busy", usual_stages())
+    expect upload(event_in("busy", 0)).status() == 201 and withdraw(1).status() == 204
+    began = Clock.now()
+    while_locked(min_bp: 601, () => { expect restore(1).status() == 200 })
+
+    expect verdicts(1) == "failed passed not_required"
+    reply = admin().get("/regions/busy/withdrawals")
+    expect json.decode<Moment>(reply.json_at("items.1.at")) >= began + 1m
+  })
+}
+
+type Write = upload | withdraw | restore | configure
 
 // That's more than the server has connections for transactions.
 const crowd = 16
@@ -2045,6 +2144,7 @@ fn send_write(write: Write, region: Int, minute: Int) -> Reply {
   match write {
     :upload => upload(event_in("busy{region}", minute))
     :withdraw => admin().delete("/events/{region + 2}")
+    :restore => restore(region + 2)
     :configure => configure("busy{region}", stricter_stages())
   }
 }
@@ -2054,6 +2154,7 @@ fn with_backlog(regions: Int, write: Write, meanwhile: concurrent fn()) {
   for region in 0..regions {
     _ = configure("busy{region}", usual_stages())
     expect upload(event_in("busy{region}", 59)).int_at("id") == region + 2
+    if write is :restore { expect withdraw(region + 2).status() == 204 }
   }
 
   while_locked(() => {
@@ -2073,6 +2174,7 @@ fn with_backlog(regions: Int, write: Write, meanwhile: concurrent fn()) {
     expect writes.sorted() == List.filled_by(crowd, at => match write {
       :upload => 201
       :withdraw => if at < regions { 204 } else { 404 }
+      :restore => if at < regions { 200 } else { 409 }
       :configure => 200
     })
   })
