@@ -43,6 +43,11 @@ def check():
     assert json.loads(expect(200, "GET", f"/events/{longest_id}/recording")) == longest
     expect(400, "POST", "/events", event(1, MAX_SAMPLES + 1))
 
+    shown = expect(200, "GET", f"/events/{longest_id}")
+    expect(204, "DELETE", f"/events/{longest_id}")
+    assert expect(200, "POST", f"/events/{longest_id}/restore") == shown
+    assert json.loads(expect(200, "GET", f"/events/{longest_id}/recording")) == longest
+
     in_hertz = event(1, MAX_SAMPLES)
     for sample in in_hertz["trace"]:
         sample["frequency_mhz"] = 49
@@ -66,6 +71,16 @@ def check():
     *rows, total = csv.DictReader(io.StringIO(expect(200, "GET", "/report.csv", compressed=True)))
     assert len(rows) == MAX_GRADES and all(row["verdict"] == "passed" for row in rows)
     assert sum(int(row["shed_kw"]) for row in rows) == int(total["shed_kw"]) == EVENTS * MAX_KW
+
+    # The longest page of entries has 100, each with the most stages. Two are there already.
+    neighbor = next(found for found in report["events"][1:] if found["region"] == REGIONS[0])["id"]
+    for _ in range(49):
+        expect(204, "DELETE", f"/events/{neighbor}")
+        restored = json.loads(expect(200, "POST", f"/events/{neighbor}/restore"))
+    page = expect(200, "GET", f"/regions/{REGIONS[0]}/withdrawals?limit=100", compressed=True)
+    entries = json.loads(page)["items"]
+    assert [entry["action"] for entry in entries] == ["withdrawn", "restored"] * 50
+    assert [entry["event"] for entry in entries] == [json.loads(shown)] * 2 + [restored] * 98
 
     # More reports than are made at once wait their turn.
     with concurrent.futures.ThreadPoolExecutor(5) as pool:

@@ -1,11 +1,11 @@
 #!/usr/bin/env python3
 # Re-grades the traces that take the most work: the longest, against the most stages, with noise
-# that keeps crossing their thresholds.
+# that keeps crossing their thresholds. Some are withdrawn meanwhile, and graded as they're restored.
 import json, random
 
 from harness import MAX_SAMPLES, MAX_STAGES, expect, running_server
 
-LONG_EVENTS = 16
+LONG_EVENTS, WITHDRAWN_EVENTS = 16, 2
 
 
 def configure(min_bp):
@@ -24,7 +24,7 @@ def upload(minute, trace):
         "trace": trace,
         "trips": [{"stage": 1, "at_ms": 0, "shed_kw": 60_000}],
     }
-    expect(201, "POST", "/events", event)
+    return json.loads(expect(201, "POST", "/events", event))["id"]
 
 
 def check():
@@ -36,9 +36,18 @@ def check():
     for minute in range(LONG_EVENTS):
         upload(minute, trace)
 
+    withdrawn = [upload(LONG_EVENTS + n, trace) for n in range(WITHDRAWN_EVENTS)]
+    for event_id in withdrawn:
+        expect(204, "DELETE", f"/events/{event_id}")
+
     configure(min_bp=600)
     total = json.loads(expect(200, "GET", "/report"))["total"]
     assert (total["passed"], total["failed"]) == (LONG_EVENTS, LONG_EVENTS * (MAX_STAGES - 1)), total
+
+    for event_id in withdrawn:
+        restored = json.loads(expect(200, "POST", f"/events/{event_id}/restore"))
+        assert restored["stages"][0]["verdict"] == "passed"
+        assert json.loads(expect(200, "GET", f"/events/{event_id}/recording"))["trace"] == trace
 
 
 with running_server():
