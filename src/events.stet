@@ -1,4 +1,5 @@
-// Engineers upload events, and anyone who is signed in can read them.
+// Engineers upload events, admins withdraw and restore them, and anyone who is signed in reads
+// them.
 import error
 import json { Json }
 import time
@@ -6,14 +7,14 @@ import server/db { Page, Tx }
 import server/http { Created }
 import server/owned
 import server/verbs { Verbs }
-import ./access { Admin, Engineer, Reader }
+import ./access { Admin, Engineer, LockedRegion, Reader }
 import ./grades
 import ./grading { GridMillihertz, Offset, Recording, Sample, ServedKilowatts, Stage, Trip }
 import ./recordings { max_samples }
 import ./regions
 import ./report { GradedEvent, Heading }
 import ./search { Search }
-import ./withdrawals
+import ./withdrawals { Action }
 
 pub fn add_routes(edit router: http.Router<Text>) {
   router.query("GET /events", list_events)
@@ -123,37 +124,57 @@ fn show_recording(reader: Reader, edit tx: Tx, id: Int) -> ShownRecording {
 // Sets a mistaken upload aside, so that the right one can take its place.
 fn withdraw(admin: Admin, id: Int) {
   heading = error.found(db.find<Heading>(access.events(admin.caller), id))
-  access.change_events(heading.region, (tx, region) => {
-    event = show_event(admin.caller, edit tx, id)
-    recordings.set_aside(edit tx, admin, region, id)
-    withdrawals.record(edit tx, admin, region, :withdrawn, event)
-    tx.log_after_commit("account {admin.caller.id} withdrew event {id} of {heading.started_at}")
-  })
+  access.change_events(heading.region, (tx, region) => withdraw_in(edit tx, admin, region, id))
 }
 
-// Puts a withdrawn event back. It's graded afresh, since its scheme may have changed meanwhile.
+fn withdraw_in(edit tx: Tx, admin: Admin, region: LockedRegion, id: Int) {
+  // It doesn't succeed without setting the event aside and writing one entry, which says so.
+  claim if succeeds {
+    recordings.set_aside(id: id) returned _
+      and withdrawals.record(action: Action.withdrawn) returned _
+      and withdrawals.record.calls.size == 1
+  }
+
+  event = show_event(admin.caller, edit tx, id)
+  recordings.set_aside(edit tx, admin, region, id)
+  withdrawals.record(edit tx, admin, region, :withdrawn, event)
+  tx.log_after_commit("account {admin.caller.id} withdrew event {id} of {event.started_at}")
+}
+
 fn restore(admin: Admin, id: Int) -> GradedEvent {
   // It's one statement, or it could miss an event that's moving between the two.
   name = error.found(db.one<Text>("""
     select region from {access.withdrawn_events(admin)} where id = {id}
     union all select region from {access.events(admin.caller)} where id = {id}
     """))
-  access.change_events(name, (tx, region) => {
-    started_at = recordings.put_back(edit tx, admin, region, id)
-    recorded = recordings.load(edit tx, admin.caller, [id])
-    scheme = regions.scheme_at(edit tx, admin.caller, name, started_at)
-    if trip_without_stage(recorded[id].trips, scheme.stages) is some(trip) {
-      fail error.conflict(
-        "stage {trip.stage} tripped in the event, and its scheme no longer has that stage",
-        code: "unknown_stage",
-      )
-    }
+  access.change_events(name, (tx, region) => restore_in(edit tx, admin, region, id))
+}
 
-    // allow(slow-guard): it's one recording.
-    grades.add(edit tx, region, scheme, recorded)
-    event = show_event(admin.caller, edit tx, id)
-    withdrawals.record(edit tx, admin, region, :restored, event)
-    tx.log_after_commit("account {admin.caller.id} restored event {id} of {started_at}")
-    event
-  })
+// The event is graded afresh, since its scheme may have changed while it was withdrawn.
+fn restore_in(edit tx: Tx, admin: Admin, region: LockedRegion, id: Int) -> GradedEvent {
+  // It doesn't succeed without putting the event back, grading it and writing one entry, which says
+  // so.
+  claim if succeeds {
+    recordings.put_back(id: id) returned _
+      and grades.add returned _
+      and withdrawals.record(action: Action.restored) returned _
+      and withdrawals.record.calls.size == 1
+  }
+
+  started_at = recordings.put_back(edit tx, admin, region, id)
+  recorded = recordings.load(edit tx, admin.caller, [id])
+  scheme = regions.scheme_at(edit tx, admin.caller, region.name, started_at)
+  if trip_without_stage(recorded[id].trips, scheme.stages) is some(trip) {
+    fail error.conflict(
+      "stage {trip.stage} tripped in the event, and its scheme no longer has that stage",
+      code: "unknown_stage",
+    )
+  }
+
+  // allow(slow-guard): it's one recording.
+  grades.add(edit tx, region, scheme, recorded)
+  event = show_event(admin.caller, edit tx, id)
+  withdrawals.record(edit tx, admin, region, :restored, event)
+  tx.log_after_commit("account {admin.caller.id} restored event {id} of {started_at}")
+  event
 }
