@@ -10,7 +10,7 @@ Build it with `stet build`, which writes tmp/main. It needs Postgres 14 or later
 
 It listens on 127.0.0.1:8080, unless you set HOST or PORT. If it's reached by a name, list that in HOSTS. Don't set SQL_POOL below its default of 16, or long writes can take every connection.
 
-To upgrade from a build without schemes, stop its copies first. Stored stages become each region's first scheme, with the same grades. **The older build won't start on the database after that.**
+To upgrade from a build without schemes, or without the list of withdrawals, stop its copies first. Stages from before schemes become each region's first scheme, and every grade stays the same. **The older build won't start on the database after that.**
 
     api() { curl -sS --compressed -H "Authorization: Bearer $ADMIN_TOKEN" "127.0.0.1:8080$1" "${@:2}"; }
 
@@ -29,6 +29,11 @@ To upgrade from a build without schemes, stop its copies first. Stored stages be
       {"stage": 1, "threshold_mhz": 49000, "min_bp": 500, "max_bp": 1000}]}'
     api /regions/north/changes
 
+    # Withdraw the event, put it back, and see that both are listed.
+    api /events/1 -X DELETE
+    api /events/1/restore -X POST
+    api /regions/north/withdrawals
+
     api '/report?region=north&from=2027-01-01&to=2027-03-31'
     api '/report.csv?failed_stage=2'
 
@@ -40,7 +45,7 @@ Numbers are whole: kilowatts (`_kw`), millihertz (`_mhz`), basis points (`_bp`, 
 
 Every sample and threshold has to be from 40,000 to 100,000 mHz, both included. Otherwise the request gets 400, which names the first that isn't, as in `trace[1].frequency_mhz`, and nothing is saved. So leave out a recorder's dropouts and the dead tail of a blackout before you upload. **A false sample within the range still counts,** and can hide an early trip.
 
-Events and regions that were stored with lower values stay as they are, and are still graded by them. An admin can withdraw such an event, or correct such a threshold.
+Events and regions that were stored with lower values stay as they are, and are still graded by them. An admin can withdraw and restore such an event, or correct such a threshold.
 
 ## Routes
 An engineer may do all that an auditor may, and an admin all that an engineer may.
@@ -54,8 +59,10 @@ An engineer may do all that an auditor may, and an admin all that an engineer ma
 | `GET /events/:id/recording` | auditor | Its trace and trips |
 | `GET /regions`, `GET /regions/:name` | auditor | The regions, and one's schemes |
 | `GET /regions/:name/changes` | auditor | A list of the changes to its schemes, in the order they took effect |
+| `GET /regions/:name/withdrawals` | auditor | A list of each withdrawal and restoring of its events, in the order they happened |
 | `POST /events` | engineer | Stores an event and grades it |
 | `DELETE /events/:id` | admin | Withdraws a mistaken upload |
+| `POST /events/:id/restore` | admin | Puts a withdrawn event back, and returns it |
 | `PUT /regions/:name` | admin | Adds a region or replaces its only scheme, and re-grades its events |
 | `PUT /regions/:name/schemes/:from` | admin | Adds or corrects a scheme, and re-grades the events that it covers |
 | `DELETE /regions/:name/schemes/:from` | admin | Removes a dated scheme. The one before it takes over its events |
@@ -81,7 +88,19 @@ Correcting a scheme can turn past failures into passes, so each change is record
 - `before` and `after`: that scheme's stages, or null where it didn't exist.
 - `total_before` and `total_after`: the `total` of a report on the whole region just before and after the change, even if that report would be too long.
 
-A refused request records nothing, and nor does sending a scheme's own stages again. Changes from before the record was kept aren't in it. **Nor are withdrawals of events,** which only the server's log shows, or edits in SQL.
+A refused request records nothing, and nor does sending a scheme's own stages again. Changes from before the record was kept aren't in it. Nor are edits in SQL, or withdrawals of events, which have their own list.
+
+## Withdrawing and restoring
+A withdrawn event gets 404, is in no search or report, and leaves its start free for a corrected upload. Its recording is kept, so an admin can restore it under its old id. It's then graded by its scheme as that now stands, so **its grades may differ if the scheme changed meanwhile.** A restoring gets:
+- 404 if the id was never used, or a build without this list withdrew the event.
+- 409 `not_withdrawn` if the event is in place.
+- 409 `already_uploaded` if the region now has another event with that start. Withdraw that one first.
+- 409 `unknown_stage` if its scheme no longer has a stage that tripped in it. Give the scheme that stage first.
+
+Each withdrawal and restoring adds an entry to its region's list, and a refused one adds none. An entry has:
+- `action`: `withdrawn` or `restored`.
+- `at`, the time, and `by`, the account's name.
+- `event`: what `GET /events/:id` gave just before the withdrawal, or just after the restoring. Later re-gradings don't change it.
 
 ## What's proved, and what's tested
 ### Proved
@@ -103,7 +122,9 @@ For every list of schemes' dates (src/schemes.stet):
 
 Only one function gets to write stages, and once it has, it can't succeed without calling the ones that re-grade and that write the record (src/regions.stet and src/main.stet). What the record says, and that all three are saved together, are only tested.
 
-The function that saves traces is never given a sample below 40 Hz, nor the one that saves stages such a threshold (src/recordings.stet and src/regions.stet). The database doesn't check this, so it doesn't cover a write in SQL. That such a request gets 400, and that the rest of the range is accepted, are only tested.
+Only one function gets to set an event aside, and only one to put it back. Neither can succeed without calling the one that writes an entry, just once and with the right `action`, and a restoring also calls the one that grades (src/events.stet and src/main.stet). What else the entry says is only tested.
+
+The function that saves an upload's trace is never given a sample below 40 Hz, nor the one that saves stages such a threshold (src/recordings.stet and src/regions.stet). The database doesn't check this, so it doesn't cover a write in SQL, or the restoring of an older event that has such samples. That such a request gets 400, and that the rest of the range is accepted, are only tested.
 
 Every route but `GET /healthz` needs a token (src/main.stet). That proof assumes that two of the database library's lookups always give the same answer. Which tokens are accepted, and which role a route needs, are only tested.
 
@@ -111,20 +132,22 @@ The proofs stop at the database and at the reply. They don't say that the right 
 
 ### Checked by the database at each commit
 These hold whichever route or program writes (src/database.stet):
-- Each event has exactly one grade for each stage of the scheme in force at its start, and no other, with the threshold and band that the stage has now. Each of its trips has a grade.
+- Each event that isn't withdrawn has exactly one grade for each stage of the scheme in force at its start, and no other, with the threshold and band that the stage has now. Each of its trips has a grade.
 - A grade's trip time, load and share agree with the stored trip and the load served. Its verdict and flag follow from those and its `reached_at_ms`.
-- A region has only one event with a given start.
-- No record of a change is updated or deleted. That doesn't stop the database's owner from truncating or dropping the table.
+- A region has only one event with a given start, apart from withdrawn ones.
+- An event is only deleted if a copy of its start, load served and trace is kept. That copy is never updated, and is only deleted if the event is back with just those values and the trips that were kept. That the right trips are kept is only tested.
+- A copy is only added if the event's latest entry says `withdrawn`, and only deleted if that says `restored`. The event can't be added back while its copy stays.
+- No record of a change, and no entry, is updated or deleted. That doesn't stop the database's owner from truncating or dropping a table.
 
 The database doesn't compare `reached_at_ms` with the stored trace, so that's only tested once it's saved. If an older database has a grade that breaks these checks, the server won't start on it until that's mended.
 
 ### Only tested
-- **Saving, filters and replies.** A plain model (src/model.tests) follows generated uploads, withdrawals and changes of schemes. Its events, summaries, totals, spreadsheet rows and pages are compared with the server's, under every filter, and so are its schemes and records. Examples cover mistyped filters, the filters that a report repeats, and compression.
+- **Saving, filters and replies.** A plain model (src/model.tests) follows generated uploads, withdrawals, restorings and changes of schemes. Its events, summaries, totals, spreadsheet rows and pages are compared with the server's, under every filter, and so are its schemes, records, entries and restored recordings. Examples cover mistyped filters, the filters that a report repeats, and compression.
 - **Unknown stages.** The model also says which searches are refused for a `failed_stage`, for generated stages and each choice of regions, and for generated schemes and each period. A search that overlaps the removal of its stage still finds that stage's failure.
-- **Frequencies.** Generated traces and settings are saved just if they're within the range. A refusal names the first value that isn't, and changes no row. Examples read, report on, re-grade and correct stored rows with lower values.
+- **Frequencies.** Generated traces and settings are saved just if they're within the range. A refusal names the first value that isn't, and changes no row. Examples read, report on, re-grade, restore and correct stored rows with lower values.
 - **Roles.** Each route is called as a stranger, with a wrong token and a revoked one, and as each role. Another test finds the routes itself, and fails if a new one lets an auditor write, or an engineer do more than upload. A third sends generated requests, and fails on any 500.
-- **Races and crashes.** Simulations run uploads, withdrawals and reports beside a change of stages, and make uploads and re-grading fail partway. Others race changes of a scheme, or make one fail, and look for its record. Two tests have another copy change a band while an upload or a change waits.
-- **Older data.** The server starts on a database from before schemes, keeps its grades, and records its next change.
+- **Races and crashes.** Simulations run uploads, withdrawals and reports beside a change of stages, and make uploads and re-grading fail partway. Others race changes of a scheme, or make one fail, and look for its record. More make a withdrawal or a restoring fail, or race them with each other, an upload or a change of stages, and look for their entries. Three tests have another copy change a band while an upload, a change or a restoring waits.
+- **Older data.** The server starts on a database from before schemes, keeps its grades, and records its next change. On one from before the list of withdrawals, it withdraws and restores a stored event.
 - **Waiting.** With regions locked for a minute, and more writes waiting than there are connections, every write is done in the end and the other routes answer at once.
 - **Spreadsheets.** Regions that look like formulas or dates are marked as text. No test opens one in a spreadsheet program.
-- **Size.** test/longest_traces.py re-grades 16 of the longest traces against 100 stages. test/largest.py runs the largest trace and the longest report through the built server. slow/largest_region.sh, which CI doesn't run, does that with all the events in one region, whose record then has the totals of a report that's too long. test/most_schemes.py gives a region 100 schemes of 100 stages.
+- **Size.** test/longest_traces.py re-grades 16 of the longest traces against 100 stages, and restores two more. test/largest.py runs the largest trace, the longest report and the longest page of entries through the built server. slow/largest_region.sh, which CI doesn't run, does that with all the events in one region, whose record then has the totals of a report that's too long. test/most_schemes.py gives a region 100 schemes of 100 stages.
