@@ -20,3 +20,22 @@ Each was tried, and the review left it as it was. The owner has since had the fi
 - **A waiting write outlasts its token,** by up to 10 minutes.
 - **Waiting uploads use memory.** With a limit of 1 GB and 35 of the largest waiting, one got 503.
 - **Only English months are recognized** in a spreadsheet's region names. Marking every name with a digit would cover other languages, but would show `zone1` as `'zone1` in every sheet.
+
+## 2027-01-07, after schemes and withdrawals
+No bug was found. Tried on the built server:
+- Odd dates, ids, names, filters, cursors and bodies, starts within a microsecond of a scheme's first moment, and strangers and each role on the new routes.
+- 12,000 generated steps, compared with a separate model of grades, searches, spreadsheets, records and entries. Half went to two copies, on a database with another time zone and date style.
+- 77,000 racing requests to two copies, with eight kills and a cut of every database connection. No entry was lost or doubled, no grade was stale, and no recording changed.
+- Withdrawing and restoring 24 of the longest traces at once, 600 writes that waited 70 s for their region, and re-grading 20,000 events. That took 18 s with 10 stages, and 96 s for 11,000 of them with 100. Other regions never waited for it.
+- An upgrade from a build that had no schemes and took samples below 40 Hz. Every grade stayed the same.
+
+### Put to the owner
+Each was tried, and is left as it is. The first and fourth are the open questions in NOTES.md.
+1. **Withdrawing an event keeps it out of a change's totals.** Withdraw one whose stage 2 failed at 300 basis points, lower that band to 300, and restore it. It now passes, and the change's `total_before` and `total_after` are equal. Only a comparison of its two entries shows that a failure vanished.
+2. **An admin can act under another admin's name.** `admin` took a new token for `boss` and withdrew an event with it, and the entry says `by: boss`. Boss's old token stops working, but auditors see no sign of it, and the server's log doesn't say whose token was replaced. An account named `admin ` with a space is accepted too. Is `by` meant as evidence against an admin?
+3. **A withdrawn event's stage can be removed,** which `stage_in_use` would otherwise refuse. Restoring it then gets 409 `unknown_stage`, and no route gives its recording, until the scheme has that stage again.
+4. **Restoring brings back an old dropout.** An event from an older build, with a sample of 0 and then a trip at 49.9 Hz, is restored as a pass with no flag. An upload of the same recording would get 400. A false sample of exactly 40,000 mHz hides that trip in a new upload too, as README.md warns.
+5. **An edit in SQL leaves no record or entry.** The database let an event's `started_at` move to 2020, which takes it out of its period's reports. It also took a wider band whose grades were edited to match, with no record of the change.
+
+### What's called proved
+The claims on grades, reports and schemes' dates say what README.md says. Those on records and entries say less than it did. In a scratch copy, every claim was still proved after these four slips: a change saved stages and returned with no re-grading or record, an upload deleted an event, and the functions that write a record and an entry each returned without writing. The program has none of those slips, and README.md now says which part is proved.
