@@ -109,7 +109,7 @@ For every stage and recording (src/grading.stet):
 - A stage is flagged exactly when it tripped while every sample so far was above its threshold.
 - `reached_at_ms` is the time of the earliest sample at or below the threshold, and is null only if there's none. Comparing it with `tripped_at_ms` gives the flag.
 - The share that's shown is rounded down, or up if it's above the band. For a stage that tripped, it's within the band exactly when the stage passed.
-- An event's grades have the same load in all as its trips, if each trip is of a different stage that its scheme has. Refusing other uploads is only tested.
+- An event's grades add up to the same load as its trips, if no stage trips twice and its scheme has each one that trips. Refusing other uploads is only tested.
 
 For every list of graded events (src/report.stet):
 - An event's total and a report's total equal the sum of their stages' loads. The report's counts of `passed`, `failed`, `not_required` and `flagged` match its stages.
@@ -117,18 +117,21 @@ For every list of graded events (src/report.stet):
 
 For every list of schemes' dates (src/schemes.stet):
 - The scheme that's chosen for a time is the latest that has started by then, or the first if no other has.
-- The period that's worked out for a scheme has just the times at which it's in force.
+- A scheme's period is exactly the time during which it's in force.
 - Adding or removing a scheme moves no time outside its period to another scheme, and after a removal, one scheme is in force for all of that period. That the SQL re-grades just the events in the period is only tested.
 
-Only one function gets to write stages, and once it has, it can't succeed without calling the ones that re-grade and that write the record (src/regions.stet and src/main.stet). What the record says, and that all three are saved together, are only tested.
+For the code that saves (src/main.stet, src/regions.stet, src/events.stet and src/recordings.stet):
+- Changing a scheme re-grades its events and is recorded. The proved part is that once the step that saves stages has run, the change can't succeed without the steps that re-grade and record.
+- Each withdrawal and restoring has its entry. The proved part is that neither can succeed without running the step that adds an entry, just once and with the right `action`. A restoring also runs the step that grades.
+- The step that saves an upload is never given a sample below 40 Hz, nor the one that saves stages such a threshold. That doesn't cover restoring an older event, and the database doesn't check it. That such a request gets 400, and that the rest of the range is accepted, are only tested.
 
-Only one function gets to set an event aside, and only one to put it back. Neither can succeed without calling the one that writes an entry, just once and with the right `action`, and a restoring also calls the one that grades (src/events.stet and src/main.stet). What else the entry says is only tested.
+Every route but `GET /healthz` needs a token (src/main.stet). Which tokens are accepted, and which role a route needs, are only tested. The proof takes two of the database library's own functions on trust, and `stet prove` names them.
 
-The function that saves an upload's trace is never given a sample below 40 Hz, nor the one that saves stages such a threshold (src/recordings.stet and src/regions.stet). The database doesn't check this, so it doesn't cover a write in SQL, or the restoring of an older event that has such samples. That such a request gets 400, and that the rest of the range is accepted, are only tested.
-
-Every route but `GET /healthz` needs a token (src/main.stet). That proof assumes that two of the database library's lookups always give the same answer. Which tokens are accepted, and which role a route needs, are only tested.
-
-The proofs stop at the database and at the reply. They don't say that the right recording was graded, that a report was given the right events, or that its JSON or CSV has the values that were worked out.
+**The proofs don't see the SQL or the reply.** So they don't say that a step saves the right thing, or anything at all, or that no other statement changes a stage or deletes an event. The database refuses a stale grade, and a withdrawal or a restoring with no entry (see below). These are only tested:
+- A change to a scheme is saved together with its record.
+- A record has the right contents, and so does the rest of an entry.
+- The right recording is graded, and a report is given the right events.
+- The JSON and the CSV have the values that were worked out.
 
 ### Checked by the database at each commit
 These hold whichever route or program writes (src/database.stet):
