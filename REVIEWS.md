@@ -39,3 +39,26 @@ Each was tried, and is left as it is. The first and fourth are the open question
 
 ### What's called proved
 The claims on grades, reports and schemes' dates say what README.md says. Those on records and entries say less than it did. In a scratch copy, every claim was still proved after these four slips: a change saved stages and returned with no re-grading or record, an upload deleted an event, and the functions that write a record and an entry each returned without writing. The program has none of those slips, and README.md now says which part is proved.
+
+## 2027-01-07, of tokens, compression and operations
+One bug was found, in revoking a token. No grade, total, record or entry was wrong. This review looked where the last one didn't, on the built server:
+- **Tokens.** Racing replacements, a new ADMIN_TOKEN, odd names, and revoking a token while a request's body is still arriving.
+- **Compression and input.** Both reports under 15 values of `accept-encoding`, HEAD and ranges, repeated filters and JSON keys, leap seconds, uploads that are chunked, cut short or take 40 s to arrive, 31 odd region names in a spreadsheet, and paging while events are withdrawn.
+- **Size.** 190,000 events, with regions that are newer than Postgres's statistics. Their 58 MB report took under a second. Stalled readers and memory limits down to 256 MB gave 503 or 507, and never a crash. Re-grading 400 of the longest traces against 100 stages took 56 s. On one core, four re-gradings succeeded beside 200 uploads and downloads of such traces.
+- **Waiting.** 20 changes that waited for a region were saved in the order they were sent. Writes that waited the full 10 minutes got 503 and saved nothing. A copy that was frozen during a re-grading held its region for 3 s, and saved nothing.
+- **Operations.** Four copies starting on an empty database, an upgrade of 190,000 grades from the first build with 12 kills on the way, a `pg_dump` and `pg_restore` with an event withdrawn, and README.md's example. Everything read back the same.
+
+### Bug, not yet fixed
+1. **An admin whose token is revoked can use it to get a new one.**
+   - **Input.** `boss` is an admin, with the id 2. Boss sends the headers of `POST /accounts/2/token` with `content-length: 1`, and holds the byte back. Half a second later, `admin` sends `DELETE /accounts/2/token` and gets 204, and boss's token then gets 401 on `GET /accounts`. After another half second, boss sends the byte, a space.
+   - **The right answer** is that boss is left with no token that works, since revoking is the only way to take an account's access away. NOTES.md lets a write that has arrived finish, and the owner accepted that as outlasting its token by up to 10 minutes. This gives the access back for good.
+   - **What it did.** Boss got 201 and a new token, and changed a scheme with it 35 s later. If `admin` replaces the token and doesn't revoke it, boss gets one too, and the replacement stops working.
+   - **It needs no luck.** A request that's held for 3 s or more is refused, but a script that opened one every 0.4 s came back from five revocations out of five, at random times.
+
+### Put to the owner
+Each was tried, and is left as it is.
+1. **A change's totals can hide a failure that vanished.** With one event that failed at 300 basis points and one that passed at 900, move the band from 500 to 1,000 down to 300 to 800. The two verdicts swap, and `total_before` equals `total_after`. The record shows the bands, but not which events changed. It could count the verdicts that changed each way.
+2. **A late trip passes, and isn't flagged.** Frequency reached the threshold at 100 ms and was back at 50 Hz by 5 s. A stage that tripped an hour later, within its band, is `passed`. The spec only flags early trips. Should there be a longest delay?
+3. **The same event counts twice if its start differs at all.** One recording, uploaded at `10:00:00Z` and again at `10:00:00.001Z`, gives two passes and double the load. Two engineers who round a start differently would get that, with no warning.
+4. **An event can start in the future.** A failure with the year mistyped as 2062 gets 201, and is missing from the report on 2026. A start that's after the upload could be refused.
+5. **A reason for removing a scheme is dropped.** `DELETE` with `{"reason": "why"}` gets 204, and its record has a null `reason`. A removal can erase failures just as a correction can, and its record can't be amended.
