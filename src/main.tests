@@ -75,6 +75,46 @@ test "a token ends when it's replaced or revoked" {
   })
 }
 
+fn issue_token(id: Int, client: TestClient = admin()) -> TestClient {
+  reply = client.post("/accounts/{id}/token", "")
+  expect reply.status() == 201
+  with_token("account {id}", reply.text_at("token"))
+}
+
+fn has_access(client: TestClient) -> Bool { client.get("/regions").status() == 200 }
+
+// Sends all of a request but a final space, runs `meanwhile`, and then sends the space.
+fn send_held(client: TestClient, method: Str, path: Str, body: Str, meanwhile: fn()) -> Reply {
+  headers = client.headers.map(((name, value)) => "{name}: {value}\r\n").join("")
+  head = "{method} {path} HTTP/1.1\r\nhost: 127.0.0.1\r\n{headers}content-length: {body.size + 1}"
+  expect scenarios.write("held", "{head}\r\n\r\n{body}", 500ms)[0].end is :gave_up
+  meanwhile()
+  scenarios.wait(500ms)
+  reply = scenarios.write("held", " ", 2s)[0]
+  scenarios.close("held")
+  reply
+}
+
+test "an admin can replace their own token, but not once it has been revoked or replaced" {
+  with_server(() => {
+    first = add_account("boss", "admin")
+    second = issue_token(2, first)
+    expect not has_access(first) and has_access(second)
+
+    after_revoking = send_held(second, "POST", "/accounts/2/token", "", () => {
+      expect admin().delete("/accounts/2/token").status() == 204
+    })
+
+    expect after_revoking.status() == 401
+    expect after_revoking.body == second.get("/regions").body
+
+    var replacement = anonymous()
+    after_replacing =
+      send_held(issue_token(2), "POST", "/accounts/2/token", "", () => replacement = issue_token(2))
+    expect after_replacing.status() == 401 and has_access(replacement)
+  })
+}
+
 // ## Regions
 
 fn stage_json(stage: Int, threshold_mhz: Int, min_bp: Int, max_bp: Int) -> Text {
