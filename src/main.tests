@@ -2085,6 +2085,105 @@ test "no request breaks a rule or gets a 500" (seed: request_search.Seed) {
   request_search.run(with_staff, seed, set_up, requests: 150)
 }
 
+// ## A token that ends during a request
+
+type Ending = revoked | replaced
+
+// Ends the token of boss, whose id is 3. Returns the accounts as they are once that's answered.
+fn end_token(ending: Ending) -> List<List<Text?>> {
+  match ending {
+    :revoked => { expect admin().delete("/accounts/3/token").status() == 204 }
+    :replaced => { _ = issue_token(3) }
+  }
+
+  stored_accounts()
+}
+
+fn stored_accounts() -> List<List<Text?>> {
+  test_db.rows("select account::text from account order by id")
+}
+
+// The scene is given kim and boss, who are admins with the ids 2 and 3.
+fn with_two_admins(scene: fn(TestClient, TestClient)) {
+  with_server(() => scene(add_account("kim", "admin"), add_account("boss", "admin")))
+}
+
+// Each way for boss to change who has access.
+fn access_changes() -> List<Route> {
+  others = routes().filter(route => route.method != "GET" and route.path.starts_with("/accounts"))
+  own = others.map(route => Route { ..route, path: route.path.replace("/2/", "/3/") })
+  others + own.filter(route => not others.has(route))
+}
+
+test "no held request changes who has access once its token has ended, whatever its route" {
+  set_time_limit(2m)
+  ending = each(Ending.all)
+  with_two_admins((kim, _) => {
+    expect routes().size == scenarios.served_routes().size
+    expect configure("north", usual_stages()).status() == 200
+    expect configure("south", usual_stages()).status() == 200
+    expect upload(SentEvent {}).status() == 201
+
+    for route in routes() + access_changes() {
+      if route.method == "GET" { continue }
+      var left = stored_accounts()
+      reply = send_held(
+        issue_token(3),
+        route.method,
+        route.path,
+        route.body,
+        () => left = end_token(ending),
+      )
+      expect stored_accounts() == left and has_access(kim)
+      if access_changes().has(route) { expect reply.status() == 401 }
+    }
+  })
+}
+
+// Holds up writes to kim's account, and to the name eve, for 2 s.
+fn hold_up_accounts() {
+  with db.Pool = db.new_pool(), Db = test_db.of_scene() {
+    db.transaction_no_retry(tx => {
+      _ = tx.all<Int>("select id from account where name = 'kim' for update")
+      _ = tx.execute_one<Int>("insert into account values (99, 'eve', 'auditor') returning id")
+      _ = Timer.sleep(2s)
+      tx.rollback()
+    })
+  }
+}
+
+test "a change of access that's held up in the database isn't saved after its token has ended" {
+  (ending, route) = (each(Ending.all), each(access_changes()))
+  with_two_admins((_, boss) => {
+    (_, reply, left) = tasks.all(
+      () => hold_up_accounts(),
+      () => {
+        _ = Timer.sleep(500ms)
+        boss.call(route.method, route.path, route.body)
+      },
+      () => {
+        _ = Timer.sleep(1s)
+        end_token(ending)
+      },
+    )
+
+    expect reply.status() == route.status and stored_accounts() == left
+  })
+}
+
+test "if two admins end each other's tokens at once, just one of them is done" {
+  set_time_limit(2m)
+  (method, done) = each(("DELETE", 204), ("POST", 201))
+  with_two_admins((kim, boss) => {
+    statuses = simulate(only: [], () => tasks.map_index(2, i => {
+      (if i == 0 { kim } else { boss }).call(method, "/accounts/{3 - i}/token", "").status()
+    }))
+
+    expect statuses.sorted() == [done, 401]
+    expect [has_access(kim), has_access(boss)] == [statuses[0] == done, statuses[1] == done]
+  })
+}
+
 // ## Waiting for a region
 
 // Runs `f` while the regions whose names begin with busy are locked for a minute, as they are in a
@@ -2136,6 +2235,24 @@ test "uploads wait for their region to be re-graded, and hold up nobody else" {
       )
 
       expect statuses == List.filled(20, 201)
+    })
+  })
+}
+
+test "a write that's waiting for its region is still saved if its token ends meanwhile" {
+  ending = each(Ending.all)
+  with_two_admins((_, boss) => {
+    _ = configure("busy", usual_stages())
+    while_locked(() => {
+      (status, _) = tasks.all(
+        () => configure("busy", stricter_stages(), boss).status(),
+        () => {
+          _ = Timer.sleep(1s)
+          end_token(ending)
+        },
+      )
+
+      expect status == 200
     })
   })
 }
