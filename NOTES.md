@@ -19,6 +19,7 @@
 12. No scheme is added, changed or removed without its record, even in a crash or a race, and no request can alter or remove a record.
 13. No event is withdrawn or restored without its entry, even in a crash or a race, and an entry never changes or disappears.
 14. A restored event has exactly the recording that was uploaded.
+15. A token that's been revoked or replaced can never change who has access, however early its request arrived.
 
 ## Other rules
 - A flagged stage can pass. The verdict goes by the load shed, the flag goes by the time of the trip, and reports show and count both.
@@ -45,6 +46,6 @@
 - A report of over 200,000 grades (stages of events) gets 422, and is never cut short. Two are made at a time, and another gets 503 if it has waited a minute.
 - A trace has 1 to 250,000 samples. A time is 0 to 24 hours after the start, a load is at most 10 TW, and an upload is at most 32 MiB.
 - Every account sees every region. Accounts' names are unique. The first admin's token is ADMIN_TOKEN, which no route can replace or revoke.
-- A token is checked when a request arrives, so a write that's waiting for its region is still saved if its token is revoked meanwhile.
+- A token is checked when a request arrives, so a write that's waiting for its region is still saved if its token is revoked meanwhile. Only changes of access check it again. They take turns, so if two admins revoke each other at once, the second gets 401.
 - Uploads that wait for their region are held in memory, and one gets 503 if there's no room for it.
 - A trace that's edited in SQL keeps its old grades until a change to a scheme next covers its event, or it's withdrawn and restored.

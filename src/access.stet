@@ -9,6 +9,7 @@ import server/auth
 import server/db { Tx }
 import server/http { SignedIn }
 import server/marks
+import server/row
 import server/slots
 import server/tables
 import server/verbs
@@ -21,9 +22,12 @@ pub type Role = auditor | engineer | admin
 pub Role is Json
 pub Role is Row
 
-pub type Reader = SignedIn<Text>
-pub type Engineer = verbs.HasRole<Text, 1>
-pub type Admin = verbs.HasRole<Text, 2>
+// An account, and the token that its request came with. The first admin's has no stored hash.
+pub type Bearer { pub readonly account_id: Int, token_hash: [u8; 32]? }
+
+pub type Reader = SignedIn<Bearer>
+pub type Engineer = verbs.HasRole<Bearer, 1>
+pub type Admin = verbs.HasRole<Bearer, 2>
 
 expect Int(Role.engineer) == 1 and Int(Role.admin) == 2
 
@@ -33,19 +37,51 @@ pub const first_admin_id = 1
 data TokenOwner is Row { id: Int, role: Role }
 
 // The first admin's token is a setting. Every other is stored, as its hash.
-pub fn sign_in(request: http.SignInRequest, admin_token: keys.Key) -> auth.SignIn<Text> {
+pub fn sign_in(request: http.SignInRequest, admin_token: keys.Key) -> auth.SignIn<Bearer> {
   proof = auth.verify_key("ADMIN_TOKEN", request.bearer(), admin_token) catch e {
     return auth.key_unavailable(e)
   }
 
   if proof is not none {
-    return auth.by_proof_lookup(proof, _ => :found("{first_admin_id}", Int(Role.admin)))
+    first_admin = Bearer { account_id: first_admin_id, token_hash: none }
+    return auth.by_proof_lookup_with_id(
+      proof,
+      _ => :found(first_admin, Int(Role.admin)),
+      account_of,
+    )
   }
 
-  auth.by_hash(request.bearer(), hash => {
-    owner = Accounts.whole().find_by_token<TokenOwner>("token_hash", hash) else return :unknown
-    :found("{owner.id}", Int(owner.role))
-  })
+  auth.by_hash_with_id(request.bearer(), find_bearer, account_of)
+}
+
+fn find_bearer(take hash: [u8; 32]) -> auth.LookupResult<Bearer> {
+  owner = Accounts.whole().find_by_token<TokenOwner>("token_hash", hash) else return :unknown
+  :found(Bearer { account_id: owner.id, token_hash: hash }, Int(owner.role))
+}
+
+fn account_of(bearer: Bearer) -> Text { "{bearer.account_id}" }
+
+// An admin whose token still works, and can't be ended by anyone else until this transaction is
+// done. Signing in isn't enough to change who has access, since a token can end after that.
+pub check CurrentAdmin {}
+
+pub CurrentAdmin is verbs.Caller<Bearer> {
+  role = Int(Role.admin)
+  checks = ["current token"]
+
+  fn admit(take by: Reader, _given: (), edit tx: Tx) -> CurrentAdmin {
+    // Changes of access take turns by locking the first admin's row, which is always there.
+    _ = row.required(
+      tx.one<Int>("select id from {Accounts.rows()} where id = {first_admin_id} for update")
+    )
+
+    hash = by.id.token_hash else return CurrentAdmin {}
+    if tx.one<Int>("select id from {Accounts.rows()} where token_hash = {hash}") is none {
+      fail error.new(401, "sign in to do this")
+    }
+
+    CurrentAdmin {}
+  }
 }
 
 // ## Tables
@@ -77,7 +113,11 @@ WithdrawnEvents is tables.Shared { name = "withdrawn_event" }
 pub type Withdrawals {}
 Withdrawals is tables.Shared { name = "withdrawal" }
 
-pub fn accounts(_: Admin) -> sql.Writable<Accounts, sql.Everyone> { Accounts.rows() }
+pub fn accounts(_: Admin) -> sql.Rows<Accounts> { Accounts.rows().read_only() }
+
+pub fn accounts_to_change(_: CurrentAdmin) -> sql.Writable<Accounts, sql.Everyone> {
+  Accounts.rows()
+}
 
 pub fn regions(_: Reader) -> sql.Rows<Regions> { Regions.rows().read_only() }
 

@@ -7,9 +7,9 @@ import server/db { Page, Tx }
 import server/http { Created }
 import server/owned
 import server/verbs { Verbs }
-import ./access { Admin, Role }
+import ./access { Admin, CurrentAdmin, Role }
 
-pub fn add_routes(edit router: http.Router<Text>) {
+pub fn add_routes(edit router: http.Router<access.Bearer>) {
   router.read("GET /accounts", list_accounts)
   router.change("POST /accounts", add_account)
   router.change("POST /accounts/:id/token", replace_token)
@@ -25,25 +25,27 @@ fn list_accounts(admin: Admin, paging: owned.Wanted<100>) -> Page<Account> {
   db.page<Account>(access.accounts(admin), "id", paging.page())
 }
 
-fn add_account(admin: Admin, edit tx: Tx, new: NewAccount) -> Created<Account> {
+fn add_account(admin: CurrentAdmin, edit tx: Tx, new: NewAccount) -> Created<Account> {
   added = tx.execute_one<Account>("""
-    insert into {access.accounts(admin)} (name, role) values ({new.name}, {new.role})
+    insert into {access.accounts_to_change(admin)} (name, role) values ({new.name}, {new.role})
     on conflict (name) do nothing returning id, name, role
     """)
   Created(added else fail error.conflict("another account has that name", code: "name_taken"))
 }
 
 // The account's last token stops working.
-fn replace_token(admin: Admin, edit tx: Tx, id: Int) -> http.Response {
+fn replace_token(admin: CurrentAdmin, edit tx: Tx, id: Int) -> http.Response {
   refuse_first_admin(id)
   token = auth.new_token()
-  tx.must_change("update {access.accounts(admin)} set token_hash = {token.hash} where id = {id}")
+  tx.must_change(
+    "update {access.accounts_to_change(admin)} set token_hash = {token.hash} where id = {id}"
+  )
   http.json_with_token(201, "token", token)
 }
 
-fn revoke_token(admin: Admin, edit tx: Tx, id: Int) {
+fn revoke_token(admin: CurrentAdmin, edit tx: Tx, id: Int) {
   refuse_first_admin(id)
-  tx.must_change("update {access.accounts(admin)} set token_hash = null where id = {id}")
+  tx.must_change("update {access.accounts_to_change(admin)} set token_hash = null where id = {id}")
 }
 
 // No route can end the token in ADMIN_TOKEN, so none should seem to.

@@ -27,7 +27,7 @@ pub Change is Row { from as "scheme_from" }
 // The region is locked, so its records' ids and times are in the order that they took effect.
 // now() wouldn't be, since it's from before the wait for the lock.
 pub fn record(edit tx: Tx, admin: Admin, region: LockedRegion, change: Change) {
-  account_id = admin.caller.id.to_int() else panic("a caller's id is their account's")
+  account_id = admin.caller.id.account_id
   tx.execute("""
     insert into {region.changes_to_add(admin)}
       (region, at, by, scheme_from, reason, before, after, total_before, total_after)

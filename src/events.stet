@@ -16,7 +16,7 @@ import ./report { GradedEvent, Heading }
 import ./search { Search }
 import ./withdrawals { Action }
 
-pub fn add_routes(edit router: http.Router<Text>) {
+pub fn add_routes(edit router: http.Router<access.Bearer>) {
   router.query("GET /events", list_events)
   router.query("GET /events/:id", show_event)
   router.with(http.Options { cpu: 2s }, traces => {
@@ -138,7 +138,9 @@ fn withdraw_in(edit tx: Tx, admin: Admin, region: LockedRegion, id: Int) {
   event = show_event(admin.caller, edit tx, id)
   recordings.set_aside(edit tx, admin, region, id)
   withdrawals.record(edit tx, admin, region, :withdrawn, event)
-  tx.log_after_commit("account {admin.caller.id} withdrew event {id} of {event.started_at}")
+  tx.log_after_commit(
+    "account {admin.caller.id.account_id} withdrew event {id} of {event.started_at}"
+  )
 }
 
 fn restore(admin: Admin, id: Int) -> GradedEvent {
@@ -175,6 +177,6 @@ fn restore_in(edit tx: Tx, admin: Admin, region: LockedRegion, id: Int) -> Grade
   grades.add(edit tx, region, scheme, recorded)
   event = show_event(admin.caller, edit tx, id)
   withdrawals.record(edit tx, admin, region, :restored, event)
-  tx.log_after_commit("account {admin.caller.id} restored event {id} of {started_at}")
+  tx.log_after_commit("account {admin.caller.id.account_id} restored event {id} of {started_at}")
   event
 }

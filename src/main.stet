@@ -41,7 +41,7 @@ claim never uses recordings.put_back except [events.restore_in]
 claim never uses access.LockedRegion.withdrawals_to_add except [withdrawals.record]
 claim never uses withdrawals.record except [events.withdraw_in, events.restore_in]
 
-fn add_routes(edit router: http.Router<Text>) {
+fn add_routes(edit router: http.Router<access.Bearer>) {
   // Every route needs a token, but for the health check, which shows nothing.
   claim before http.Router.adds(_, route, _) {
     route.entry is :credential or route.text == "GET /healthz"

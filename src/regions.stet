@@ -14,7 +14,7 @@ import ./grading { BasisPoints, GridMillihertz, Stage, StageNumber }
 import ./schemes { Period, Scheme, SchemeKey }
 import ./withdrawals { Entry }
 
-pub fn add_routes(edit router: http.Router<Text>) {
+pub fn add_routes(edit router: http.Router<access.Bearer>) {
   router.read("GET /regions", list_regions)
   router.query("GET /regions/:name", show_region)
   router.read("GET /regions/:name/changes", list_changes)

@@ -18,7 +18,7 @@ import ./search { Search }
 const max_grades = 200_000
 const max_at_once = 2
 
-pub fn add_routes(edit router: http.Router<Text>) {
+pub fn add_routes(edit router: http.Router<access.Bearer>) {
   options = http.Options { time_limit: 2m, cpu: 5s, memory: 512 << 20, priority: :low }
   router.with(options, reports => {
     reports.read("GET /report", send_json)

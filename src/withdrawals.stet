@@ -13,7 +13,7 @@ pub Action is Row
 
 // The region is locked, so its entries' ids and times are in the order that they happened.
 pub fn record(edit tx: Tx, admin: Admin, region: LockedRegion, action: Action, event: GradedEvent) {
-  account_id = admin.caller.id.to_int() else panic("a caller's id is their account's")
+  account_id = admin.caller.id.account_id
   tx.execute("""
     insert into {region.withdrawals_to_add(admin)} (region, event_id, action, at, by, event)
     values (
