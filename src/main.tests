@@ -1931,6 +1931,37 @@ test "the database refuses to change or lose a recording as it's withdrawn or re
   })
 }
 
+// ## Starts in the future
+
+// Each region has just stage 1, which should shed 5% to 10%.
+fn with_one_stage(scene: fn()) {
+  with_server(() => {
+    for region in ["north", "south"] {
+      expect configure(region, [stage_at(1, 49_000)]).status() == 200
+    }
+
+    scene()
+  })
+}
+
+// Frequency falls to 48,750 mHz, and then stage 1 trips. Its usual 3% is a failure.
+fn shedding(started_at: Str, shed_kw: Int = 30_000, region: Str = "north") -> SentEvent {
+  trace = trace_of([(0, 50_000), (100, 48_750)])
+  SentEvent { region, started_at, trace, trips: [trip(1, 150, shed_kw)] }
+}
+
+test "an event can't start in the future, though a scheme can" {
+  with_one_stage(() => {
+    for started_at in ["2062-03-01T10:00:00Z", "{Clock.now() + 6m}"] {
+      expect_refused(400, "future_start", () => upload(shedding(started_at)))
+    }
+
+    expect found("").is_empty()
+    expect upload(shedding("{Clock.now() + 4m}")).status() == 201
+    expect put_scheme("2062-01-01", [stage_at(1, 49_000)]).status() == 200
+  })
+}
+
 // ## Who may call what
 
 type Rank = stranger | auditor | engineer | admin
