@@ -1962,6 +1962,45 @@ test "an event can't start in the future, though a scheme can" {
   })
 }
 
+// How far a start is ahead of the clock. Those around the limit are a case, so they're drawn often.
+type Lead = near_limit(Nudge) | minutes(Span) | days(Span)
+type Nudge = Int where -3 <= it <= 3
+type Span = Int where -100_000 <= it <= 100_000
+type Days = Int where 0 <= it <= 3
+type ZoneHours = Int where -12 <= it <= 14
+
+fn Lead.duration(self) -> Duration {
+  match self {
+    :near_limit(nudge) => 5m + 1s * nudge + 500ms
+    :minutes(count) => 1m * count
+    :days(count) => 24h * count
+  }
+}
+
+fn in_zone(at: Moment, hours: ZoneHours) -> Text {
+  "{at + 1h * hours}".replace(
+    "Z",
+    "{if hours < 0 { "-" } else { "+" }}{hours.abs().zero_pad(2)}:00",
+  )
+}
+
+test "an upload is stored just if it starts by 5 minutes from now, in whatever zone it's written" (
+  lead: Lead,
+  zone: ZoneHours,
+  uptime: Days,
+) {
+  set_time_limit(2m)
+  with_one_stage(() => {
+    scenarios.move_clock(24h * uptime)
+    event = shedding(in_zone(Clock.now() + lead.duration(), zone))
+    if lead.duration() > 5m {
+      expect_refused(400, "future_start", () => upload(event))
+    } else {
+      expect upload(event).status() == 201
+    }
+  })
+}
+
 // ## Who may call what
 
 type Rank = stranger | auditor | engineer | admin
