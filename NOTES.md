@@ -20,19 +20,20 @@
 13. No event is withdrawn or restored without its entry, even in a crash or a race, and an entry never changes or disappears.
 14. A restored event has exactly the recording that was uploaded.
 15. A token that's been revoked or replaced can never change who has access, however early its request arrived.
+16. No upload gets in with a start that's more than 5 minutes ahead of the server's clock.
 
 ## Other rules
 - A flagged stage can pass. The verdict goes by the load shed, the flag goes by the time of the trip, and reports show and count both.
 - The share is compared exactly, so a stage that shed 1,000.01 basis points fails a band that ends at 1,000. The `share_bp` that's shown is rounded down, except above the band, where it's rounded up.
 - A stage that didn't trip fails if frequency reached its threshold, even if its band starts at 0. Otherwise it's `not_required`, which is neither a pass nor a failure.
 - Frequency reaches a threshold at the earliest sample that's at or below it. Nothing is interpolated, so a coarse trace can flag a stage that tripped between two samples. A trip in the same millisecond as that sample isn't early.
-- A scheme's date is in the years 1 to 9999, as an event's start is. A bad date or body gets 400 even if the region is unknown.
+- A scheme's date is in the years 1 to 9999. A bad date or body gets 400 even if the region is unknown.
 - Removing the first scheme gets 409 `first_scheme`, and adding a 101st gets 409 `too_many_schemes`.
 - Sending a scheme's own stages again re-grades nothing, and its `reason` is dropped. A new date with the same stages as the scheme before it is a change, and is recorded.
 - A record's `at` is when the change was done, after any wait and re-grading. A removal has no `reason`. A reason's characters are Unicode code points, and one with a NUL can't be recorded (400).
 - A withdrawn event's trips don't stop a scheme from losing their stages, and its grades aren't in a record's totals. Its recording is kept for good.
 - A restoring that meets both `already_uploaded` and `unknown_stage` gets the first. An entry's `at` is when it was done, after any wait.
-- An event is known by its region and `started_at`, so a second upload with both the same gets 409. Its time is kept to the microsecond, and has to be in the years 1 to 9999.
+- An event is known by its region and `started_at`, so a second upload with both the same gets 409. Its time is kept to the microsecond, and can't be before the year 1. It's compared with the clock once the upload has arrived, before any wait for its region.
 - An upload gets 400 if its region isn't configured, if its scheme lacks a stage that tripped, if a stage trips twice, or if the stages together shed more than `served_kw`.
 - Samples and trips may come in any order, and a trip may be outside the time that the trace covers.
 - A region's name has 1 to 64 lower-case letters, digits, hyphens or underscores. Each of its schemes has 1 to 100 stages, numbered from 1 to 100, with gaps allowed. A region can't be deleted.

@@ -41,13 +41,13 @@ type Trace = List<NewSample> where 1 <= it.size <= max_samples, "must have 1 to 
 type Trips = List<Trip>
   where Set.of(it.map(trip => trip.stage)).size == it.size, "must have each stage only once"
 
-// A search can't name a date outside these, so it would never find such an event.
+// A search can't name an earlier date, so it would never find such an event.
 const first_day = time.Date { year: 1, month: 1, day: 1 }
-const last_day = time.Date { year: 9999, month: 12, day: 31 }
 
-type Start = Moment
-  where first_day.start_of_day() <= it < last_day.start_of_day() + 24h,
-    "must be in the years 1 to 9999, in UTC"
+type Start = Moment where first_day.start_of_day() <= it, "can't be before the year 1, in UTC"
+
+// How far a recorder's clock may be ahead of the server's.
+const max_clock_lead = 5m
 
 data Upload is Json {
   region: Text,
@@ -58,6 +58,11 @@ data Upload is Json {
 }
 
 fn upload(engineer: Engineer, new: Upload) -> Created<GradedEvent> {
+  error.check(
+    new.started_at <= Clock.now() + max_clock_lead,
+    "started_at is in the future",
+    code: "future_start",
+  )
   error.check(
     new.trips.sum(trip => Int(trip.shed_kw)) <= new.served_kw,
     "the stages can't shed more than served_kw",

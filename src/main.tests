@@ -611,10 +611,21 @@ test "pages have each event once, even if two start together" {
   })
 }
 
+// Stores the event, and returns it as it's shown. Only an older build took one that starts in the
+// future, so that's uploaded as starting now, and then moved.
+fn store_any_start(event: SentEvent) -> Reply {
+  started_at = json.decode<Moment>(json.quote(event.started_at))
+  if started_at <= Clock.now() { return upload(event) }
+
+  id = upload(SentEvent { ..event, started_at: "{Clock.now()}" }).int_at("id")
+  expect refused_by("update event set started_at = {started_at} where id = {id}") is none
+  admin().get("/events/{id}")
+}
+
 test "the first and last dates can be stored and searched" {
   with_regions(() => {
     for started_at in ["0001-01-01T00:00:00.000Z", "9999-12-31T23:59:59.999999Z"] {
-      expect upload(SentEvent { started_at }).text_at("started_at") == started_at
+      expect store_any_start(SentEvent { started_at }).text_at("started_at") == started_at
     }
 
     expect found("from=0001-01-01&to=9999-12-31") == [1, 2]
@@ -1286,7 +1297,7 @@ test "a region's stages are those of a future scheme once its day begins" {
 test "schemes can start on the first and last dates" {
   with_new_relay(() => {
     for started_at in ["0001-01-01T00:00:00Z", "9999-12-31T23:59:59.999999Z"] {
-      (id, date) = (upload(dip(started_at)).int_at("id"), started_at[..10])
+      (id, date) = (store_any_start(dip(started_at)).int_at("id"), started_at[..10])
       expect put_scheme(date, [stage_at(1, 49_000)]).status() == 200
       expect graded(id) == "{date}: 1 passed"
     }
@@ -1708,7 +1719,7 @@ test "a restored recording has its samples in the order they were sent, with or 
   }
 
   with_regions(() => {
-    uploaded = upload(event).body
+    uploaded = store_any_start(event).body
     expect withdraw(1).status() == 204 and restore(1).body == uploaded
     expect admin().get("/events/1/recording").body == json.encode(event)
   })
@@ -1952,7 +1963,7 @@ fn shedding(started_at: Str, shed_kw: Int = 30_000, region: Str = "north") -> Se
 
 test "an event can't start in the future, though a scheme can" {
   with_one_stage(() => {
-    for started_at in ["2062-03-01T10:00:00Z", "{Clock.now() + 6m}"] {
+    for started_at in ["2062-03-01T10:00:00Z", "{Clock.now() + 6m}", "9999-12-31T23:59:59-01:00"] {
       expect_refused(400, "future_start", () => upload(shedding(started_at)))
     }
 

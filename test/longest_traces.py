@@ -19,7 +19,7 @@ def configure(min_bp):
 def upload(minute, trace):
     event = {
         "region": "north",
-        "started_at": f"2027-01-05T10:{minute:02}:00Z",
+        "started_at": f"2020-01-05T10:{minute:02}:00Z",
         "served_kw": 1_000_000,
         "trace": trace,
         "trips": [{"stage": 1, "at_ms": 0, "shed_kw": 60_000}],

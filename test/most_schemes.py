@@ -4,7 +4,7 @@ import json
 
 from harness import MAX_SCHEMES, MAX_STAGES, expect, running_server
 
-YEARS = range(2000, 2000 + MAX_SCHEMES)  # The first scheme has the first of them.
+YEARS = range(1900, 1900 + MAX_SCHEMES)  # The first scheme has the first of them.
 REASON = "\U0001f50c" * 500
 
 
@@ -37,9 +37,9 @@ def check():
     assert len(region["schemes"]) == MAX_SCHEMES and get("/regions/north") == region
     assert put(YEARS[-1] + 1, min_bp=100, status=409)["code"] == "too_many_schemes"
     every_stage = "&".join(f"failed_stage={n}" for n in range(1, MAX_STAGES + 1))
-    assert get(f"/report?from=2000-01-01&{every_stage}")["total"]["passed"] == MAX_SCHEMES // 2
+    assert get(f"/report?from=1900-01-01&{every_stage}")["total"]["passed"] == MAX_SCHEMES // 2
 
-    expect(204, "DELETE", "/regions/north/schemes/2051-01-01")
+    expect(204, "DELETE", "/regions/north/schemes/1951-01-01")
     page = get("/regions/north/changes?limit=100")
     assert [change["reason"] for change in page["items"]] == [REASON] * MAX_SCHEMES
     [removal] = get(f"/regions/north/changes?after={page['next']}")["items"]
