@@ -2012,6 +2012,31 @@ test "an upload is stored just if it starts by 5 minutes from now, in whatever z
   })
 }
 
+// ## Starts that are close together
+
+fn on_march_first(clock: Str, region: Str = "north") -> SentEvent {
+  shedding("2026-03-01T{clock}Z", region: region)
+}
+
+test "an event isn't uploaded or restored less than a second from another in its region" {
+  with_one_stage(() => {
+    first = upload(on_march_first("10:00:00")).int_at("id")
+    for clock in ["10:00:00.001", "10:00:00.999999", "09:59:59.001", "09:59:59.000001"] {
+      expect_refused(409, "already_uploaded", () => upload(on_march_first(clock)))
+    }
+
+    expect admin().get("/report?region=north").json_at("total") == tally_json(0, 1, 0, 0, 30_000)
+    expect upload(on_march_first("10:00:01")).status() == 201
+    expect upload(on_march_first("10:00:00.001", "south")).status() == 201
+
+    expect withdraw(first).status() == 204
+    earlier = upload(on_march_first("09:59:59.600")).int_at("id")
+    expect_refused(409, "already_uploaded", () => restore(first))
+    expect withdraw(earlier).status() == 204 and restore(first).status() == 200
+    expect upload(on_march_first("09:59:59")).status() == 201
+  })
+}
+
 // ## Who may call what
 
 type Rank = stranger | auditor | engineer | admin
