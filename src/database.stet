@@ -319,5 +319,17 @@ pub Migrations is db.Schema {
           order by id desc limit 1)
         """,
     ),
+    // Older events may be closer, so this only checks those that are uploaded or restored.
+    db_rules.on_insert(
+      "added_event_stands_apart",
+      "event",
+      """
+        not exists (
+          select 1 from event other
+          where other.region = new.region and other.id <> new.id
+            and other.started_at > new.started_at - interval '1 second'
+            and other.started_at < new.started_at + interval '1 second')
+        """,
+    ),
   ]
 }

@@ -496,7 +496,7 @@ fn with_events(scene: fn()) {
     for event in [
       SentEvent { started_at: "2027-01-05T00:00:00Z", trips: [trip(1, 150, 60_000)] },
       SentEvent {
-        started_at: "2027-01-05T00:59:59.999999+01:00",
+        started_at: "2027-01-04T00:59:59.999999+01:00",
         trips: [trip(1, 50, 50_000), trip(2, 250, 100_000)],
       },
       SentEvent {
@@ -504,7 +504,7 @@ fn with_events(scene: fn()) {
         started_at: "2027-01-05T23:59:59.999999Z",
         trips: [trip(1, 150, 100_001), trip(2, 250, 70_000)],
       },
-      SentEvent { region: "south", started_at: "2027-01-06T00:00:00Z" },
+      SentEvent { region: "south", started_at: "2027-01-07T00:00:00Z" },
     ] {
       expect upload(event).status() == 201
     }
@@ -524,8 +524,8 @@ test "events are filtered by region, date and failed stage" {
     expect found("") == [2, 1, 3, 4]
     expect found("region=south") == [3, 4]
     expect found("region=south&region=north&region=south") == [2, 1, 3, 4]
-    expect found("from=2027-01-05") == [1, 3, 4]
-    expect found("to=2027-01-05") == [2, 1, 3]
+    for day in [4, 5] { expect found("from=2027-01-0{day}") == [1, 3, 4] }
+    for day in [5, 6] { expect found("to=2027-01-0{day}") == [2, 1, 3] }
     expect found("from=2027-01-05&to=2027-01-05") == [1, 3]
     expect found("failed_stage=1") == [3]
     expect found("failed_stage=1&failed_stage=2") == [1, 3]
@@ -716,7 +716,7 @@ test "a spreadsheet has a row for each stage of each event, and then the total" 
     expect reply.header("content-type") == "text/csv; charset=utf-8"
     expect reply.header("content-disposition").contains("shed-report.csv")
 
-    (second, first) = ("2,north,2027-01-04T23:59:59.999999Z", "1,north,2027-01-05T00:00:00.000Z")
+    (second, first) = ("2,north,2027-01-03T23:59:59.999999Z", "1,north,2027-01-05T00:00:00.000Z")
     expect sheet_rows(reply) == [
       sheet_header,
       "{second},1000000,1,49000,500,1000,100,50,50000,500,passed,true,,",
@@ -2034,6 +2034,65 @@ test "an event isn't uploaded or restored less than a second from another in its
     expect_refused(409, "already_uploaded", () => restore(first))
     expect withdraw(earlier).status() == 204 and restore(first).status() == 200
     expect upload(on_march_first("09:59:59")).status() == 201
+  })
+}
+
+test "if a restoring and two uploads race for one second, just one is saved" {
+  set_time_limit(2m)
+  with_one_stage(() => {
+    expect upload(on_march_first("10:00:00")).status() == 201 and withdraw(1).status() == 204
+    statuses = simulate(only: [], () => tasks.map_index(3, i => {
+      if i == 0 { restore(1).status() } else { upload(on_march_first("10:00:00.{i}")).status() }
+    }))
+
+    expect [[200, 409, 409], [201, 409, 409]].any(allowed => statuses.sorted() == allowed)
+    expect admin().get("/report").json_at("total") == tally_json(0, 1, 0, 0, 30_000)
+  })
+}
+
+// Another copy stores an event in north in which nothing tripped, and takes 2 s to commit it.
+fn store_slowly(started_at: Str) {
+  with db.Pool = db.new_pool(), Db = test_db.of_scene() {
+    db.transaction_no_retry(tx => {
+      _ = tx.all<Text>("select name from region where name = 'north' for update")
+      tx.execute("""
+        insert into event values (99, 'north', {started_at}::text::timestamptz, 1, array[0], array[50000])
+        """)
+      tx.execute("""
+        insert into grade values
+          (99, 'north', 1, 49000, 500, 1000, null, null, 0, 0, 'not_required', false)
+        """)
+      _ = Timer.sleep(2s)
+    })
+  }
+}
+
+test "an upload or a restoring that waits for another copy's event is refused if that's too close" {
+  is_restoring = each(false, true)
+  with_one_stage(() => {
+    expect upload(on_march_first("10:00:00")).status() == 201 and withdraw(1).status() == 204
+    (_, reply) = tasks.all(
+      () => store_slowly("2026-03-01T10:00:00.5Z"),
+      () => {
+        _ = Timer.sleep(1s)
+        if is_restoring { restore(1) } else { upload(on_march_first("10:00:01")) }
+      },
+    )
+
+    expect reply.status() == 409 and reply.text_at("code") == "already_uploaded"
+    expect found("") == [99]
+  })
+}
+
+test "the database refuses an event that's less than a second from another" {
+  clock = each("09:59:59.000001", "10:00:00.999999")
+  with_one_stage(() => {
+    expect upload(on_march_first("10:00:00")).status() == 201
+    store_slowly("2026-03-01T{clock}Z") catch e {
+      expect "{e.reason}" == "it broke the rule added_event_stands_apart"
+    }
+
+    expect found("") == [1]
   })
 }
 

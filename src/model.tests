@@ -30,18 +30,27 @@ pub fn date_of(start: Int) -> Text? {
 
 pub data Trip { at_ms: Tick, shed_kw: Load }
 
+// Each is at one end of its day, or about a second from it.
+pub table TimeOfDay | clock: Str        | micros: Int {
+  first             | "00:00:00.000"    | 0
+  just_under        | "00:00:00.999999" | 999_999
+  second_in         | "00:00:01.000"    | 1_000_000
+  second_to_go      | "23:59:59.000"    | 86_399_000_000
+  last              | "23:59:59.999999" | 86_399_999_999
+}
+
 pub data Event {
   place: Place,
   day: Day,
-  ends_day: Bool,  // It starts in the day's last microsecond, and otherwise in its first.
+  time: TimeOfDay,
   served_kw: Served,
   frequencies: [Level; 3],  // one for each millisecond
   trips: [Trip?; 3],        // one for each stage
 }
 
-pub fn Event.started_at(self) -> Text {
-  "2027-01-0{@day}T" + if @ends_day { "23:59:59.999999Z" } else { "00:00:00.000Z" }
-}
+pub fn Event.started_at(self) -> Text { "2027-01-0{@day}T{@time.clock}Z" }
+
+fn Event.micros(self) -> Int { @day * 86_400_000_000 + @time.micros }
 
 type Few<T> = List<T> where it.size <= 3
 
@@ -134,12 +143,13 @@ pub fn Model.change(edit self, place: Place, start: Start, stages: Stages) -> Bo
 pub fn Model.status_of_upload(self, event: Event) -> Int {
   if not fits(event, @stages_on(event.place, event.day)) { return 400 }
   if event.trips.sum(trip => Int(trip?.shed_kw else 0)) > event.served_kw { return 400 }
-  if @has_start_of(event) { 409 } else { 201 }
+  if @has_event_near(event) { 409 } else { 201 }
 }
 
-fn Model.has_start_of(self, event: Event) -> Bool {
+fn Model.has_event_near(self, event: Event) -> Bool {
   @events.any(
-    ((_, stored)) => stored.place == event.place and stored.started_at() == event.started_at()
+    ((_, stored)) => stored.place == event.place
+      and (stored.micros() - event.micros()).abs() < 1_000_000
   )
 }
 
@@ -157,7 +167,7 @@ pub fn Model.restore(edit self, id: Int) -> Restoring {
   if @events.any(stored => stored.0 == id) { return :not_withdrawn }
   at = @withdrawn.find_where(kept => kept.0 == id) else return :not_found
   event = @withdrawn[at].1
-  if @has_start_of(event) { return :already_uploaded }
+  if @has_event_near(event) { return :already_uploaded }
   if not fits(event, @stages_on(event.place, event.day)) { return :unknown_stage }
 
   @events.push(@withdrawn.remove(at))
