@@ -21,6 +21,7 @@
 14. A restored event has exactly the recording that was uploaded.
 15. A token that's been revoked or replaced can never change who has access, however early its request arrived.
 16. No upload gets in with a start that's more than 5 minutes ahead of the server's clock.
+17. No upload or restoring, even in a race, puts an event less than a second from another in its region.
 
 ## Other rules
 - A flagged stage can pass. The verdict goes by the load shed, the flag goes by the time of the trip, and reports show and count both.
@@ -33,7 +34,8 @@
 - A record's `at` is when the change was done, after any wait and re-grading. A removal has no `reason`. A reason's characters are Unicode code points, and one with a NUL can't be recorded (400).
 - A withdrawn event's trips don't stop a scheme from losing their stages, and its grades aren't in a record's totals. Its recording is kept for good.
 - A restoring that meets both `already_uploaded` and `unknown_stage` gets the first. An entry's `at` is when it was done, after any wait.
-- An event is known by its region and `started_at`, so a second upload with both the same gets 409. Its time is kept to the microsecond, and can't be before the year 1. It's compared with the clock once the upload has arrived, before any wait for its region.
+- Of two close events that an older build stored, one that's withdrawn can't be restored while the other is in place.
+- An event's start is kept to the microsecond, and can't be before the year 1. It's compared with the clock once the upload has arrived, before any wait for its region.
 - An upload gets 400 if its region isn't configured, if its scheme lacks a stage that tripped, if a stage trips twice, or if the stages together shed more than `served_kw`.
 - Samples and trips may come in any order, and a trip may be outside the time that the trace covers.
 - A region's name has 1 to 64 lower-case letters, digits, hyphens or underscores. Each of its schemes has 1 to 100 stages, numbered from 1 to 100, with gaps allowed. A region can't be deleted.

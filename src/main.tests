@@ -2096,6 +2096,57 @@ test "the database refuses an event that's less than a second from another" {
   })
 }
 
+const steps_before_spacing = 32
+
+// An older build stored failures in north as events 1 and 2, which are 1 ms apart, and as event 3,
+// which is in 2062. It withdrew event 4.
+fn with_older_mistakes(scene: fn()) {
+  rows: [Sql] = [
+    "insert into region values ('north')",
+    "insert into stage values ('north', 1, 49000, 500, 1000, '-infinity')",
+    """
+      insert into scheme_change (region, at, by, after, total_before, total_after)
+      select 'north', now(), 'admin',
+        '[\{"stage":1,"threshold_mhz":49000,"min_bp":500,"max_bp":1000}]', nothing_yet, nothing_yet
+      from cast('\{"passed":0,"failed":0,"not_required":0,"flagged":0,"shed_kw":0}' as jsonb)
+        as nothing_yet
+      """,
+    """
+      with
+        recorded as (
+          insert into event (region, started_at, served_kw, trace_at_ms, trace_mhz)
+          select 'north', started_at, 1000000, array[0, 100], array[50000, 48750]
+          from unnest(
+            array['2026-03-01T10:00:00Z', '2026-03-01T10:00:00.001Z', '2062-03-01T10:00:00Z']::timestamptz[]
+          ) started_at
+          returning id),
+        tripped as (insert into trip select id, 'north', 1, 150, 30000 from recorded)
+      insert into grade
+      select id, 'north', 1, 49000, 500, 1000, 100, 150, 30000, 300, 'failed', false from recorded
+      """,
+    """
+      with kept as (
+        insert into withdrawn_event values
+          (nextval('event_id_seq'), 'north', now(), 1000000, array[0], array[50000], '[]'))
+      insert into withdrawal (region, event_id, action, at, by, event)
+      values ('north', 4, 'withdrawn', now(), 'admin', '\{"id":4}')
+      """,
+  ]
+  test_db.run(main, database.Migrations.steps[..steps_before_spacing], inserts: rows, scene)
+}
+
+test "stored events that are close together or in the future stay, and can be re-graded" {
+  with_older_mistakes(() => {
+    expect admin().get("/report?region=north").json_at("total") == tally_json(0, 3, 0, 0, 90_000)
+    expect configure("north", [stage_json(1, 49_000, 300, 1_000)]).status() == 200
+    expect admin().get("/report?region=north").json_at("total") == tally_json(3, 0, 0, 0, 90_000)
+
+    expect withdraw(3).status() == 204 and restore(3).status() == 200
+    expect withdraw(2).status() == 204
+    expect_refused(409, "already_uploaded", () => restore(2))
+  })
+}
+
 // ## Who may call what
 
 type Rank = stranger | auditor | engineer | admin
@@ -2525,7 +2576,7 @@ test "whatever waits for its region is done in the end, and other routes answer 
 
 type PageSize = Int where 1 <= it <= 3
 
-// Some of these are never used, and some go to uploads that were refused.
+// Some of these are never used.
 type EventId = Int where 1 <= it <= 6
 
 type Action =

@@ -3,6 +3,7 @@ import error
 import json { AsText }
 import sql { Row }
 import server/db { Tx }
+import server/row
 import ./access { Admin, Engineer, LockedRegion, Reader }
 import ./grading { Millihertz, Offset, Recording, Sample, ServedKilowatts, Trip }
 
@@ -18,6 +19,7 @@ data RecordingRow is Row {
 }
 
 data TripRow is Row { event_id: Int, region: Text, trip: Trip }
+data KeptRow is Row { started_at: Moment, trips: AsText<List<Trip>> }
 
 // Returns the new event's id.
 pub fn add(
@@ -30,24 +32,36 @@ pub fn add(
   // No sample below 40 Hz is saved, whichever route it comes by.
   proved require every sample in recording.trace { sample.frequency_mhz >= 40_000 }
 
+  refuse_taken_start(edit tx, engineer.caller, region, started_at)
   times = recording.trace.map(sample => sample.at_ms)
   frequencies = recording.trace.map(sample => sample.frequency_mhz)
-  added = tx.execute_one<Int>("""
+  event_id = row.required(tx.execute_one<Int>("""
     insert into {region.events_to_add(engineer)}
       (region, started_at, served_kw, trace_at_ms, trace_mhz)
     values
       ({region.name}, {started_at}, {recording.served_kw}, {times}::int[], {frequencies}::int[])
-    on conflict (region, started_at) do nothing returning id
-    """)
-  event_id = added else fail start_is_taken()
+    returning id
+    """))
 
   trips = recording.trips.map(trip => TripRow { event_id, region: region.name, trip })
   _ = tx.insert_all(region.trips_to_add(engineer), trips)
   event_id
 }
 
-fn start_is_taken() -> error.Error {
-  error.conflict("the region has an event with that start", code: "already_uploaded")
+// Starts that are less than a second apart are taken for one event's, rounded differently.
+fn refuse_taken_start(edit tx: Tx, reader: Reader, region: LockedRegion, started_at: Moment) {
+  close = tx.all<Int>("""
+    select id from {access.events(reader)}
+    where region = {region.name}
+      and started_at > {started_at}::timestamptz - interval '1 second'
+      and started_at < {started_at}::timestamptz + interval '1 second'
+    """)
+  if close.first() is some(id) {
+    fail error.conflict(
+      "the region's event {id} starts less than a second from that one",
+      code: "already_uploaded",
+    )
+  }
 }
 
 // Moves the event among the withdrawn ones, and drops its grades.
@@ -66,21 +80,20 @@ pub fn set_aside(edit tx: Tx, admin: Admin, region: LockedRegion, id: Int) {
 // Moves a withdrawn event back, and returns its start. It has to be graded before the commit.
 pub fn put_back(edit tx: Tx, admin: Admin, region: LockedRegion, id: Int) -> Moment {
   withdrawn = access.withdrawn_events(admin)
-  kept = tx.one<AsText<List<Trip>>>("select trips from {withdrawn} where id = {id}")
+  kept = tx.one<KeptRow>("select started_at, trips from {withdrawn} where id = {id}")
     else fail error.conflict("the event isn't withdrawn", code: "not_withdrawn")
-  added = tx.execute_one<Moment>("""
+  refuse_taken_start(edit tx, admin.caller, region, kept.started_at)
+  tx.execute("""
     insert into {region.events_to_move(admin)}
       (id, region, started_at, served_kw, trace_at_ms, trace_mhz)
     select id, region, started_at, served_kw, trace_at_ms, trace_mhz
     from {withdrawn} where id = {id}
-    on conflict (region, started_at) do nothing returning started_at
     """)
-  started_at = added else fail start_is_taken()
 
-  trips = kept.value.map(trip => TripRow { event_id: id, region: region.name, trip })
+  trips = kept.trips.value.map(trip => TripRow { event_id: id, region: region.name, trip })
   _ = tx.insert_all(region.trips_to_put_back(admin), trips)
   tx.must_change("delete from {region.withdrawn_to_move(admin)} where id = {id}")
-  started_at
+  kept.started_at
 }
 
 // Returns the recordings of those of `ids` that exist, by id.
