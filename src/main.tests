@@ -2147,6 +2147,35 @@ test "stored events that are close together or in the future stay, and can be re
   })
 }
 
+// ## Failures that a change removes or adds
+
+// Returns the counts in north's latest record.
+fn latest_counts() -> Text {
+  (removed, added) = (recorded("failures_removed"), recorded("failures_added"))
+  "{removed[removed.size - 1]} removed, {added[added.size - 1]} added"
+}
+
+test "a record counts the failures that its change removed and added, even if they cancel out" {
+  with_one_stage(() => {
+    expect latest_counts() == "0 removed, 0 added"
+    expect upload(shedding("2026-03-01T10:00:00Z")).status() == 201
+    expect upload(shedding("2026-04-01T10:00:00Z", 90_000)).status() == 201
+
+    lower = stage_json(1, 49_000, 300, 800)
+    expect configure("north", [lower]).status() == 200
+    expect latest_counts() == "1 removed, 1 added"
+    for total in ["total_before", "total_after"] {
+      expect recorded(total)[1] == tally_json(1, 1, 0, 0, 120_000)
+    }
+
+    expect configure("north", [lower, stage_at(2, 48_800)]).status() == 200
+    expect latest_counts() == "0 removed, 2 added" and recorded("total_after.failed")[2] == "3"
+
+    expect configure("north", [lower]).status() == 200
+    expect latest_counts() == "2 removed, 0 added" and recorded("total_after.failed")[3] == "1"
+  })
+}
+
 // ## Who may call what
 
 type Rank = stranger | auditor | engineer | admin
