@@ -2848,6 +2848,35 @@ test "reports, spreadsheets, lists and records agree with a plain model" (
   })
 }
 
+// Few of the runs above would have one change both remove failures and add them.
+test "however a region's stages change, its records count the failures that the model does" (
+  stages: [model.Stage; 3],
+  events: [model.Event; 4],
+  later: [(model.Start, [model.Stage; 2], model.Stage?); 4],
+) {
+  set_time_limit(5m)
+  with_server(() => {
+    var known = Model {}
+    set_stages(edit known, :north, [some(stages[0]), some(stages[1]), some(stages[2])])
+
+    // The third stage never trips, so it can come and go.
+    for event in events {
+      send_event(edit known, model.Event {
+        ..event,
+        place: :north,
+        trips: [event.trips[0], event.trips[1], none],
+      })
+    }
+
+    for (start, kept, third) in later {
+      set_scheme(edit known, :north, start, [some(kept[0]), some(kept[1]), third])
+    }
+
+    set_scheme(edit known, :north, later[0].0, [none; 3])
+    expect_schemes_and_records(known, :north)
+  })
+}
+
 // Few of the runs above would change anything between an event's withdrawal and its restoring.
 test "whatever happens while events are withdrawn, they come back as the model says" (
   stages: [model.Stage; 3],

@@ -127,12 +127,15 @@ pub fn Model.change(edit self, place: Place, start: Start, stages: Stages) -> Bo
   before = @schemes[Int(place)][start]
   if before != stages {
     whole_region = Search { places: [place] }
+    (was, now) = (@find(whole_region), changed.find(whole_region))
     changed.records[Int(place)].push(Record {
       from: date_of(start),
       before: shown(before),
       after: shown(stages),
-      total_before: total(@find(whole_region)),
-      total_after: total(changed.find(whole_region)),
+      total_before: total(was),
+      total_after: total(now),
+      failures_removed: failures(was).difference(failures(now)).size,
+      failures_added: failures(now).difference(failures(was)).size,
     })
   }
 
@@ -222,6 +225,8 @@ pub data Record is Json {
   after: List<ShownStage>?,
   total_before: Tally,
   total_after: Tally,
+  failures_removed: Int,
+  failures_added: Int,
 }
 
 pub data Entry is Json { action: Text, event: Graded }
@@ -334,6 +339,13 @@ fn tally(grades: [Grade]) -> Tally {
 }
 
 pub fn total(events: [Graded]) -> Tally { tally(events.flat_map(event => event.stages)) }
+
+// Returns the event's id and the stage's number for each grade that failed.
+fn failures(events: [Graded]) -> Set<(Int, Int)> {
+  Set.of(events.flat_map(event => {
+    event.stages.filter(its => its.verdict == "failed").map(its => (event.id, its.stage))
+  }))
+}
 
 pub fn summaries(events: [Graded]) -> List<Summary> {
   var found = List<Summary>()
