@@ -475,11 +475,15 @@ test "whatever fails, an upload that's sent again is counted once, with all of i
   })
 }
 
+// A write goes on after its client's connection is lost, so its rows may change after that.
+fn let_writes_finish() { scenarios.wait(1m) }
+
 test "whatever fails, a band and its grades change together" {
   set_time_limit(120s)
   with_regions(() => {
     id = upload(SentEvent {}).int_at("id")
     reply = simulate(() => configure("north", stricter_stages()))
+    let_writes_finish()
 
     is_changed = admin().get("/regions/north").int_at("stages.0.min_bp") == 601
     if reply.end is :status(200) { expect is_changed }
@@ -1451,6 +1455,7 @@ test "whatever fails, a scheme, its grades and its record change together" {
       :remove => remove_scheme("2026-07-01")
     })
 
+    let_writes_finish()
     is_changed = stored_rows() != before
     if reply.end is :status(200) | :status(204) { expect is_changed }
     if is_changed {
@@ -1771,6 +1776,7 @@ test "whatever fails, an event and its entry change together" {
     if is_restoring { expect withdraw(1).status() == 204 }
     before = stored_rows()
     reply = simulate(() => if is_restoring { restore(1) } else { withdraw(1) })
+    let_writes_finish()
 
     is_changed = stored_rows() != before
     if reply.end is :status(200) | :status(204) { expect is_changed }
