@@ -11,7 +11,8 @@ import ./report { Tally }
 
 pub type Reason = Text where 1 <= it.char_count() <= 500, "must have 1 to 500 characters"
 
-// The stages are none where the scheme didn't exist. The totals are of the whole region.
+// The stages are none where the scheme didn't exist. The totals and counts are of the whole
+// region, and the counts are none only in a record that an older build wrote.
 pub data Change {
   from: Date?,
   reason: Reason?,
@@ -19,6 +20,8 @@ pub data Change {
   after: AsText<List<Stage>>?,
   total_before: AsText<Tally>,
   total_after: AsText<Tally>,
+  failures_removed: Int?,
+  failures_added: Int?,
 }
 
 pub Change is Json { writes_null = true }
@@ -30,12 +33,14 @@ pub fn record(edit tx: Tx, admin: Admin, region: LockedRegion, change: Change) {
   account_id = admin.caller.id.account_id
   tx.execute("""
     insert into {region.changes_to_add(admin)}
-      (region, at, by, scheme_from, reason, before, after, total_before, total_after)
+      (region, at, by, scheme_from, reason, before, after, total_before, total_after,
+        failures_removed, failures_added)
     values (
       {region.name}, clock_timestamp(),
       (select name from {access.accounts(admin)} where id = {account_id}),
       {change.from}, {change.reason}, {change.before}, {change.after},
-      {change.total_before}, {change.total_after})
+      {change.total_before}, {change.total_after},
+      {change.failures_removed}, {change.failures_added})
     """)
 }
 

@@ -331,5 +331,22 @@ pub Migrations is db.Schema {
             and other.started_at < new.started_at + interval '1 second')
         """,
     ),
+    // Older records have no counts. An older build would write more of those, so it can't start,
+    // and the rule stops one that's still running.
+    db.step(
+      "add_change_failure_counts",
+      """
+        alter table scheme_change
+          add column failures_removed bigint, add column failures_added bigint
+        """,
+    ).block_rollback(),
+    db_rules.on_insert(
+      "record_accounts_for_failures",
+      "scheme_change",
+      """
+        (new.total_before ->> 'failed')::bigint - new.failures_removed + new.failures_added
+          = (new.total_after ->> 'failed')::bigint
+        """,
+    ),
   ]
 }

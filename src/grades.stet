@@ -3,7 +3,7 @@ import sql { Row }
 import server/db { Tx }
 import server/row
 import ./access { LockedRegion, Reader }
-import ./grading { Grade, Recording }
+import ./grading { Grade, Recording, StageNumber }
 import ./recordings { max_samples }
 import ./report { GradedEvent, Heading, Tally }
 import ./schemes { Period, Scheme, SchemeKey }
@@ -83,6 +83,33 @@ pub fn total(edit tx: Tx, reader: Reader, region: LockedRegion) -> Tally {
       coalesce(sum(shed_kw), 0)::bigint as shed_kw
     from {access.grades(reader)} where region = {region.name}
     """))
+}
+
+// The numbers of the stages that failed, by their events' ids.
+pub type Failures = Map<Int, List<StageNumber>>
+
+data FailedStages is Row { event_id: Int, stages: List<StageNumber> }
+
+// Returns the failures in the region's events that start in the period.
+pub fn failures(edit tx: Tx, reader: Reader, region: LockedRegion, period: Period) -> Failures {
+  // It avoids a join, as regrade does.
+  rows = tx.all<FailedStages>("""
+    select event_id, array_agg(stage) as stages from {access.grades(reader)}
+    where region = {region.name} and verdict = 'failed' group by event_id
+    having (select started_at from {access.events(reader)} where event.id = grade.event_id)
+      <@ tstzrange({period.start}, {period.end})
+    """)
+  Map.of(rows, found => (found.event_id, found.stages))
+}
+
+// Counts the failures that are in `these` and not in `others`.
+pub fn count_only_in(these: Failures, others: Failures) -> Int {
+  counts = these.map((event_id, stages) => {
+    shared = others.get(event_id) else return stages.size
+    stages.count(stage => not shared.has(stage))
+  })
+
+  counts.sum()
 }
 
 // Returns each of the events with its grades, in the same order.

@@ -2182,6 +2182,33 @@ test "a record counts the failures that its change removed and added, even if th
   })
 }
 
+test "an older record has no counts, and the next one has" {
+  with_older_mistakes(() => {
+    expect latest_counts() == "null removed, null added"
+    expect configure("north", [stage_json(1, 49_000, 300, 1_000)]).status() == 200
+    expect recorded("failures_removed") == ["null", "3"]
+    expect recorded("failures_added") == ["null", "0"]
+  })
+}
+
+// Adds a record in which 5 failures became 4.
+fn record_refused_by(removed: Int?, added: Int?) -> Text? {
+  refused_by("""
+    insert into scheme_change
+      (region, at, by, after, total_before, total_after, failures_removed, failures_added)
+    values ('north', now(), 'eve', '[]', '\{"failed":5}', '\{"failed":4}', {removed}, {added})
+    """)
+}
+
+test "the database refuses a new record whose counts are missing, or don't explain its totals" {
+  with_one_stage(() => {
+    rule = some("record_accounts_for_failures")
+    expect record_refused_by(none, none) == rule
+    expect record_refused_by(0, 0) == rule and record_refused_by(2, 3) == rule
+    expect record_refused_by(3, 2) is none
+  })
+}
+
 // ## Who may call what
 
 type Rank = stranger | auditor | engineer | admin

@@ -205,7 +205,9 @@ fn change_scheme(
   }
 
   refuse_lost_trips(edit tx, admin.caller, region, period, scheme)
+  failed_before = grades.failures(edit tx, admin.caller, region, period)
   grades.regrade(edit tx, admin.caller, region, period, scheme)
+  failed_after = grades.failures(edit tx, admin.caller, region, period)
 
   total_after = grades.total(edit tx, admin.caller, region)
   changes.record(edit tx, admin, region, Change {
@@ -215,6 +217,8 @@ fn change_scheme(
     after: if stages.is_empty() { none } else { AsText(copy stages) },
     total_before: AsText(total_before),
     total_after: AsText(total_after),
+    failures_removed: grades.count_only_in(failed_before, failed_after),
+    failures_added: grades.count_only_in(failed_after, failed_before),
   })
 }
 

@@ -98,11 +98,14 @@ def check():
     scheme = f"/regions/{region}/schemes/{last['started_at'][:10]}"
     expect(200, "PUT", scheme, {"stages": stages_from(101)})
     expect(204, "DELETE", scheme)
-    added, removed = json.loads(expect(200, "GET", f"/regions/{region}/changes"))["items"][-2:]
+    widened, added, removed = json.loads(expect(200, "GET", f"/regions/{region}/changes"))["items"][-3:]
+    assert (widened["failures_removed"], widened["failures_added"]) == (MAX_GRADES // len(REGIONS), 0)
     clean = dict(passed=stored * MAX_STAGES, failed=0, not_required=0, flagged=0, shed_kw=stored * MAX_KW)
     strict = {**clean, "passed": clean["passed"] - MAX_STAGES, "failed": MAX_STAGES}
     assert (added["total_before"], added["total_after"]) == (clean, strict)
     assert (removed["total_before"], removed["total_after"]) == (strict, clean)
+    assert (added["failures_removed"], added["failures_added"]) == (0, MAX_STAGES)
+    assert (removed["failures_removed"], removed["failures_added"]) == (MAX_STAGES, 0)
 
 
 with running_server():
