@@ -2209,6 +2209,49 @@ test "the database refuses a new record whose counts are missing, or don't expla
   })
 }
 
+// ## Reasons
+
+fn because(reason: Str) -> Text { json.object().text("reason", reason).finish() }
+
+// Returns the reason in each of north's entries, as JSON.
+fn entries_reasons(client: TestClient = admin()) -> List<Text> {
+  reply = north_entries("", client)
+  List.filled_by(reply.int_at("items.size"), at => reply.json_at("items.{at}.reason"))
+}
+
+test "a scheme's removal is recorded with its reason" {
+  with_one_stage(() => {
+    (path, strict) = ("/regions/north/schemes/2026-01-01", [stage_json(1, 49_000, 700, 1_000)])
+    expect put_scheme("2026-01-01", strict).status() == 200
+    expect upload(shedding("2026-03-01T10:00:00Z", 60_000)).status() == 201
+    for body in [because(""), because("x".repeat(501)), `{"reson": "x"}`] {
+      expect_refused(400, none, () => admin().call("DELETE", path, body))
+    }
+
+    expect admin().call("DELETE", path, because("Entered by mistake")).status() == 204
+    expect latest_counts() == "1 removed, 0 added"
+
+    expect put_scheme("2026-01-01", strict).status() == 200
+    expect remove_scheme("2026-01-01").status() == 204
+    expect recorded("reason")[2..] == [`"Entered by mistake"`, "null", "null"]
+  })
+}
+
+test "a withdrawal and a restoring are listed with their reasons" {
+  with_two_events(_ => {
+    expect_refused(400, none, () => admin().call("DELETE", "/events/1", because("")))
+    expect admin().call("DELETE", "/events/1", because("Wrong file")).status() == 204
+    expect admin().post("/events/1/restore", because("Right after all")).status() == 200
+    expect withdraw(1).status() == 204
+    expect entries_reasons(add_account("ann", "auditor"))
+      == [`"Wrong file"`, `"Right after all"`, "null"]
+  })
+}
+
+test "an older entry has no reason" {
+  with_older_mistakes(() => { expect entries_reasons() == ["null"] })
+}
+
 // ## Who may call what
 
 type Rank = stranger | auditor | engineer | admin
