@@ -2252,6 +2252,80 @@ test "an older entry has no reason" {
   with_older_mistakes(() => { expect entries_reasons() == ["null"] })
 }
 
+// Returns the reason in each record and each entry, of any region.
+fn stored_reasons() -> List<Text?> {
+  test_db.rows("""
+    select to_jsonb(scheme_change) ->> 'reason' from scheme_change
+    union all select to_jsonb(withdrawal) ->> 'reason' from withdrawal
+    """)
+    .map(cells => cells[0])
+}
+
+// Adds the JSON members to the route's usual body.
+fn call_with(route: Route, members: Str) -> Reply {
+  start = route.body.strip_suffix("}").map(open => "{open},") else "\{"
+  admin().call(route.method, route.path, start + members + "}")
+}
+
+// The routes that add a record or an entry. Each works once those before it have.
+fn recording_routes() -> List<Route> {
+  routes().filter(route => {
+    route.method != "GET" and route.least is :admin and not route.path.starts_with("/accounts")
+  })
+}
+
+type SentReason = any_text(Text) | longest(Char) | too_long(Char)
+
+test "each route that adds a record or an entry keeps its reason exactly, or else is refused" (
+  sent: SentReason,
+) {
+  set_time_limit(2m)
+  reason = match sent {
+    :any_text(text) => text
+    :longest(letter) => "{letter}".repeat(500)
+    :too_long(letter) => "{letter}".repeat(501)
+  }
+
+  member = `"reason":` + json.quote(reason)
+  with_regions(() => {
+    _ = upload(SentEvent {})
+    for done, route in recording_routes() {
+      if 1 <= reason.char_count() <= 500 and not reason.has(0) {
+        expect call_with(route, member).status() == route.status
+        expect stored_reasons().count(kept => kept == some(reason)) == done + 1
+      } else {
+        expect_refused(400, none, () => call_with(route, member))
+        expect admin().call(route.method, route.path, route.body).status() == route.status
+      }
+    }
+  })
+}
+
+test "no route that adds a record or an entry drops a body that it can't read" {
+  with_regions(() => {
+    _ = upload(SentEvent {})
+    for route in recording_routes() {
+      for members in [
+        `"reson":"x"`,
+        `"reason":"x","note":"y"`,
+        `"reason":"x","reason":"y"`,
+        `"reason":5`,
+        `"reason":"a\u0000b"`,
+      ] {
+        expect_refused(400, none, () => call_with(route, members))
+      }
+
+      for body in ["Wrong file", `"Wrong file"`, "reason=x", `["x"]`, "[]", "null", " ", "\{"] {
+        expect_refused(400, none, () => admin().call(route.method, route.path, body))
+      }
+
+      expect call_with(route, `"reason":null`).status() == route.status
+    }
+
+    expect stored_reasons().all(kept => kept is none)
+  })
+}
+
 // ## Who may call what
 
 type Rank = stranger | auditor | engineer | admin
@@ -2698,9 +2772,16 @@ type Action =
 
 type Actions = List<Action> where it.size <= 12
 
+fn reason_body(known: Model) -> Text { known.next_reason().map(reason => because(reason)) else "" }
+
+fn put_stages(known: Model, path: Str, stages: model.Stages) -> Reply {
+  reason = known.next_reason() else return configure(path, stages_json(stages))
+  put_with_reason(path, stages_json(stages), reason)
+}
+
 // Each of these sends a request, expects the model's answer, and keeps the model up to date.
 fn set_stages(edit known: Model, place: Place, stages: model.Stages) {
-  status = configure(place.name, stages_json(stages)).status()
+  status = put_stages(known, place.name, stages).status()
   if not model.exists(stages) {
     expect status == 400
   } else {
@@ -2712,10 +2793,11 @@ fn set_stages(edit known: Model, place: Place, stages: model.Stages) {
 // With no stages, it removes the scheme.
 fn set_scheme(edit known: Model, place: Place, start: model.Start, stages: model.Stages) {
   from = model.date_of(start) else "first"
+  path = "{place.name}/schemes/{from}"
   (reply, success) = if model.exists(stages) {
-    (put_scheme(from, stages_json(stages), place.name), 200)
+    (put_stages(known, path, stages), 200)
   } else {
-    (remove_scheme(from, place.name), 204)
+    (admin().call("DELETE", "/regions/{path}", reason_body(known)), 204)
   }
 
   is_there = model.exists(known.schemes[Int(place)][start])
@@ -2763,12 +2845,14 @@ fn send_fitting_event(edit known: Model, take event: model.Event) {
 }
 
 fn send_withdrawal(edit known: Model, id: Int) {
+  reply = admin().call("DELETE", "/events/{id}", reason_body(known))
   is_withdrawn = known.withdraw(id)
-  expect withdraw(id).status() == if is_withdrawn { 204 } else { 404 }
+  expect reply.status() == if is_withdrawn { 204 } else { 404 }
 }
 
 fn send_restoring(edit known: Model, id: Int) {
-  (reply, outcome) = (restore(id), known.restore(id))
+  reply = admin().post("/events/{id}/restore", reason_body(known))
+  outcome = known.restore(id)
   match outcome {
     :done => {
       expect reply.status() == 200 and reply.body == json.encode(known.graded(id))

@@ -115,6 +115,12 @@ pub fn Model.stages_on(self, place: Place, day: Start) -> Stages {
   @schemes[Int(place)][@start_on(place, day)]
 }
 
+// The reason that's sent with the next change, withdrawal or restoring. Every third has none.
+pub fn Model.next_reason(self) -> Text? {
+  count = @records.sum(records => Int(records.size)) + @entries.size
+  if count % 3 == 0 { none } else { "Reason {count}" }
+}
+
 // Gives the scheme these stages, or removes it if there are none. Returns false, and changes
 // nothing, if that would leave a trip without its stage.
 pub fn Model.change(edit self, place: Place, start: Start, stages: Stages) -> Bool {
@@ -130,6 +136,7 @@ pub fn Model.change(edit self, place: Place, start: Start, stages: Stages) -> Bo
     (was, now) = (@find(whole_region), changed.find(whole_region))
     changed.records[Int(place)].push(Record {
       from: date_of(start),
+      reason: @next_reason(),
       before: shown(before),
       after: shown(stages),
       total_before: total(was),
@@ -159,7 +166,7 @@ fn Model.has_event_near(self, event: Event) -> Bool {
 // Returns false if there's no such event.
 pub fn Model.withdraw(edit self, id: Int) -> Bool {
   at = @events.find_where(stored => stored.0 == id) else return false
-  @entries.push(Entry { action: "withdrawn", event: @graded(id) })
+  @entries.push(Entry { action: "withdrawn", reason: @next_reason(), event: @graded(id) })
   @withdrawn.push(@events.remove(at))
   true
 }
@@ -174,7 +181,7 @@ pub fn Model.restore(edit self, id: Int) -> Restoring {
   if not fits(event, @stages_on(event.place, event.day)) { return :unknown_stage }
 
   @events.push(@withdrawn.remove(at))
-  @entries.push(Entry { action: "restored", event: @graded(id) })
+  @entries.push(Entry { action: "restored", reason: @next_reason(), event: @graded(id) })
   :done
 }
 
@@ -221,6 +228,7 @@ pub fn Model.schemes_of(self, place: Place) -> List<Scheme> {
 
 pub data Record is Json {
   from: Text?,
+  reason: Text?,
   before: List<ShownStage>?,
   after: List<ShownStage>?,
   total_before: Tally,
@@ -229,7 +237,7 @@ pub data Record is Json {
   failures_added: Int,
 }
 
-pub data Entry is Json { action: Text, event: Graded }
+pub data Entry is Json { action: Text, reason: Text?, event: Graded }
 
 data Grade {
   stage: Int,
