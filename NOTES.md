@@ -23,6 +23,7 @@
 16. No upload gets in with a start that's more than 5 minutes ahead of the server's clock.
 17. No upload or restoring, even in a race, puts an event less than a second from another in its region.
 18. In each new record, the failures before, less those removed, plus those added, equal the failures after.
+19. A reason that's sent with a change, a withdrawal or a restoring is in its record or entry, or else the request is refused.
 
 ## Other rules
 - A flagged stage can pass. The verdict goes by the load shed, the flag goes by the time of the trip, and reports show and count both.
@@ -32,7 +33,9 @@
 - A scheme's date is in the years 1 to 9999. A bad date or body gets 400 even if the region is unknown.
 - Removing the first scheme gets 409 `first_scheme`, and adding a 101st gets 409 `too_many_schemes`.
 - Sending a scheme's own stages again re-grades nothing, and its `reason` is dropped. A new date with the same stages as the scheme before it is a change, and is recorded.
-- A record's `at` is when the change was done, after any wait and re-grading. A removal has no `reason`. A reason's characters are Unicode code points, and one with a NUL can't be recorded (400).
+- A record's `at` is when the change was done, after any wait and re-grading.
+- A reason's characters are Unicode code points, and one with a NUL can't be recorded (400).
+- For a removal, a withdrawal or a restoring, the bodies `{}` and `{"reason": null}` give no reason, as when a scheme is put. One that's only white space gets 400, and a bad one gets 400 even if the event is unknown.
 - A withdrawn event's trips don't stop a scheme from losing their stages, and its grades aren't in a record's totals or counts. Its recording is kept for good.
 - A restoring that meets both `already_uploaded` and `unknown_stage` gets the first. An entry's `at` is when it was done, after any wait.
 - Of two close events that an older build stored, one that's withdrawn can't be restored while the other is in place.

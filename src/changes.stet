@@ -7,9 +7,8 @@ import server/db { Page, Tx }
 import server/owned
 import ./access { Admin, LockedRegion, Reader }
 import ./grading { Stage }
+import ./reasons { Reason }
 import ./report { Tally }
-
-pub type Reason = Text where 1 <= it.char_count() <= 500, "must have 1 to 500 characters"
 
 // The stages are none where the scheme didn't exist. The totals and counts are of the whole
 // region, and the counts are none only in a record that an older build wrote.

@@ -348,5 +348,6 @@ pub Migrations is db.Schema {
           = (new.total_after ->> 'failed')::bigint
         """,
     ),
+    db.step("add_withdrawal_reason", "alter table withdrawal add column reason text"),
   ]
 }

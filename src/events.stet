@@ -10,6 +10,7 @@ import server/verbs { Verbs }
 import ./access { Admin, Engineer, LockedRegion, Reader }
 import ./grades
 import ./grading { GridMillihertz, Offset, Recording, Sample, ServedKilowatts, Stage, Trip }
+import ./reasons { Explanation, Reason }
 import ./recordings { max_samples }
 import ./regions
 import ./report { GradedEvent, Heading }
@@ -127,12 +128,16 @@ fn show_recording(reader: Reader, edit tx: Tx, id: Int) -> ShownRecording {
 }
 
 // Sets a mistaken upload aside, so that the right one can take its place.
-fn withdraw(admin: Admin, id: Int) {
+fn withdraw(admin: Admin, id: Int, body: http.Body, why: http.Later<Explanation>) {
+  reason = reasons.given(body, why)
   heading = error.found(db.find<Heading>(access.events(admin.caller), id))
-  access.change_events(heading.region, (tx, region) => withdraw_in(edit tx, admin, region, id))
+  access.change_events(
+    heading.region,
+    (tx, region) => withdraw_in(edit tx, admin, region, id, reason),
+  )
 }
 
-fn withdraw_in(edit tx: Tx, admin: Admin, region: LockedRegion, id: Int) {
+fn withdraw_in(edit tx: Tx, admin: Admin, region: LockedRegion, id: Int, reason: Reason?) {
   // It doesn't succeed without setting the event aside and writing one entry, which says so.
   claim if succeeds {
     recordings.set_aside(id: id) returned _
@@ -142,23 +147,31 @@ fn withdraw_in(edit tx: Tx, admin: Admin, region: LockedRegion, id: Int) {
 
   event = show_event(admin.caller, edit tx, id)
   recordings.set_aside(edit tx, admin, region, id)
-  withdrawals.record(edit tx, admin, region, :withdrawn, event)
+  withdrawals.record(edit tx, admin, region, :withdrawn, reason, event)
   tx.log_after_commit(
     "account {admin.caller.id.account_id} withdrew event {id} of {event.started_at}"
   )
 }
 
-fn restore(admin: Admin, id: Int) -> GradedEvent {
+fn restore(admin: Admin, id: Int, body: http.Body, why: http.Later<Explanation>) -> GradedEvent {
+  reason = reasons.given(body, why)
+
   // It's one statement, or it could miss an event that's moving between the two.
   name = error.found(db.one<Text>("""
     select region from {access.withdrawn_events(admin)} where id = {id}
     union all select region from {access.events(admin.caller)} where id = {id}
     """))
-  access.change_events(name, (tx, region) => restore_in(edit tx, admin, region, id))
+  access.change_events(name, (tx, region) => restore_in(edit tx, admin, region, id, reason))
 }
 
 // The event is graded afresh, since its scheme may have changed while it was withdrawn.
-fn restore_in(edit tx: Tx, admin: Admin, region: LockedRegion, id: Int) -> GradedEvent {
+fn restore_in(
+  edit tx: Tx,
+  admin: Admin,
+  region: LockedRegion,
+  id: Int,
+  reason: Reason?,
+) -> GradedEvent {
   // It doesn't succeed without putting the event back, grading it and writing one entry, which says
   // so.
   claim if succeeds {
@@ -181,7 +194,7 @@ fn restore_in(edit tx: Tx, admin: Admin, region: LockedRegion, id: Int) -> Grade
   // allow(slow-guard): it's one recording.
   grades.add(edit tx, region, scheme, recorded)
   event = show_event(admin.caller, edit tx, id)
-  withdrawals.record(edit tx, admin, region, :restored, event)
+  withdrawals.record(edit tx, admin, region, :restored, reason, event)
   tx.log_after_commit("account {admin.caller.id.account_id} restored event {id} of {started_at}")
   event
 }

@@ -8,9 +8,10 @@ import server/http
 import server/owned
 import server/verbs { Verbs }
 import ./access { Admin, LockedRegion, Reader }
-import ./changes { Change, Reason }
+import ./changes { Change }
 import ./grades
 import ./grading { BasisPoints, GridMillihertz, Stage, StageNumber }
+import ./reasons { Explanation, Reason }
 import ./schemes { Period, Scheme, SchemeKey }
 import ./withdrawals { Entry }
 
@@ -150,14 +151,21 @@ fn put_scheme(admin: Admin, name: Str, from: Str, settings: Settings) -> Region 
   })
 }
 
-fn remove_scheme(admin: Admin, name: Str, from: Str) {
+fn remove_scheme(
+  admin: Admin,
+  name: Str,
+  from: Str,
+  body: http.Body,
+  why: http.Later<Explanation>,
+) {
+  reason = reasons.given(body, why)
   scheme_from = parse_from(from)
   refuse_unknown(admin.caller, name)
   date = scheme_from
     else fail error.conflict("a region's first scheme can't be removed", code: "first_scheme")
   access.change_stages(admin, name, (tx, region) => {
     if not dates_of(edit tx, admin.caller, name).has(date) { fail error.not_found() }
-    change_scheme(edit tx, admin, region, date, [], none)
+    change_scheme(edit tx, admin, region, date, [], reason)
   })
 }
 

@@ -5,6 +5,7 @@ import sql { Row }
 import server/db { Page, Tx }
 import server/owned
 import ./access { Admin, LockedRegion, Reader }
+import ./reasons { Reason }
 import ./report { GradedEvent }
 
 pub type Action = withdrawn | restored
@@ -12,19 +13,35 @@ pub Action is Json
 pub Action is Row
 
 // The region is locked, so its entries' ids and times are in the order that they happened.
-pub fn record(edit tx: Tx, admin: Admin, region: LockedRegion, action: Action, event: GradedEvent) {
+pub fn record(
+  edit tx: Tx,
+  admin: Admin,
+  region: LockedRegion,
+  action: Action,
+  reason: Reason?,
+  event: GradedEvent,
+) {
   account_id = admin.caller.id.account_id
   tx.execute("""
-    insert into {region.withdrawals_to_add(admin)} (region, event_id, action, at, by, event)
+    insert into {region.withdrawals_to_add(admin)} (region, event_id, action, at, by, reason, event)
     values (
       {region.name}, {event.id}, {action}, clock_timestamp(),
-      (select name from {access.accounts(admin)} where id = {account_id}), {json.encode(event)})
+      (select name from {access.accounts(admin)} where id = {account_id}),
+      {reason}, {json.encode(event)})
     """)
 }
 
 // The event is passed on unread, so an entry stays the same if a later build shows events
 // otherwise.
-pub data Entry is Json, Row { action: Action, at: Moment, by: Text, event: AsText<RawJson> }
+pub data Entry is Row {
+  action: Action,
+  at: Moment,
+  by: Text,
+  reason: Reason?,
+  event: AsText<RawJson>,
+}
+
+pub Entry is Json { writes_null = true }
 
 data EntryRow is Row { id: Int, entry: Entry }
 

@@ -4,6 +4,7 @@ import contextlib, gzip, json, os, subprocess, time, urllib.error, urllib.reques
 TOKEN = "the-admin-token-for-this-script"
 MAX_SAMPLES, MAX_STAGES, MAX_GRADES, MAX_KW = 250_000, 100, 200_000, 10_000_000_000
 MAX_SCHEMES = 100
+REASON = "\U0001f50c" * 500  # the longest
 OPENER = urllib.request.build_opener(urllib.request.ProxyHandler({}))
 
 

@@ -2,7 +2,7 @@
 # Runs the built server on the largest trace and the longest report that it allows.
 import concurrent.futures, csv, io, json, os, time
 
-from harness import MAX_GRADES, MAX_KW, MAX_SAMPLES, MAX_STAGES, expect, running_server
+from harness import MAX_GRADES, MAX_KW, MAX_SAMPLES, MAX_STAGES, REASON, expect, running_server
 
 # Writes to one region take turns, so it's quicker to spread the events. slow/ has them all in one.
 REGIONS = [f"{n:r>64}" for n in range(int(os.environ.get("REGION_COUNT", 4)))]
@@ -75,12 +75,13 @@ def check():
     # The longest page of entries has 100, each with the most stages. Two are there already.
     neighbor = next(found for found in report["events"][1:] if found["region"] == REGIONS[0])["id"]
     for _ in range(49):
-        expect(204, "DELETE", f"/events/{neighbor}")
-        restored = json.loads(expect(200, "POST", f"/events/{neighbor}/restore"))
+        expect(204, "DELETE", f"/events/{neighbor}", {"reason": REASON})
+        restored = json.loads(expect(200, "POST", f"/events/{neighbor}/restore", {"reason": REASON}))
     page = expect(200, "GET", f"/regions/{REGIONS[0]}/withdrawals?limit=100", compressed=True)
     entries = json.loads(page)["items"]
     assert [entry["action"] for entry in entries] == ["withdrawn", "restored"] * 50
     assert [entry["event"] for entry in entries] == [json.loads(shown)] * 2 + [restored] * 98
+    assert [entry["reason"] for entry in entries] == [None] * 2 + [REASON] * 98
 
     # More reports than are made at once wait their turn.
     with concurrent.futures.ThreadPoolExecutor(5) as pool:

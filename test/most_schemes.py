@@ -2,10 +2,9 @@
 # Gives a region the most schemes, each with the most stages and the longest reason.
 import json
 
-from harness import MAX_SCHEMES, MAX_STAGES, expect, running_server
+from harness import MAX_SCHEMES, MAX_STAGES, REASON, expect, running_server
 
 YEARS = range(1900, 1900 + MAX_SCHEMES)  # The first scheme has the first of them.
-REASON = "\U0001f50c" * 500
 
 
 def put(year, min_bp, status=200):
@@ -39,11 +38,12 @@ def check():
     every_stage = "&".join(f"failed_stage={n}" for n in range(1, MAX_STAGES + 1))
     assert get(f"/report?from=1900-01-01&{every_stage}")["total"]["passed"] == MAX_SCHEMES // 2
 
-    expect(204, "DELETE", "/regions/north/schemes/1951-01-01")
+    expect(204, "DELETE", "/regions/north/schemes/1951-01-01", {"reason": REASON})
     page = get("/regions/north/changes?limit=100")
     assert [change["reason"] for change in page["items"]] == [REASON] * MAX_SCHEMES
     [removal] = get(f"/regions/north/changes?after={page['next']}")["items"]
     assert (removal["total_before"]["passed"], removal["total_after"]["passed"]) == (50, 51)
+    assert (removal["reason"], removal["failures_removed"], removal["failures_added"]) == (REASON, 1, 0)
 
 
 with running_server():
