@@ -2535,6 +2535,20 @@ test "no held request changes who has access once its token has ended, whatever 
   })
 }
 
+// The server library signs a request in again if it has waited for over 3 s.
+test "a change of access gets 401 once its token has ended, however long it was held" {
+  (ending, route, hold) = (each(Ending.all), each(access_changes()), each(5s, 45s))
+  with_two_admins((_, boss) => {
+    var left = stored_accounts()
+    reply = send_held(boss, route.method, route.path, route.body, () => {
+      left = end_token(ending)
+      scenarios.wait(hold)
+    })
+
+    expect reply.status() == 401 and stored_accounts() == left
+  })
+}
+
 // Holds up writes to kim's account, and to the name eve, for 2 s.
 fn hold_up_accounts() {
   with db.Pool = db.new_pool(), Db = test_db.of_scene() {
