@@ -76,11 +76,41 @@ pub CurrentAdmin is verbs.Caller<Bearer> {
     )
 
     hash = by.id.token_hash else return CurrentAdmin {}
-    if tx.one<Int>("select id from {Accounts.rows()} where token_hash = {hash}") is none {
-      fail error.new(401, "sign in to do this")
-    }
-
+    if tx.one<Int>(owner_of(hash)) is none { fail token_ended() }
     CurrentAdmin {}
+  }
+}
+
+fn owner_of(hash: [u8; 32]) -> sql.Statement<Int> {
+  "select id from {Accounts.rows()} where token_hash = {hash}"
+}
+
+fn token_ended() -> error.Error { error.new(401, "sign in to do this") }
+
+// The library signs a request in again if it has waited for over 3 s, and gives 503 if its token
+// has ended. This makes that a 401 for the accounts' routes, as it is after a shorter wait.
+pub data RefusingEndedTokens {}
+
+pub RefusingEndedTokens is http.Order<Bearer> {
+  fn answer(
+    self,
+    edit arrived: http.Arrived<Bearer>,
+    steps: http.OrderSteps<Bearer>,
+  ) -> http.Response {
+    arrived.require_path()
+    route = arrived.require_route()
+    if not arrived.pattern(route).starts_with("/accounts") { return arrived.run(steps, route) }
+
+    bearer = arrived.caller()
+    arrived.run(steps, route) catch e {
+      if e.cause is :not_started
+          and bearer?.token_hash is some(hash)
+          and db.one<Int>(owner_of(hash)) is none {
+        fail token_ended()
+      }
+
+      fail e
+    }
   }
 }
 

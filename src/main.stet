@@ -88,7 +88,7 @@ fn main() {
         request => access.sign_in(request, admin_token),
         http.json_errors,
         add_routes,
-        order: compression.Gzipped(),
+        order: compression.Gzipped(access.RefusingEndedTokens {}),
       )
     }
   })
