@@ -1,8 +1,7 @@
 # Notes
 
 ## Open questions about the spec
-- Should an event come back "as it was" if its scheme changed while it was withdrawn? That would break rule 4, so it's graded by the scheme as it now stands, and gets 409 `unknown_stage` if that lacks a stage that tripped. So an admin can withdraw a failure, widen its band and restore it as a pass, and the change's totals won't show that. The two entries do.
-- Should an event that was stored with samples below 40 Hz be restorable? It is for now. Its recording never left the database, so this counts as keeping what was stored (rule 9), and not as letting a frequency in (rule 8).
+None.
 
 ## Rules that must always hold
 1. A stage passes only if the load it shed, as a share of the load served before the event, is within its band, both ends included.
@@ -12,7 +11,7 @@
 5. A report has every event that its filters ask for, once, and no other. It says what its filters were, and one that can't be read is refused.
 6. Only engineers and admins upload events, only admins change a scheme, and strangers see nothing.
 7. However many writes wait for a region, they leave database connections free for everyone else.
-8. No frequency below 40 Hz gets in, as a sample or as a threshold, and a refused request changes and records nothing.
+8. No frequency below 40 Hz gets in, as an uploaded sample or as a threshold, and a refused request changes and records nothing.
 9. Whatever was stored before still opens with the same grades, and can be reported on and re-graded.
 10. A search for a failed stage that none of its regions has on any day of its period is refused, and never answered as if the stage had not failed.
 11. A change to a scheme never touches the grades of events outside the days that it covers.
@@ -37,6 +36,7 @@
 - A reason's characters are Unicode code points, and one with a NUL can't be recorded (400).
 - For a removal, a withdrawal or a restoring, the bodies `{}` and `{"reason": null}` give no reason, as when a scheme is put. One that's only white space gets 400, and a bad one gets 400 even if the event is unknown.
 - A withdrawn event's trips don't stop a scheme from losing their stages, and its grades aren't in a record's totals or counts. Its recording is kept for good.
+- A restored event is graded by its scheme as that now stands. So an admin can withdraw a failure, widen its band and restore it as a pass, and the change's record won't count that. The two entries show it.
 - A restoring that meets both `already_uploaded` and `unknown_stage` gets the first. An entry's `at` is when it was done, after any wait.
 - Of two close events that an older build stored, one that's withdrawn can't be restored while the other is in place.
 - An event's start is kept to the microsecond, and can't be before the year 1. It's compared with the clock once the upload has arrived, before any wait for its region.
@@ -53,6 +53,6 @@
 - A report of over 200,000 grades (stages of events) gets 422, and is never cut short. Two are made at a time, and another gets 503 if it has waited a minute.
 - A trace has 1 to 250,000 samples. A time is 0 to 24 hours after the start, a load is at most 10 TW, and an upload is at most 32 MiB.
 - Every account sees every region. Accounts' names are unique. The first admin's token is ADMIN_TOKEN, which no route can replace or revoke.
-- A token is checked when a request arrives, so a write that's waiting for its region is still saved if its token is revoked meanwhile. Only changes of access check it again. They take turns, so if two admins revoke each other at once, the second gets 401.
+- A token is checked when a request arrives, so a write that's waiting for its region is still saved if its token is revoked meanwhile. Only changes of access check it again. They take turns, so if two admins revoke each other at once, the second gets 401. Any other request gets 503 if its token ends while its body takes over 3 s to arrive.
 - Uploads that wait for their region are held in memory, and one gets 503 if there's no room for it.
 - A trace that's edited in SQL keeps its old grades until a change to a scheme next covers its event, or it's withdrawn and restored.

@@ -30,7 +30,7 @@ No bug was found. Tried on the built server:
 - An upgrade from a build that had no schemes and took samples below 40 Hz. Every grade stayed the same.
 
 ### Put to the owner
-Each was tried, and is left as it is. The first and fourth are the open questions in NOTES.md.
+Each was tried, and is left as it is. The owner has since accepted them.
 1. **Withdrawing an event keeps it out of a change's totals.** Withdraw one whose stage 2 failed at 300 basis points, lower that band to 300, and restore it. It now passes, and the change's `total_before` and `total_after` are equal. Only a comparison of its two entries shows that a failure vanished.
 2. **An admin can act under another admin's name.** `admin` took a new token for `boss` and withdrew an event with it, and the entry says `by: boss`. Boss's old token stops working, but auditors see no sign of it, and the server's log doesn't say whose token was replaced. An account named `admin ` with a space is accepted too. Is `by` meant as evidence against an admin?
 3. **A withdrawn event's stage can be removed,** which `stage_in_use` would otherwise refuse. Restoring it then gets 409 `unknown_stage`, and no route gives its recording, until the scheme has that stage again.
@@ -48,7 +48,7 @@ One bug was found, in revoking a token. No grade, total, record or entry was wro
 - **Waiting.** 20 changes that waited for a region were saved in the order they were sent. Writes that waited the full 10 minutes got 503 and saved nothing. A copy that was frozen during a re-grading held its region for 3 s, and saved nothing.
 - **Operations.** Four copies starting on an empty database, an upgrade of 190,000 grades from the first build with 12 kills on the way, a `pg_dump` and `pg_restore` with an event withdrawn, and README.md's example. Everything read back the same.
 
-### Bug, not yet fixed
+### Bug, since fixed
 1. **An admin whose token is revoked can use it to get a new one.**
    - **Input.** `boss` is an admin, with the id 2. Boss sends the headers of `POST /accounts/2/token` with `content-length: 1`, and holds the byte back. Half a second later, `admin` sends `DELETE /accounts/2/token` and gets 204, and boss's token then gets 401 on `GET /accounts`. After another half second, boss sends the byte, a space.
    - **The right answer** is that boss is left with no token that works, since revoking is the only way to take an account's access away. NOTES.md lets a write that has arrived finish, and the owner accepted that as outlasting its token by up to 10 minutes. This gives the access back for good.
@@ -56,7 +56,7 @@ One bug was found, in revoking a token. No grade, total, record or entry was wro
    - **It needs no luck.** A request that's held for 3 s or more is refused, but a script that opened one every 0.4 s came back from five revocations out of five, at random times.
 
 ### Put to the owner
-Each was tried, and is left as it is.
+Each was tried, and the review left it as it was. The owner has since accepted the second, and had the rest changed. README.md has the rules.
 1. **A change's totals can hide a failure that vanished.** With one event that failed at 300 basis points and one that passed at 900, move the band from 500 to 1,000 down to 300 to 800. The two verdicts swap, and `total_before` equals `total_after`. The record shows the bands, but not which events changed. It could count the verdicts that changed each way.
 2. **A late trip passes, and isn't flagged.** Frequency reached the threshold at 100 ms and was back at 50 Hz by 5 s. A stage that tripped an hour later, within its band, is `passed`. The spec only flags early trips. Should there be a longest delay?
 3. **The same event counts twice if its start differs at all.** One recording, uploaded at `10:00:00Z` and again at `10:00:00.001Z`, gives two passes and double the load. Two engineers who round a start differently would get that, with no warning.
