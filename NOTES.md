@@ -34,7 +34,7 @@ None.
 - Sending a scheme's own stages again re-grades nothing, and its `reason` is dropped. A new date with the same stages as the scheme before it is a change, and is recorded.
 - A record's `at` is when the change was done, after any wait and re-grading.
 - A reason's characters are Unicode code points, and one with a NUL can't be recorded (400).
-- For a removal, a withdrawal or a restoring, the bodies `{}` and `{"reason": null}` give no reason, as when a scheme is put. One that's only white space gets 400, and a bad one gets 400 even if the event is unknown.
+- For a removal, a withdrawal or a restoring, the bodies `{}` and `{"reason": null}` give no reason, as when a scheme is put. A body that's only white space gets 400, and a bad body gets 400 even if the event is unknown.
 - A withdrawn event's trips don't stop a scheme from losing their stages, and its grades aren't in a record's totals or counts. Its recording is kept for good.
 - A restored event is graded by its scheme as that now stands. So an admin can withdraw a failure, widen its band and restore it as a pass, and the change's record won't count that. The two entries show it.
 - A restoring that meets both `already_uploaded` and `unknown_stage` gets the first. An entry's `at` is when it was done, after any wait.
@@ -53,6 +53,7 @@ None.
 - A report of over 200,000 grades (stages of events) gets 422, and is never cut short. Two are made at a time, and another gets 503 if it has waited a minute.
 - A trace has 1 to 250,000 samples. A time is 0 to 24 hours after the start, a load is at most 10 TW, and an upload is at most 32 MiB.
 - Every account sees every region. Accounts' names are unique. The first admin's token is ADMIN_TOKEN, which no route can replace or revoke.
-- A token is checked when a request arrives, so a write that's waiting for its region is still saved if its token is revoked meanwhile. Only changes of access check it again. They take turns, so if two admins revoke each other at once, the second gets 401. Any other request gets 503 if its token ends while its body takes over 3 s to arrive.
+- A token is checked when a request arrives, so a write that's waiting for its region is still saved if its token is revoked meanwhile. But one whose body took over 3 s to arrive gets 503 if its token has ended by then.
+- Changes of access take turns, so if two admins revoke each other at once, the second gets 401.
 - Uploads that wait for their region are held in memory, and one gets 503 if there's no room for it.
 - A trace that's edited in SQL keeps its old grades until a change to a scheme next covers its event, or it's withdrawn and restored.
