@@ -117,7 +117,8 @@ test "an admin can replace their own token, but not once it has been revoked or 
 
 // ## Regions
 
-fn stage_json(stage: Int, threshold_mhz: Int, min_bp: Int, max_bp: Int) -> Text {
+// Unless it's given another band, a stage should shed 5% to 10%.
+fn stage_json(stage: Int, threshold_mhz: Int, min_bp: Int = 500, max_bp: Int = 1_000) -> Text {
   json.object()
     .int("stage", stage)
     .int("threshold_mhz", threshold_mhz)
@@ -126,13 +127,22 @@ fn stage_json(stage: Int, threshold_mhz: Int, min_bp: Int, max_bp: Int) -> Text 
     .finish()
 }
 
-fn configure(region: Str, stages: [Text], client: TestClient = admin()) -> Reply {
-  client.put("/regions/{region}", `{"stages":[` + stages.join(",") + "]}")
+// Puts the region's only scheme, or with `from`, the one that has that date or is "first".
+fn configure(
+  region: Str,
+  stages: [Text],
+  from: Str? = none,
+  reason: Str? = none,
+  client: TestClient = admin(),
+) -> Reply {
+  scheme = from.map(date => "/schemes/{date}") else ""
+  why = reason.map(text => `,"reason":` + json.quote(text)) else ""
+  client.put("/regions/{region}{scheme}", `{"stages":` + list_json(stages) + why + "}")
 }
 
 test "an admin sets a region's stages, and can replace them" {
   with_server(() => {
-    (one, two) = (stage_json(1, 49_000, 500, 1_000), stage_json(2, 48_800, 0, 10_000))
+    (one, two) = (stage_json(1, 49_000), stage_json(2, 48_800, 0, 10_000))
     expect configure("north", [two, one]).status() == 200
     expect configure("south", [one]).status() == 200
     expect admin().get("/regions/north").json_at("stages") == "[{one},{two}]"
@@ -150,18 +160,18 @@ test "bad settings are refused, and so is anyone but an admin" {
     good = stage_json(1, 49_000, 500, 500)
     expect configure("north", []).status() == 400
     expect configure("north", [good, good]).status() == 400
-    expect configure("north", [stage_json(0, 49_000, 500, 1_000)]).status() == 400
+    expect configure("north", [stage_json(0, 49_000)]).status() == 400
     expect configure("north", [stage_json(1, 49_000, 501, 500)]).status() == 400
     expect configure("north", [stage_json(1, 49_000, 500, 10_001)]).status() == 400
     expect configure("North", [good]).status() == 400
-    expect configure("north", [good], add_account("eli", "engineer")).status() == 403
+    expect configure("north", [good], client: add_account("eli", "engineer")).status() == 403
     expect admin().get("/regions").int_at("items.size") == 0
   })
 }
 
 test "when two admins set up a region at once, it has the stages of just one" {
   with_server(() => {
-    replies = tasks.map_index(2, i => configure("north", [stage_json(i + 1, 49_000, 500, 1_000)]))
+    replies = tasks.map_index(2, i => configure("north", [stage_json(i + 1, 49_000)]))
     expect replies.all(reply => reply.status() == 200)
     expect admin().get("/regions/north").int_at("stages.size") == 1
   })
@@ -169,14 +179,14 @@ test "when two admins set up a region at once, it has the stages of just one" {
 
 // ## Events
 
-// Stage 1 trips at 49 Hz, stage 2 at 48.8 Hz and stage 3 at 48.6 Hz. Each should shed 5% to 10%.
-fn usual_stages() -> List<Text> {
-  List.filled_by(3, at => stage_json(at + 1, 49_000 - 200 * at, 500, 1_000))
+// Stage 1 trips at 49 Hz, stage 2 at 48.8 Hz, stage 3 at 48.6 Hz, and so on.
+fn stages_up_to(last: Size) -> List<Text> {
+  List.filled_by(last, at => stage_json(at + 1, 49_000 - 200 * at))
 }
 
 fn with_regions(scene: fn()) {
   with_server(() => {
-    for region in ["north", "south"] { expect configure(region, usual_stages()).status() == 200 }
+    for region in ["north", "south"] { expect configure(region, stages_up_to(3)).status() == 200 }
     scene()
   })
 }
@@ -258,9 +268,9 @@ test "an event is stored once, however it's sent again" {
 test "a stage can't be removed once it has tripped" {
   with_regions(() => {
     _ = upload(SentEvent {})
-    expect configure("north", usual_stages()[..1]).status() == 409
-    expect configure("north", usual_stages()[..2]).status() == 200
-    expect configure("south", usual_stages()[..1]).status() == 200
+    expect configure("north", stages_up_to(1)).status() == 409
+    expect configure("north", stages_up_to(2)).status() == 200
+    expect configure("south", stages_up_to(1)).status() == 200
   })
 }
 
@@ -288,8 +298,8 @@ test "an upload is answered with a grade for every stage" {
   })
 }
 
-// Stage 1 now has to shed 6.01% to 10%.
-fn stricter_stages() -> List<Text> { [stage_json(1, 49_000, 601, 1_000)] + usual_stages()[1..] }
+// Stages 1 to 3, but stage 1 has to shed 6.01% to 10%.
+fn stricter_stages() -> List<Text> { [stage_json(1, 49_000, 601, 1_000)] + stages_up_to(3)[1..] }
 
 test "changing a band re-grades all of that region's events, and no others" {
   with_regions(() => {
@@ -304,7 +314,7 @@ test "changing a band re-grades all of that region's events, and no others" {
     for id in ids { expect verdicts(id) == "failed passed not_required" }
     expect verdicts(southern) == "passed passed not_required"
 
-    expect configure("north", usual_stages()).status() == 200
+    expect configure("north", stages_up_to(3)).status() == 200
     for id in ids { expect verdicts(id) == "passed passed not_required" }
   })
 }
@@ -312,11 +322,7 @@ test "changing a band re-grades all of that region's events, and no others" {
 test "new thresholds and new stages re-grade too" {
   with_regions(() => {
     id = upload(SentEvent {}).int_at("id")
-    stages = [
-      stage_json(1, 48_999, 500, 1_000),
-      stage_json(2, 48_800, 500, 1_000),
-      stage_json(4, 48_700, 500, 1_000),
-    ]
+    stages = [stage_json(1, 48_999), stage_json(2, 48_800), stage_json(4, 48_700)]
     expect configure("north", stages).status() == 200
     expect verdicts(id) == "passed! passed failed"
   })
@@ -441,7 +447,7 @@ test "an upload that races with a new band ends up graded against the new one" {
 
 test "an upload that races with a new stage ends up graded against it" {
   with_regions(() => {
-    more_stages = usual_stages() + [stage_json(4, 48_700, 500, 1_000)]
+    more_stages = stages_up_to(3) + [stage_json(4, 48_700)]
     replies = simulate(only: [], () => tasks.map_index(2, i => {
       if i == 0 { upload(SentEvent {}) } else { configure("north", more_stages) }
     }))
@@ -454,7 +460,7 @@ test "an upload that races with a new stage ends up graded against it" {
 test "if an upload races with the removal of a stage that it tripped, just one is saved" {
   with_regions(() => {
     replies = simulate(only: [], () => tasks.map_index(2, i => {
-      if i == 0 { upload(SentEvent {}) } else { configure("north", usual_stages()[..1]) }
+      if i == 0 { upload(SentEvent {}) } else { configure("north", stages_up_to(1)) }
     }))
 
     statuses = replies.map(reply => reply.status())
@@ -754,7 +760,7 @@ test "a spreadsheet says which filters it went by, as the JSON report does" {
 test "a spreadsheet can't take a region's name for a formula or a date" {
   with_server(() => {
     for region in ["-a1", "3-4", "dec-1"] {
-      _ = configure(region, usual_stages())
+      _ = configure(region, stages_up_to(3))
       _ = upload(SentEvent { region })
       expect sheet_rows(admin().get("/report.csv?region={region}"))[1].contains(",'{region},")
     }
@@ -795,8 +801,6 @@ test "an event can be withdrawn while its region is re-graded" {
 
 // ## Impossible frequencies
 
-fn stage_at(stage: Int, threshold_mhz: Int) -> Text { stage_json(stage, threshold_mhz, 500, 1_000) }
-
 // Stage 1 of north sheds 6% at 250 ms.
 fn one_trip(minute: Int, points: [(Int, Int)]) -> SentEvent {
   SentEvent { ..event_in("north", minute), trace: trace_of(points), trips: [trip(1, 250, 60_000)] }
@@ -807,8 +811,8 @@ fn dropout() -> SentEvent { one_trip(0, [(0, 50_000), (100, 0), (200, 49_900)]) 
 // North has stages 1 and 2, and south has stages 1 and 3.
 fn with_unlike_regions(scene: fn()) {
   with_server(() => {
-    expect configure("north", [stage_at(1, 49_000), stage_at(2, 48_800)]).status() == 200
-    expect configure("south", [stage_at(1, 49_000), stage_at(3, 48_600)]).status() == 200
+    expect configure("north", stages_up_to(2)).status() == 200
+    expect configure("south", [stage_json(1, 49_000), stage_json(3, 48_600)]).status() == 200
     scene()
   })
 }
@@ -848,12 +852,12 @@ test "a trace in hertz is refused, and the lowest sample that's accepted is 40 H
 test "a threshold in hertz is refused, and the lowest that's accepted is 40 Hz" {
   with_unlike_regions(() => {
     expect upload(SentEvent {}).status() == 201
-    too_low = [stage_at(1, 49_000), stage_at(2, 39_999)]
+    too_low = [stage_json(1, 49_000), stage_json(2, 39_999)]
     expect_impossible("stages[1].threshold_mhz", () => configure("north", too_low))
 
-    expect_impossible("stages[0].threshold_mhz", () => configure("east", [stage_at(1, 49)]))
+    expect_impossible("stages[0].threshold_mhz", () => configure("east", [stage_json(1, 49)]))
     expect admin().get("/regions/east").status() == 404
-    expect configure("east", [stage_at(1, 40_000)]).status() == 200
+    expect configure("east", [stage_json(1, 40_000)]).status() == 200
   })
 }
 
@@ -881,7 +885,7 @@ test "samples and thresholds are saved just if all are 40 to 100 Hz, or else the
 
   // Times and stages count down, so that a place in the request isn't a place once it's sorted.
   trace = trace_of(List.filled_by(values.size, at => (values.size - at, values[at])))
-  stages = List.filled_by(values.size, at => stage_at(values.size - at, values[at]))
+  stages = List.filled_by(values.size, at => stage_json(values.size - at, values[at]))
   event = SentEvent { trace, trips: [] }
   with_unlike_regions(() => {
     if values.find_where(mhz => mhz < 40_000 or mhz > 100_000) is some(at) {
@@ -892,7 +896,7 @@ test "samples and thresholds are saved just if all are 40 to 100 Hz, or else the
     } else {
       expect upload(event).status() == 201 and configure("north", stages).status() == 200
       expect admin().get("/events/1/recording").body == json.encode(event)
-      expect admin().get("/regions/north").json_at("stages") == "[{stages.reversed().join(",")}]"
+      expect admin().get("/regions/north").json_at("stages") == list_json(stages.reversed())
     }
   })
 }
@@ -930,7 +934,7 @@ test "a stored event with a sample below 40 Hz is still read, reported, re-grade
     expect sheet_rows(admin().get("/report.csv"))[2]
       .ends_with(",2,48800,500,1000,100,,0,0,failed,false,,")
 
-    expect configure("north", [stage_json(1, 49_000, 700, 1_000), stage_at(2, 48_800)]).status()
+    expect configure("north", [stage_json(1, 49_000, 700, 1_000), stage_json(2, 48_800)]).status()
       == 200
     expect verdicts(1) == "failed failed"
     expect admin().delete("/events/1").status() == 204
@@ -939,13 +943,13 @@ test "a stored event with a sample below 40 Hz is still read, reported, re-grade
 
 test "a stored threshold below 40 Hz is still shown, graded against and corrected" {
   with_low_frequencies(() => {
-    expect admin().get("/regions/west").json_at("stages") == "[{stage_at(1, 49)}]"
+    expect admin().get("/regions/west").json_at("stages") == "[{stage_json(1, 49)}]"
     expect upload(SentEvent { region: "west", trips: [] }).status() == 201
     expect verdicts(2) == "not_required"
     expect admin().get("/report?region=west").int_at("events.0.stages.0.threshold_mhz") == 49
     expect sheet_rows(admin().get("/report.csv?region=west"))[1].contains(",1,49,500,1000,")
 
-    expect configure("west", [stage_at(1, 49_000)]).status() == 200
+    expect configure("west", stages_up_to(1)).status() == 200
     expect verdicts(2) == "failed"
   })
 }
@@ -1039,8 +1043,6 @@ test "a search for a stage that's being removed finds its failure, and is refuse
 
 const steps_before_schemes = 12
 
-fn original_stages() -> List<Text> { [stage_at(1, 49_000), stage_at(2, 48_800)] }
-
 fn list_json(items: [Text]) -> Text { "[{items.join(",")}]" }
 
 // A database from before schemes, with north and one event, in which stage 1 shed 6%.
@@ -1064,7 +1066,7 @@ fn with_old_database(scene: fn()) {
 
 test "stages from before schemes become the first scheme, and their grades stay" {
   with_old_database(() => {
-    stages = list_json(original_stages())
+    stages = list_json(stages_up_to(2))
     expect admin().get("/regions/north").body
       == `{"name":"north","stages":`
         + stages
@@ -1077,17 +1079,6 @@ test "stages from before schemes become the first scheme, and their grades stay"
       "1,north,2026-06-30T23:59:59.000Z,1000000,2,48800,500,1000,,,0,0,not_required,false,,",
     ]
   })
-}
-
-fn put_scheme(from: Str, stages: [Text], region: Str = "north") -> Reply {
-  configure("{region}/schemes/{from}", stages)
-}
-
-fn put_with_reason(path: Str, stages: [Text], reason: Str, client: TestClient = admin()) -> Reply {
-  client.put(
-    "/regions/{path}",
-    `{"stages":` + list_json(stages) + `,"reason":` + json.quote(reason) + "}",
-  )
 }
 
 fn expect_refused(status: Int, code: Str?, send: fn() -> Reply) {
@@ -1117,7 +1108,7 @@ fn dates_in(region: Reply) -> Text {
 }
 
 fn july_stages(min_bp: Int = 500) -> List<Text> {
-  [stage_json(1, 49_000, min_bp, 1_000), stage_at(3, 48_900)]
+  [stage_json(1, 49_000, min_bp, 1_000), stage_json(3, 48_900)]
 }
 
 fn july_trips() -> List<(Int, Int)> { [(1, 60_000), (3, 70_000)] }
@@ -1125,10 +1116,11 @@ fn july_trips() -> List<(Int, Int)> { [(1, 60_000), (3, 70_000)] }
 // Event 1 starts a second before July, and event 2 just as it begins. Then north gets a new relay.
 fn with_new_relay(scene: fn()) {
   with_server(() => {
-    expect configure("north", original_stages()).status() == 200
+    expect configure("north", stages_up_to(2)).status() == 200
     expect upload(dip("2026-06-30T23:59:59Z")).status() == 201
     expect upload(dip("2026-07-01T02:00:00+02:00")).status() == 201
-    expect put_with_reason("north/schemes/2026-07-01", july_stages(), "New relay").status() == 200
+    expect configure("north", july_stages(), from: "2026-07-01", reason: "New relay").status()
+      == 200
     scene()
   })
 }
@@ -1161,7 +1153,7 @@ test "an upload may only have trips of the stages that its scheme has" {
 fn with_corrected_band(scene: fn()) {
   with_new_relay(() => {
     expect upload(dip("2026-08-01T00:00:00Z", july_trips())).status() == 201
-    expect put_scheme("2026-07-01", july_stages(700)).status() == 200
+    expect configure("north", july_stages(700), from: "2026-07-01").status() == 200
     scene()
   })
 }
@@ -1171,20 +1163,20 @@ test "correcting a scheme re-grades its own events, and has to say which scheme"
     expect graded(1) == "first: 1 passed, 2 not_required"
     expect graded(2) == "2026-07-01: 1 failed, 3 failed"
     expect graded(3) == "2026-07-01: 1 failed, 3 passed"
-    expect put_scheme("2026-07-01", july_stages(700).reversed()).status() == 200
-    expect_refused(409, "several_schemes", () => configure("north", original_stages()))
+    expect configure("north", july_stages(700).reversed(), from: "2026-07-01").status() == 200
+    expect_refused(409, "several_schemes", () => configure("north", stages_up_to(2)))
   })
 }
 
 test "a stage can be retired, but only after its last trip" {
   with_corrected_band(() => {
     before = admin().get("/report").body
-    only_one = [stage_at(1, 49_000)]
+    only_one = stages_up_to(1)
     for from in ["2026-07-01", "2026-07-15", "2026-08-01"] {
-      expect_refused(409, "stage_in_use", () => put_scheme(from, only_one))
+      expect_refused(409, "stage_in_use", () => configure("north", only_one, from: from))
     }
 
-    reply = put_scheme("2026-08-02", only_one)
+    reply = configure("north", only_one, from: "2026-08-02")
     expect reply.status() == 200 and reply.body == admin().get("/regions/north").body
     expect dates_in(reply) == "first 2026-07-01 2026-08-02"
     expect reply.json_at("stages") == list_json(only_one)
@@ -1200,7 +1192,7 @@ fn remove_scheme(from: Str, region: Str = "north") -> Reply {
 // From 2026-08-02, north only has stage 1.
 fn with_retired_relay(scene: fn()) {
   with_corrected_band(() => {
-    expect put_scheme("2026-08-02", [stage_at(1, 49_000)]).status() == 200
+    expect configure("north", stages_up_to(1), from: "2026-08-02").status() == 200
     scene()
   })
 }
@@ -1217,7 +1209,7 @@ test "a removed scheme's events go to the one before it, if that has the stages 
     expect dates_in(admin().get("/regions/north")) == "first 2026-08-02"
 
     expect remove_scheme("2026-08-02").status() == 204
-    expect configure("north", usual_stages()).status() == 200
+    expect configure("north", stages_up_to(3)).status() == 200
   })
 }
 
@@ -1262,7 +1254,7 @@ test "a failed stage is known only if a scheme has it on some day of the period"
     expect_unknown_stage("failed_stage=2&from=2026-07-01", 2)
 
     // One region's dates don't end another's schemes.
-    expect configure("south", original_stages()).status() == 200
+    expect configure("south", stages_up_to(2)).status() == 200
     expect_found("failed_stage=2&from=2026-07-01", [])
     expect_unknown_stage("region=north&failed_stage=2&from=2026-07-01", 2)
   })
@@ -1271,30 +1263,38 @@ test "a failed stage is known only if a scheme has it on some day of the period"
 test "a scheme needs a real date, a known region, good stages and an admin" {
   with_new_relay(() => {
     for from in ["2026-02-30", "2026-7-1", "0000-01-01", "10000-01-01", "-infinity", "First"] {
-      expect_refused(400, none, () => put_scheme(from, july_stages()))
+      expect_refused(400, none, () => configure("north", july_stages(), from: from))
     }
 
     for region in ["west", "North"] {
       for from in ["first", "2026-09-01"] {
-        expect_refused(404, none, () => put_scheme(from, july_stages(), region))
+        expect_refused(404, none, () => configure(region, july_stages(), from: from))
       }
     }
 
-    expect_refused(400, none, () => put_scheme("2026-09-01", []))
-    expect_impossible("stages[0].threshold_mhz", () => put_scheme("2026-09-01", [stage_at(1, 49)]))
+    expect_refused(400, none, () => configure("north", [], from: "2026-09-01"))
+    expect_impossible(
+      "stages[0].threshold_mhz",
+      () => configure("north", [stage_json(1, 49)], from: "2026-09-01"),
+    )
     engineer = add_account("eli", "engineer")
-    expect_refused(403, none, () => configure("north/schemes/2026-09-01", july_stages(), engineer))
+    expect_refused(
+      403,
+      none,
+      () => configure("north", july_stages(), from: "2026-09-01", client: engineer),
+    )
   })
 }
 
 test "a region's stages are those of a future scheme once its day begins" {
   with_new_relay(() => {
     // The scene begins on 2027-03-01.
-    expect put_scheme("2027-03-02", usual_stages()).json_at("stages") == list_json(july_stages())
+    expect configure("north", stages_up_to(3), from: "2027-03-02").json_at("stages")
+      == list_json(july_stages())
     scenarios.wait(time.Date { year: 2027, month: 3, day: 2 }.start_of_day() - Clock.now() - 1s)
     expect admin().get("/regions/north").json_at("stages") == list_json(july_stages())
     scenarios.wait(1s)
-    expect admin().get("/regions/north").json_at("stages") == list_json(usual_stages())
+    expect admin().get("/regions/north").json_at("stages") == list_json(stages_up_to(3))
   })
 }
 
@@ -1302,7 +1302,7 @@ test "schemes can start on the first and last dates" {
   with_new_relay(() => {
     for started_at in ["0001-01-01T00:00:00Z", "9999-12-31T23:59:59.999999Z"] {
       (id, date) = (store_any_start(dip(started_at)).int_at("id"), started_at[..10])
-      expect put_scheme(date, [stage_at(1, 49_000)]).status() == 200
+      expect configure("north", stages_up_to(1), from: date).status() == 200
       expect graded(id) == "{date}: 1 passed"
     }
 
@@ -1314,24 +1314,29 @@ test "a region can have 100 schemes, which can still be corrected" {
   set_time_limit(2m)
   with_regions(() => {
     for year in 2001..=2098 {
-      expect put_scheme("{year}-01-01", july_stages()).status() == 200
+      expect configure("north", july_stages(), from: "{year}-01-01").status() == 200
     }
 
-    racing = tasks.map_index(2, i => put_scheme("{2099 + i}-01-01", july_stages()).status())
+    racing =
+      tasks.map_index(2, i => configure("north", july_stages(), from: "{2099 + i}-01-01").status())
     expect racing.sorted() == [200, 409]
 
-    expect_refused(409, "too_many_schemes", () => put_scheme("2000-01-01", july_stages()))
+    expect_refused(
+      409,
+      "too_many_schemes",
+      () => configure("north", july_stages(), from: "2000-01-01"),
+    )
     for from in ["first", "2050-01-01"] {
-      expect put_scheme(from, july_stages(700)).int_at("schemes.size") == 100
+      expect configure("north", july_stages(700), from: from).int_at("schemes.size") == 100
     }
 
-    expect put_scheme("2000-01-01", july_stages(), "south").status() == 200
+    expect configure("south", july_stages(), from: "2000-01-01").status() == 200
   })
 }
 
 test "the database refuses grades from a scheme that isn't in force, and a trip with no stage" {
   with_new_relay(() => {
-    _ = put_scheme("2026-08-01", july_stages())
+    _ = configure("north", july_stages(), from: "2026-08-01")
     rule = some("event_is_graded_by_scheme")
     expect refused_by("update grade set scheme_from = '2026-08-01' where event_id = 2") == rule
     expect refused_by("update grade set scheme_from = '-infinity' where event_id = 2 and stage = 1")
@@ -1353,7 +1358,7 @@ fn recorded(field: Str, client: TestClient = admin()) -> List<Text> {
 
 test "each accepted change is recorded, in order, with the totals before and after it" {
   with_retired_relay(() => {
-    expect put_scheme("2026-07-01", july_stages(700).reversed()).status() == 200
+    expect configure("north", july_stages(700).reversed(), from: "2026-07-01").status() == 200
     expect remove_scheme("2026-07-01").status() == 409
     expect admin().delete("/events/3").status() == 204
     expect remove_scheme("2026-07-01").status() == 204
@@ -1369,7 +1374,7 @@ test "each accepted change is recorded, in order, with the totals before and aft
     (wide, strict) = (list_json(july_stages()), list_json(july_stages(700)))
     expect recorded("before", auditor) == ["null", "null", wide, "null", strict]
     expect recorded("after", auditor)
-      == [list_json(original_stages()), wide, strict, list_json([stage_at(1, 49_000)]), "null"]
+      == [list_json(stages_up_to(2)), wide, strict, list_json(stages_up_to(1)), "null"]
     expect recorded("total_before", auditor) == [
       tally_json(0, 0, 0, 0, 0),
       tally_json(2, 0, 2, 0, 120_000),
@@ -1389,13 +1394,16 @@ test "each accepted change is recorded, in order, with the totals before and aft
 
 test "a region from before the record starts with none, and its next change is recorded" {
   with_old_database(() => {
-    expect configure("north", original_stages().reversed()).status() == 200
+    expect configure("north", stages_up_to(2).reversed()).status() == 200
     expect recorded("at").is_empty()
 
-    expect put_scheme("first", [stage_json(1, 49_000, 700, 1_000), stage_at(2, 48_800)]).status()
-      == 200
+    expect configure(
+      "north",
+      [stage_json(1, 49_000, 700, 1_000), stage_json(2, 48_800)],
+      from: "first",
+    ).status() == 200
     expect graded(1) == "first: 1 failed, 2 not_required"
-    expect recorded("before") == [list_json(original_stages())]
+    expect recorded("before") == [list_json(stages_up_to(2))]
     expect recorded("total_before.failed") == ["0"] and recorded("total_after.failed") == ["1"]
   })
 }
@@ -1405,13 +1413,14 @@ test "a record says who made the change, when and why" {
     ada = add_account("ada", "admin")
     scenarios.wait(1h)
     (longest, began) = ("é".repeat(500), Clock.now())
-    expect put_with_reason("north", july_stages(), longest, ada).status() == 200
+    expect configure("north", july_stages(), reason: longest, client: ada).status() == 200
     expect recorded("by") == [`"admin"`, `"ada"`] and recorded("reason")[1] == json.quote(longest)
     expect began <= json.decode<Moment>(recorded("at")[1]) <= Clock.now()
 
-    for path in ["north", "north/schemes/2026-07-01", "west"] {
+    schemes: [(Str, Str?)] = [("north", none), ("north", "2026-07-01"), ("west", none)]
+    for (region, from) in schemes {
       for reason in ["", "{longest}é", "a\u{0}b"] {
-        expect_refused(400, none, () => put_with_reason(path, usual_stages(), reason))
+        expect_refused(400, none, () => configure(region, stages_up_to(3), from, reason))
       }
     }
   })
@@ -1419,7 +1428,10 @@ test "a record says who made the change, when and why" {
 
 test "a region's records are paged, and have no other region's" {
   with_regions(() => {
-    for year in 2001..=2004 { _ = put_scheme("{year}-01-01", usual_stages()) }
+    for year in 2001..=2004 {
+      _ = configure("north", stages_up_to(3), from: "{year}-01-01")
+    }
+
     first = admin().get("/regions/north/changes?limit=3")
     expect first.int_at("items.size") == 3 and first.text_at("items.2.from") == "2002-01-01"
     rest = admin().get("/regions/north/changes?after={first.text_at("next")}")
@@ -1450,8 +1462,8 @@ test "whatever fails, a scheme, its grades and its record change together" {
   with_new_relay(() => {
     before = stored_rows()
     reply = simulate(() => match change {
-      :add => put_scheme("2026-06-30", july_stages())
-      :correct => put_scheme("2026-07-01", july_stages(700))
+      :add => configure("north", july_stages(), from: "2026-06-30")
+      :correct => configure("north", july_stages(700), from: "2026-07-01")
       :remove => remove_scheme("2026-07-01")
     })
 
@@ -1477,7 +1489,7 @@ test "changes that race are each recorded, and each starts from what the last on
   with_new_relay(() => {
     statuses = simulate(only: [], () => tasks.map_index(3, i => {
       if i == 0 { return remove_scheme("2026-07-01").status() }
-      put_scheme("2026-07-01", july_stages(500 + 100 * i)).status()
+      configure("north", july_stages(500 + 100 * i), from: "2026-07-01").status()
     }))
 
     expect statuses == [204, 200, 200] and recorded("at").size == 5
@@ -1498,7 +1510,7 @@ test "if an upload races with a scheme that lacks its stage, just one is saved" 
       }
 
       if is_removal { return remove_scheme("2026-07-01").status() }
-      put_scheme("2026-07-15", original_stages()).status()
+      configure("north", stages_up_to(2), from: "2026-07-15").status()
     }))
 
     is_stored = statuses[0] == 201
@@ -1531,7 +1543,7 @@ fn passing_event() -> SentEvent { two_trips("2026-04-01T10:00:00.000Z", 70_000) 
 // first's upload.
 fn with_two_events(scene: fn(Text)) {
   with_server(() => {
-    expect configure("north", original_stages()).status() == 200
+    expect configure("north", stages_up_to(2)).status() == 200
     uploaded = upload(failing_event())
     expect uploaded.int_at("id") == 1 and upload(passing_event()).int_at("id") == 2
     scene(uploaded.body)
@@ -1579,7 +1591,7 @@ test "an entry says who withdrew the event and when, and has its grades as they 
     expect page.json_at("items.0.event") == shown and shown != uploaded
     expect began <= json.decode<Moment>(page.json_at("items.0.at")) <= Clock.now()
 
-    expect configure("north", original_stages()).status() == 200
+    expect configure("north", stages_up_to(2)).status() == 200
     expect north_entries().body == page.body
   })
 }
@@ -1688,8 +1700,8 @@ test "an event and its correction can't both be in place, and each swap is liste
 test "a restored event is graded by its scheme as that now stands" {
   with_two_events(uploaded => {
     expect withdraw(1).status() == 204
-    wider = [stage_json(2, 48_800, 300, 1_000), stage_at(1, 49_000), stage_at(3, 48_600)]
-    expect put_scheme("2026-03-01", wider).status() == 200
+    wider = [stage_json(2, 48_800, 300, 1_000), stage_json(1, 49_000), stage_json(3, 48_600)]
+    expect configure("north", wider, from: "2026-03-01").status() == 200
     expect recorded("total_before")[1] == tally_json(2, 0, 0, 0, 130_000)
 
     reply = restore(1)
@@ -1703,13 +1715,13 @@ test "a restored event is graded by its scheme as that now stands" {
 test "a withdrawn event doesn't keep its stages in use, and can't come back without them" {
   with_two_events(uploaded => {
     expect withdraw(1).status() == 204 and withdraw(2).status() == 204
-    expect configure("north", original_stages()[..1]).status() == 200
+    expect configure("north", stages_up_to(1)).status() == 200
     expect_refused(409, "unknown_stage", () => restore(1))
 
     expect upload(dip(passing_event().started_at)).status() == 201
     expect_refused(409, "already_uploaded", () => restore(2))
 
-    expect configure("north", original_stages()).status() == 200
+    expect configure("north", stages_up_to(2)).status() == 200
     expect restore(1).body == uploaded
   })
 }
@@ -1833,7 +1845,7 @@ test "if a restoring races with the removal of a stage that it tripped, just one
   with_two_events(_ => {
     expect withdraw(1).status() == 204 and withdraw(2).status() == 204
     statuses = simulate(only: [], () => tasks.map_index(2, i => {
-      if i == 0 { restore(1).status() } else { configure("north", original_stages()[..1]).status() }
+      if i == 0 { restore(1).status() } else { configure("north", stages_up_to(1)).status() }
     }))
 
     is_restored = statuses[0] == 200
@@ -1908,7 +1920,7 @@ fn commit_refused_by(steps: [SqlStep]) -> Text? {
 // so there's an earlier entry of each kind.
 fn with_quiet_event(scene: fn()) {
   with_server(() => {
-    expect configure("north", [stage_at(1, 49_000)]).status() == 200
+    expect configure("north", stages_up_to(1)).status() == 200
     expect upload(SentEvent { trace: trace_of([(0, 50_000)]), trips: [] }).status() == 201
     expect withdraw(1).status() == 204 and restore(1).status() == 200
     scene()
@@ -1953,9 +1965,7 @@ test "the database refuses to change or lose a recording as it's withdrawn or re
 // Each region has just stage 1, which should shed 5% to 10%.
 fn with_one_stage(scene: fn()) {
   with_server(() => {
-    for region in ["north", "south"] {
-      expect configure(region, [stage_at(1, 49_000)]).status() == 200
-    }
+    for region in ["north", "south"] { expect configure(region, stages_up_to(1)).status() == 200 }
 
     scene()
   })
@@ -1975,7 +1985,7 @@ test "an event can't start in the future, though a scheme can" {
 
     expect found("").is_empty()
     expect upload(shedding("{Clock.now() + 4m}")).status() == 201
-    expect put_scheme("2062-01-01", [stage_at(1, 49_000)]).status() == 200
+    expect configure("north", stages_up_to(1), from: "2062-01-01").status() == 200
   })
 }
 
@@ -2174,7 +2184,7 @@ test "a record counts the failures that its change removed and added, even if th
       expect recorded(total)[1] == tally_json(1, 1, 0, 0, 120_000)
     }
 
-    expect configure("north", [lower, stage_at(2, 48_800)]).status() == 200
+    expect configure("north", [lower, stage_json(2, 48_800)]).status() == 200
     expect latest_counts() == "0 removed, 2 added" and recorded("total_after.failed")[2] == "3"
 
     expect configure("north", [lower]).status() == 200
@@ -2222,7 +2232,7 @@ fn entries_reasons(client: TestClient = admin()) -> List<Text> {
 test "a scheme's removal is recorded with its reason" {
   with_one_stage(() => {
     (path, strict) = ("/regions/north/schemes/2026-01-01", [stage_json(1, 49_000, 700, 1_000)])
-    expect put_scheme("2026-01-01", strict).status() == 200
+    expect configure("north", strict, from: "2026-01-01").status() == 200
     expect upload(shedding("2026-03-01T10:00:00Z", 60_000)).status() == 201
     for body in [because(""), because("x".repeat(501)), `{"reson": "x"}`] {
       expect_refused(400, none, () => admin().call("DELETE", path, body))
@@ -2231,7 +2241,7 @@ test "a scheme's removal is recorded with its reason" {
     expect admin().call("DELETE", path, because("Entered by mistake")).status() == 204
     expect latest_counts() == "1 removed, 0 added"
 
-    expect put_scheme("2026-01-01", strict).status() == 200
+    expect configure("north", strict, from: "2026-01-01").status() == 200
     expect remove_scheme("2026-01-01").status() == 204
     expect recorded("reason")[2..] == [`"Entered by mistake"`, "null", "null"]
   })
@@ -2336,7 +2346,7 @@ data Route { method: Text, path: Text, body: Text = "", least: Rank, status: Int
 fn routes() -> List<Route> {
   scheme = "/regions/north/schemes/2027-01-01"
   event = json.encode(SentEvent { region: "south" })
-  stages = `{"stages":[` + stricter_stages().join(",") + "]}"
+  stages = `{"stages":` + list_json(stricter_stages()) + "}"
   account = `{"name":"eve","role":"admin"}`
   [
     Route { method: "GET", path: "/healthz", least: :stranger },
@@ -2406,7 +2416,7 @@ test "a stranger can't tell whether an event or a region exists" {
   set_time_limit(2m)
   two_worlds.run(with_server, worlds => {
     _ = worlds.secretly(owner: admin(), outsiders: [anonymous()], () => {
-      _ = configure("north", usual_stages())
+      _ = configure("north", stages_up_to(3))
       upload(SentEvent {})
     })
 
@@ -2435,7 +2445,7 @@ fn set_up(name: Str) -> Customer {
   leaver = add_account(name, "admin")
   leaver_id = admin().get("/accounts").int_at("items.size")
   expect admin().delete("/accounts/{leaver_id}/token").status() == 204
-  expect configure(name, usual_stages()).status() == 200
+  expect configure(name, stages_up_to(3)).status() == 200
   expect upload(SentEvent { region: name }, engineer).status() == 201
 
   mistake = upload(event_in(name, 30), engineer).int_at("id")
@@ -2443,9 +2453,9 @@ fn set_up(name: Str) -> Customer {
   expect withdraw(mistake).status() == 204
 
   // It has a region of its own, since a second scheme would close PUT /regions/:name.
-  expect put_with_reason("{name}-dated", usual_stages(), "New").status() == 200
+  expect configure("{name}-dated", stages_up_to(3), reason: "New").status() == 200
   expect upload(SentEvent { region: "{name}-dated" }, engineer).status() == 201
-  expect put_with_reason("{name}-dated/schemes/2027-01-01", stricter_stages(), "Reset").status()
+  expect configure("{name}-dated", stricter_stages(), from: "2027-01-01", reason: "Reset").status()
     == 200
 
   Customer {
@@ -2515,8 +2525,8 @@ test "no held request changes who has access once its token has ended, whatever 
   ending = each(Ending.all)
   with_two_admins((kim, _) => {
     expect routes().size == scenarios.served_routes().size
-    expect configure("north", usual_stages()).status() == 200
-    expect configure("south", usual_stages()).status() == 200
+    expect configure("north", stages_up_to(3)).status() == 200
+    expect configure("south", stages_up_to(3)).status() == 200
     expect upload(SentEvent {}).status() == 201
 
     for route in routes() + access_changes() {
@@ -2632,7 +2642,7 @@ fn event_in(region: Str, minute: Int) -> SentEvent {
 
 test "uploads wait for their region to be re-graded, and hold up nobody else" {
   with_regions(() => {
-    _ = configure("busy", usual_stages())
+    _ = configure("busy", stages_up_to(3))
     while_locked(() => {
       (statuses, _) = tasks.all(
         () => tasks.map_index(20, minute => upload(event_in("busy", minute)).status()),
@@ -2651,10 +2661,10 @@ test "uploads wait for their region to be re-graded, and hold up nobody else" {
 test "a write that's waiting for its region is still saved if its token ends meanwhile" {
   ending = each(Ending.all)
   with_two_admins((_, boss) => {
-    _ = configure("busy", usual_stages())
+    _ = configure("busy", stages_up_to(3))
     while_locked(() => {
       (status, _) = tasks.all(
-        () => configure("busy", stricter_stages(), boss).status(),
+        () => configure("busy", stricter_stages(), client: boss).status(),
         () => {
           _ = Timer.sleep(1s)
           end_token(ending)
@@ -2669,7 +2679,7 @@ test "a write that's waiting for its region is still saved if its token ends mea
 // One server's writes take turns before they reach the database. Copies rely on the lock.
 test "an upload that waits for another copy's new band is graded against it" {
   with_server(() => {
-    _ = configure("busy", usual_stages())
+    _ = configure("busy", stages_up_to(3))
     while_locked(min_bp: 601, () => { expect upload(event_in("busy", 0)).status() == 201 })
     expect verdicts(1) == "failed passed not_required"
   })
@@ -2677,9 +2687,9 @@ test "an upload that waits for another copy's new band is graded against it" {
 
 test "a change that waits for another copy's is recorded as following it" {
   with_server(() => {
-    _ = configure("busy", usual_stages())
+    _ = configure("busy", stages_up_to(3))
     began = Clock.now()
-    while_locked(min_bp: 601, () => { expect configure("busy", usual_stages()).status() == 200 })
+    while_locked(min_bp: 601, () => { expect configure("busy", stages_up_to(3)).status() == 200 })
 
     reply = admin().get("/regions/busy/changes")
     expect reply.int_at("items.1.before.0.min_bp") == 601
@@ -2689,7 +2699,7 @@ test "a change that waits for another copy's is recorded as following it" {
 
 test "a restoring that waits for another copy's new band is graded against it, and dated after it" {
   with_server(() => {
-    _ = configure("busy", usual_stages())
+    _ = configure("busy", stages_up_to(3))
     expect upload(event_in("busy", 0)).status() == 201 and withdraw(1).status() == 204
     began = Clock.now()
     while_locked(min_bp: 601, () => { expect restore(1).status() == 200 })
@@ -2718,7 +2728,7 @@ fn send_write(write: Write, region: Int, minute: Int) -> Reply {
 // Starts to re-grade some regions, then sends more writes to them, and runs `meanwhile`.
 fn with_backlog(regions: Int, write: Write, meanwhile: concurrent fn()) {
   for region in 0..regions {
-    _ = configure("busy{region}", usual_stages())
+    _ = configure("busy{region}", stages_up_to(3))
     expect upload(event_in("busy{region}", 59)).int_at("id") == region + 2
     if write is :restore { expect withdraw(region + 2).status() == 204 }
   }
@@ -2788,14 +2798,9 @@ type Actions = List<Action> where it.size <= 12
 
 fn reason_body(known: Model) -> Text { known.next_reason().map(reason => because(reason)) else "" }
 
-fn put_stages(known: Model, path: Str, stages: model.Stages) -> Reply {
-  reason = known.next_reason() else return configure(path, stages_json(stages))
-  put_with_reason(path, stages_json(stages), reason)
-}
-
 // Each of these sends a request, expects the model's answer, and keeps the model up to date.
 fn set_stages(edit known: Model, place: Place, stages: model.Stages) {
-  status = put_stages(known, place.name, stages).status()
+  status = configure(place.name, stages_json(stages), reason: known.next_reason()).status()
   if not model.exists(stages) {
     expect status == 400
   } else {
@@ -2807,11 +2812,10 @@ fn set_stages(edit known: Model, place: Place, stages: model.Stages) {
 // With no stages, it removes the scheme.
 fn set_scheme(edit known: Model, place: Place, start: model.Start, stages: model.Stages) {
   from = model.date_of(start) else "first"
-  path = "{place.name}/schemes/{from}"
   (reply, success) = if model.exists(stages) {
-    (put_stages(known, path, stages), 200)
+    (configure(place.name, stages_json(stages), from, known.next_reason()), 200)
   } else {
-    (admin().call("DELETE", "/regions/{path}", reason_body(known)), 204)
+    (admin().call("DELETE", "/regions/{place.name}/schemes/{from}", reason_body(known)), 204)
   }
 
   is_there = model.exists(known.schemes[Int(place)][start])
