@@ -801,12 +801,11 @@ test "an event can be withdrawn while its region is re-graded" {
 
 // ## Impossible frequencies
 
-// Stage 1 of north sheds 6% at 250 ms.
-fn one_trip(minute: Int, points: [(Int, Int)]) -> SentEvent {
-  SentEvent { ..event_in("north", minute), trace: trace_of(points), trips: [trip(1, 250, 60_000)] }
+// The recorder shows 0 Hz for a moment, and then stage 1 trips at 49.9 Hz.
+fn dropout() -> SentEvent {
+  trace = trace_of([(0, 50_000), (100, 0), (200, 49_900)])
+  SentEvent { trace, trips: [trip(1, 250, 60_000)] }
 }
-
-fn dropout() -> SentEvent { one_trip(0, [(0, 50_000), (100, 0), (200, 49_900)]) }
 
 // North has stages 1 and 2, and south has stages 1 and 3.
 fn with_unlike_regions(scene: fn()) {
@@ -830,22 +829,21 @@ test "a recorder's dropout is refused, so it can't hide an early trip" {
     expect_impossible("trace[1].frequency_mhz", () => upload(dropout()))
     expect admin().get("/report").int_at("events.size") == 0
 
-    reply = upload(one_trip(0, [(0, 50_000), (200, 49_900)]))
+    reply = upload(dip("2027-01-05T10:00:00Z", low_mhz: 49_900))
     expect reply.status() == 201 and verdicts(reply.int_at("id")) == "passed! not_required"
   })
 }
 
 test "a trace in hertz is refused, and the lowest sample that's accepted is 40 Hz" {
   with_unlike_regions(() => {
-    expect_impossible("trace[0].frequency_mhz", () => upload(one_trip(1, [(0, 50), (200, 49)])))
-    expect_impossible("trace[1].frequency_mhz", () => upload(one_trip(2, [
-      (0, 50_000),
-      (200, 39_999),
-    ])))
+    in_hertz = SentEvent { trace: trace_of([(0, 50), (200, 49)]) }
+    expect_impossible("trace[0].frequency_mhz", () => upload(in_hertz))
+    too_low = dip("2027-01-05T10:02:00Z", low_mhz: 39_999)
+    expect_impossible("trace[1].frequency_mhz", () => upload(too_low))
 
-    reply = upload(one_trip(2, [(0, 50_000), (200, 40_000)]))
+    reply = upload(dip(too_low.started_at, low_mhz: 40_000))
     expect reply.status() == 201 and verdicts(reply.int_at("id")) == "passed failed"
-    for at in 0..2 { expect reply.int_at("stages.{at}.reached_at_ms") == 200 }
+    for at in 0..2 { expect reply.int_at("stages.{at}.reached_at_ms") == 100 }
   })
 }
 
@@ -927,8 +925,7 @@ fn with_low_frequencies(scene: fn()) {
 
 test "a stored event with a sample below 40 Hz is still read, reported, re-graded and withdrawn" {
   with_low_frequencies(() => {
-    expect admin().get("/events/1/recording").body
-      == json.encode(SentEvent { ..dropout(), started_at: "2027-01-05T10:00:00.000Z" })
+    expect admin().get("/events/1/recording").body == json.encode(dropout())
     expect verdicts(1) == "passed failed"
     expect admin().get("/report").json_at("events") == "[{admin().get("/events/1").body}]"
     expect sheet_rows(admin().get("/report.csv"))[2]
@@ -959,8 +956,8 @@ test "a stored threshold below 40 Hz is still shown, graded against and correcte
 // Stage 2 of north failed in event 2, and no other stage has failed.
 fn with_one_failure(scene: fn()) {
   with_unlike_regions(() => {
-    expect upload(one_trip(0, [(0, 50_000), (200, 49_900)])).status() == 201
-    expect upload(one_trip(2, [(0, 50_000), (200, 40_000)])).status() == 201
+    expect upload(dip("2027-01-05T10:00:00Z", low_mhz: 49_900)).status() == 201
+    expect upload(dip("2027-01-05T10:02:00Z", low_mhz: 40_000)).status() == 201
     scene()
   })
 }
@@ -1088,10 +1085,16 @@ fn expect_refused(status: Int, code: Str?, send: fn() -> Reply) {
   if code is some(wanted) { expect reply.text_at("code") == wanted }
 }
 
-// Frequency falls to 48,850 mHz. Each load is that of a stage which tripped after that.
-fn dip(started_at: Str, loads: [(Int, Int)] = [(1, 60_000)]) -> SentEvent {
+// Frequency falls from 50 Hz to `low_mhz` at 100 ms, which is by default between the thresholds of
+// stages 1 and 2. At 150 ms, each stage in `loads` trips and sheds its kilowatts.
+fn dip(
+  started_at: Str,
+  loads: [(Int, Int)] = [(1, 60_000)],
+  low_mhz: Int = 48_850,
+  region: Str = "north",
+) -> SentEvent {
   trips = loads.map(((stage, shed_kw)) => trip(stage, 150, shed_kw))
-  SentEvent { started_at, trace: trace_of([(0, 50_000), (100, 48_850)]), trips }
+  SentEvent { region, started_at, trace: trace_of([(0, 50_000), (100, low_mhz)]), trips }
 }
 
 // Returns the event's scheme, and each stage's number and verdict.
@@ -1530,14 +1533,13 @@ test "if an upload races with a scheme that lacks its stage, just one is saved" 
 
 fn withdraw(id: Int, client: TestClient = admin()) -> Reply { client.delete("/events/{id}") }
 
-// Frequency falls to 48,750 mHz. Stage 1 sheds 6%, and stage 2 trips with it.
-fn two_trips(started_at: Str, second_kw: Int) -> SentEvent {
-  trips = [trip(1, 150, 60_000), trip(2, 150, second_kw)]
-  SentEvent { started_at, trace: trace_of([(0, 50_000), (100, 48_750)]), trips }
+fn failing_event() -> SentEvent {
+  dip("2026-03-01T10:00:00.000Z", [(1, 60_000), (2, 30_000)], low_mhz: 48_750)
 }
 
-fn failing_event() -> SentEvent { two_trips("2026-03-01T10:00:00.000Z", 30_000) }
-fn passing_event() -> SentEvent { two_trips("2026-04-01T10:00:00.000Z", 70_000) }
+fn passing_event() -> SentEvent {
+  dip("2026-04-01T10:00:00.000Z", [(1, 60_000), (2, 70_000)], low_mhz: 48_750)
+}
 
 // North has the failing event as 1, and the passing one as 2. The scene is given the reply to the
 // first's upload.
@@ -1674,7 +1676,7 @@ test "an event and its correction can't both be in place, and each swap is liste
   with_two_events(_ => {
     expect withdraw(1).status() == 204 and restore(1).status() == 200
     expect withdraw(1).status() == 204
-    corrected = upload(two_trips(failing_event().started_at, 50_000))
+    corrected = upload(dip(failing_event().started_at, [(1, 60_000), (2, 50_000)], low_mhz: 48_750))
     expect corrected.status() == 201 and corrected.int_at("id") == 3
     expect verdicts(3) == "passed passed"
 
@@ -1971,20 +1973,14 @@ fn with_one_stage(scene: fn()) {
   })
 }
 
-// Frequency falls to 48,750 mHz, and then stage 1 trips. Its usual 3% is a failure.
-fn shedding(started_at: Str, shed_kw: Int = 30_000, region: Str = "north") -> SentEvent {
-  trace = trace_of([(0, 50_000), (100, 48_750)])
-  SentEvent { region, started_at, trace, trips: [trip(1, 150, shed_kw)] }
-}
-
 test "an event can't start in the future, though a scheme can" {
   with_one_stage(() => {
     for started_at in ["2062-03-01T10:00:00Z", "{Clock.now() + 6m}", "9999-12-31T23:59:59-01:00"] {
-      expect_refused(400, "future_start", () => upload(shedding(started_at)))
+      expect_refused(400, "future_start", () => upload(dip(started_at)))
     }
 
     expect found("").is_empty()
-    expect upload(shedding("{Clock.now() + 4m}")).status() == 201
+    expect upload(dip("{Clock.now() + 4m}")).status() == 201
     expect configure("north", stages_up_to(1), from: "2062-01-01").status() == 200
   })
 }
@@ -2019,7 +2015,7 @@ test "an upload is stored just if it starts by 5 minutes from now, in whatever z
   set_time_limit(2m)
   with_one_stage(() => {
     scenarios.move_clock(24h * uptime)
-    event = shedding(in_zone(Clock.now() + lead.duration(), zone))
+    event = dip(in_zone(Clock.now() + lead.duration(), zone))
     if lead.duration() > 5m {
       expect_refused(400, "future_start", () => upload(event))
     } else {
@@ -2030,39 +2026,35 @@ test "an upload is stored just if it starts by 5 minutes from now, in whatever z
 
 // ## Starts that are close together
 
-fn on_march_first(clock: Str, region: Str = "north") -> SentEvent {
-  shedding("2026-03-01T{clock}Z", region: region)
-}
-
 test "an event isn't uploaded or restored less than a second from another in its region" {
   with_one_stage(() => {
-    first = upload(on_march_first("10:00:00")).int_at("id")
+    first = upload(dip("2026-03-01T10:00:00Z")).int_at("id")
     for clock in ["10:00:00.001", "10:00:00.999999", "09:59:59.001", "09:59:59.000001"] {
-      expect_refused(409, "already_uploaded", () => upload(on_march_first(clock)))
+      expect_refused(409, "already_uploaded", () => upload(dip("2026-03-01T{clock}Z")))
     }
 
-    expect admin().get("/report?region=north").json_at("total") == tally_json(0, 1, 0, 0, 30_000)
-    expect upload(on_march_first("10:00:01")).status() == 201
-    expect upload(on_march_first("10:00:00.001", "south")).status() == 201
+    expect admin().get("/report?region=north").json_at("total") == tally_json(1, 0, 0, 0, 60_000)
+    expect upload(dip("2026-03-01T10:00:01Z")).status() == 201
+    expect upload(dip("2026-03-01T10:00:00.001Z", region: "south")).status() == 201
 
     expect withdraw(first).status() == 204
-    earlier = upload(on_march_first("09:59:59.600")).int_at("id")
+    earlier = upload(dip("2026-03-01T09:59:59.600Z")).int_at("id")
     expect_refused(409, "already_uploaded", () => restore(first))
     expect withdraw(earlier).status() == 204 and restore(first).status() == 200
-    expect upload(on_march_first("09:59:59")).status() == 201
+    expect upload(dip("2026-03-01T09:59:59Z")).status() == 201
   })
 }
 
 test "if a restoring and two uploads race for one second, just one is saved" {
   set_time_limit(2m)
   with_one_stage(() => {
-    expect upload(on_march_first("10:00:00")).status() == 201 and withdraw(1).status() == 204
+    expect upload(dip("2026-03-01T10:00:00Z")).status() == 201 and withdraw(1).status() == 204
     statuses = simulate(only: [], () => tasks.map_index(3, i => {
-      if i == 0 { restore(1).status() } else { upload(on_march_first("10:00:00.{i}")).status() }
+      if i == 0 { restore(1).status() } else { upload(dip("2026-03-01T10:00:00.{i}Z")).status() }
     }))
 
     expect [[200, 409, 409], [201, 409, 409]].any(allowed => statuses.sorted() == allowed)
-    expect admin().get("/report").json_at("total") == tally_json(0, 1, 0, 0, 30_000)
+    expect admin().get("/report").json_at("total") == tally_json(1, 0, 0, 0, 60_000)
   })
 }
 
@@ -2086,12 +2078,12 @@ fn store_slowly(started_at: Str) {
 test "an upload or a restoring that waits for another copy's event is refused if that's too close" {
   is_restoring = each(false, true)
   with_one_stage(() => {
-    expect upload(on_march_first("10:00:00")).status() == 201 and withdraw(1).status() == 204
+    expect upload(dip("2026-03-01T10:00:00Z")).status() == 201 and withdraw(1).status() == 204
     (_, reply) = tasks.all(
       () => store_slowly("2026-03-01T10:00:00.5Z"),
       () => {
         _ = Timer.sleep(1s)
-        if is_restoring { restore(1) } else { upload(on_march_first("10:00:01")) }
+        if is_restoring { restore(1) } else { upload(dip("2026-03-01T10:00:01Z")) }
       },
     )
 
@@ -2103,7 +2095,7 @@ test "an upload or a restoring that waits for another copy's event is refused if
 test "the database refuses an event that's less than a second from another" {
   clock = each("09:59:59.000001", "10:00:00.999999")
   with_one_stage(() => {
-    expect upload(on_march_first("10:00:00")).status() == 201
+    expect upload(dip("2026-03-01T10:00:00Z")).status() == 201
     store_slowly("2026-03-01T{clock}Z") catch e {
       expect "{e.reason}" == "it broke the rule added_event_stands_apart"
     }
@@ -2174,8 +2166,8 @@ fn latest_counts() -> Text {
 test "a record counts the failures that its change removed and added, even if they cancel out" {
   with_one_stage(() => {
     expect latest_counts() == "0 removed, 0 added"
-    expect upload(shedding("2026-03-01T10:00:00Z")).status() == 201
-    expect upload(shedding("2026-04-01T10:00:00Z", 90_000)).status() == 201
+    expect upload(dip("2026-03-01T10:00:00Z", [(1, 30_000)], low_mhz: 48_750)).status() == 201
+    expect upload(dip("2026-04-01T10:00:00Z", [(1, 90_000)], low_mhz: 48_750)).status() == 201
 
     lower = stage_json(1, 49_000, 300, 800)
     expect configure("north", [lower]).status() == 200
@@ -2233,7 +2225,7 @@ test "a scheme's removal is recorded with its reason" {
   with_one_stage(() => {
     (path, strict) = ("/regions/north/schemes/2026-01-01", [stage_json(1, 49_000, 700, 1_000)])
     expect configure("north", strict, from: "2026-01-01").status() == 200
-    expect upload(shedding("2026-03-01T10:00:00Z", 60_000)).status() == 201
+    expect upload(dip("2026-03-01T10:00:00Z")).status() == 201
     for body in [because(""), because("x".repeat(501)), `{"reson": "x"}`] {
       expect_refused(400, none, () => admin().call("DELETE", path, body))
     }
