@@ -276,13 +276,15 @@ test "a stage can't be removed once it has tripped" {
 
 // ## Grades
 
-// Returns each stage's verdict, with a ! after it if the stage is flagged.
-fn verdicts(id: Int) -> Text {
+// Returns the event's scheme, and each stage's number and verdict, with a ! if it's flagged.
+fn graded(id: Int) -> Text {
   shown = json.parse(admin().get("/events/{id}").body)
-  shown.at("stages")
-    .items()
-    .map(grade => grade.at("verdict").text() + if grade.at("flagged").bool() { "!" } else { "" })
-    .join(" ")
+  stages = shown.at("stages").items().map(grade => {
+    flag = if grade.at("flagged").bool() { "!" } else { "" }
+    "{grade.at("stage").int()} {grade.at("verdict").text()}{flag}"
+  })
+
+  "{shown.at("scheme_from").opt_text() else "first"}: {stages.join(", ")}"
 }
 
 test "an upload is answered with a grade for every stage" {
@@ -292,7 +294,7 @@ test "an upload is answered with a grade for every stage" {
     expect reply.json_at("stages.0")
       == `{"stage":1,"threshold_mhz":49000,"min_bp":500,"max_bp":1000,"reached_at_ms":100,`
         + `"tripped_at_ms":99,"shed_kw":100000,"share_bp":1000,"verdict":"passed","flagged":true}`
-    expect verdicts(reply.int_at("id")) == "passed! failed not_required"
+    expect graded(reply.int_at("id")) == "first: 1 passed!, 2 failed, 3 not_required"
     expect admin().get("/events/{reply.int_at("id")}").body == reply.body
     expect admin().get("/events/99").status() == 404
   })
@@ -311,11 +313,16 @@ test "changing a band re-grades all of that region's events, and no others" {
     southern = upload(SentEvent { region: "south" }).int_at("id")
 
     expect configure("north", stricter_stages()).status() == 200
-    for id in ids { expect verdicts(id) == "failed passed not_required" }
-    expect verdicts(southern) == "passed passed not_required"
+    for id in ids {
+      expect graded(id) == "first: 1 failed, 2 passed, 3 not_required"
+    }
+
+    expect graded(southern) == "first: 1 passed, 2 passed, 3 not_required"
 
     expect configure("north", stages_up_to(3)).status() == 200
-    for id in ids { expect verdicts(id) == "passed passed not_required" }
+    for id in ids {
+      expect graded(id) == "first: 1 passed, 2 passed, 3 not_required"
+    }
   })
 }
 
@@ -324,7 +331,7 @@ test "new thresholds and new stages re-grade too" {
     id = upload(SentEvent {}).int_at("id")
     stages = [stage_json(1, 48_999), stage_json(2, 48_800), stage_json(4, 48_700)]
     expect configure("north", stages).status() == 200
-    expect verdicts(id) == "passed! passed failed"
+    expect graded(id) == "first: 1 passed!, 2 passed, 4 failed"
   })
 }
 
@@ -341,11 +348,13 @@ test "the database refuses a new band that would leave a stale grade" {
   })
 }
 
-// Sends the statement as a faulty route or another program might. Returns the name of the
-// constraint or the rule that refused it.
-fn refused_by(statement: sql.Statement) -> Text? {
+// Sends the statements as one transaction, as a faulty route or another program might. Returns the
+// name of the constraint or the rule that refused it.
+fn refused_by(statements: [sql.Statement]) -> Text? {
   with db.Pool = db.new_pool(), Db = test_db.of_scene() {
-    _ = db.execute(statement) catch e {
+    db.transaction_no_retry(tx => {
+      for statement in statements { tx.execute(statement) }
+    }) catch e {
       if e.cause is :constraint(name) { return name }
       rule = "{e.reason}".strip_prefix("it broke the rule ") else fail e
       return rule
@@ -359,14 +368,14 @@ test "the database refuses to leave a stage of an event ungraded" {
   with_regions(() => {
     _ = upload(SentEvent {})
     ungraded = some("event_is_graded_by_scheme")
-    expect refused_by("delete from grade where stage = 1") == ungraded
-    expect refused_by("delete from grade where stage = 3") == ungraded
-    expect refused_by("insert into stage values ('north', 4, 1, 0, 0, '-infinity')") == ungraded
-    expect refused_by("insert into event values (9, 'south', now(), 1, array[0], array[50000])")
+    expect refused_by(["delete from grade where stage = 1"]) == ungraded
+    expect refused_by(["delete from grade where stage = 3"]) == ungraded
+    expect refused_by(["insert into stage values ('north', 4, 1, 0, 0, '-infinity')"]) == ungraded
+    expect refused_by(["insert into event values (9, 'south', now(), 1, array[0], array[50000])"])
       == ungraded
 
-    expect refused_by("insert into stage values ('south', 4, 1, 0, 0, '-infinity')") is none
-    expect verdicts(1) == "passed passed not_required"
+    expect refused_by(["insert into stage values ('south', 4, 1, 0, 0, '-infinity')"]) is none
+    expect graded(1) == "first: 1 passed, 2 passed, 3 not_required"
   })
 }
 
@@ -376,7 +385,7 @@ test "the database refuses a grade that disagrees with its trip" {
     // trip.
     trips = [trip(1, 150, 60_001), trip(2, 150, 100_001)]
     before = upload(SentEvent { trips }).body
-    expect verdicts(1) == "passed failed! not_required"
+    expect graded(1) == "first: 1 passed, 2 failed!, 3 not_required"
 
     for (stage, verdict) in [
       (1, "failed"),
@@ -386,28 +395,28 @@ test "the database refuses a grade that disagrees with its trip" {
       (3, "failed"),
       (3, "excused"),
     ] {
-      expect refused_by("update grade set verdict = {verdict} where stage = {stage}")
+      expect refused_by(["update grade set verdict = {verdict} where stage = {stage}"])
         == "verdict_fits_share"
     }
 
     for stage in 1..=3 {
-      expect refused_by("update grade set flagged = not flagged where stage = {stage}")
+      expect refused_by(["update grade set flagged = not flagged where stage = {stage}"])
         == "flag_fits_times"
     }
 
     // Each of these leaves a grade that fits itself, so only the recording shows that it's wrong.
     rule = some("event_is_graded_by_scheme")
-    expect refused_by("update grade set shed_kw = 60002 where stage = 1") == rule
-    expect refused_by("update grade set shed_kw = 1 where stage = 3") == rule
-    expect refused_by("update grade set share_bp = 601 where stage = 1") == rule
-    expect refused_by("update grade set share_bp = 1000, verdict = 'passed' where stage = 2")
+    expect refused_by(["update grade set shed_kw = 60002 where stage = 1"]) == rule
+    expect refused_by(["update grade set shed_kw = 1 where stage = 3"]) == rule
+    expect refused_by(["update grade set share_bp = 601 where stage = 1"]) == rule
+    expect refused_by(["update grade set share_bp = 1000, verdict = 'passed' where stage = 2"])
       == rule
-    expect refused_by("update grade set tripped_at_ms = 200, flagged = false where stage = 2")
+    expect refused_by(["update grade set tripped_at_ms = 200, flagged = false where stage = 2"])
       == rule
-    expect refused_by("update trip set shed_kw = 60002 where stage = 1") == rule
-    expect refused_by("delete from trip where stage = 1") == rule
-    expect refused_by("insert into trip values (1, 'north', 3, 300, 0)") == rule
-    expect refused_by("update event set served_kw = 2000000") == rule
+    expect refused_by(["update trip set shed_kw = 60002 where stage = 1"]) == rule
+    expect refused_by(["delete from trip where stage = 1"]) == rule
+    expect refused_by(["insert into trip values (1, 'north', 3, 300, 0)"]) == rule
+    expect refused_by(["update event set served_kw = 2000000"]) == rule
 
     expect admin().get("/events/1").body == before
   })
@@ -426,10 +435,10 @@ test "events from before the database checked grades still load, and can be re-g
       """,
   ]
   test_db.run(main, database.Migrations.steps[..7], inserts: rows, () => {
-    expect verdicts(1) == "passed! not_required"
-    expect refused_by("delete from grade") == "event_is_graded_by_scheme"
+    expect graded(1) == "first: 1 passed!, 2 not_required"
+    expect refused_by(["delete from grade"]) == "event_is_graded_by_scheme"
     expect configure("north", stricter_stages()).status() == 200
-    expect verdicts(1) == "failed! not_required not_required"
+    expect graded(1) == "first: 1 failed!, 2 not_required, 3 not_required"
   })
 }
 
@@ -441,7 +450,9 @@ test "an upload that races with a new band ends up graded against the new one" {
     }))
 
     expect statuses == [201, 200, 201]
-    for id in [1, 2] { expect verdicts(id) == "failed passed not_required" }
+    for id in [1, 2] {
+      expect graded(id) == "first: 1 failed, 2 passed, 3 not_required"
+    }
   })
 }
 
@@ -453,7 +464,7 @@ test "an upload that races with a new stage ends up graded against it" {
     }))
 
     expect replies.map(reply => reply.status()) == [201, 200]
-    expect verdicts(1) == "passed passed not_required failed"
+    expect graded(1) == "first: 1 passed, 2 passed, 3 not_required, 4 failed"
   })
 }
 
@@ -493,7 +504,8 @@ test "whatever fails, a band and its grades change together" {
 
     is_changed = admin().get("/regions/north").int_at("stages.0.min_bp") == 601
     if reply.end is :status(200) { expect is_changed }
-    expect verdicts(id) == (if is_changed { "failed" } else { "passed" }) + " passed not_required"
+    verdict = if is_changed { "failed" } else { "passed" }
+    expect graded(id) == "first: 1 {verdict}, 2 passed, 3 not_required"
   })
 }
 
@@ -628,7 +640,7 @@ fn store_any_start(event: SentEvent) -> Reply {
   if started_at <= Clock.now() { return upload(event) }
 
   id = upload(SentEvent { ..event, started_at: "{Clock.now()}" }).int_at("id")
-  expect refused_by("update event set started_at = {started_at} where id = {id}") is none
+  expect refused_by(["update event set started_at = {started_at} where id = {id}"]) is none
   admin().get("/events/{id}")
 }
 
@@ -775,7 +787,7 @@ test "only an admin withdraws an event, which can then be uploaded again" {
     id = upload(SentEvent {}, engineer).int_at("id")
     expect engineer.delete("/events/{id}").status() == 403
 
-    statuses = tasks.map_index(2, _ => admin().delete("/events/{id}").status())
+    statuses = tasks.map_index(2, _ => withdraw(id).status())
     expect statuses.sorted() == [204, 404]
     expect admin().get("/events/{id}").status() == 404
     expect admin().get("/report").json_at("total") == tally_json(0, 0, 0, 0, 0)
@@ -786,11 +798,7 @@ test "only an admin withdraws an event, which can then be uploaded again" {
 test "an event can be withdrawn while its region is re-graded" {
   with_events(() => {
     statuses = simulate(only: [], () => tasks.map_index(2, i => {
-      reply = if i == 0 {
-        configure("north", stricter_stages())
-      } else {
-        admin().delete("/events/1")
-      }
+      reply = if i == 0 { configure("north", stricter_stages()) } else { withdraw(1) }
 
       reply.status()
     }))
@@ -816,33 +824,36 @@ fn with_unlike_regions(scene: fn()) {
   })
 }
 
-fn expect_impossible(field: Str, send: fn() -> Reply) {
-  before = stored_rows()
-  reply = send()
-  expect reply.status() == 400 and reply.text_at("field") == field
-  expect reply.text_at("error") == "{field}: must be 40000 to 100000"
-  expect stored_rows() == before
-}
+const out_of_range: Str = "must be 40000 to 100000"
 
 test "a recorder's dropout is refused, so it can't hide an early trip" {
   with_unlike_regions(() => {
-    expect_impossible("trace[1].frequency_mhz", () => upload(dropout()))
+    expect_refused(400, field: "trace[1].frequency_mhz", message: out_of_range, () => {
+      upload(dropout())
+    })
+
     expect admin().get("/report").int_at("events.size") == 0
 
     reply = upload(dip("2027-01-05T10:00:00Z", low_mhz: 49_900))
-    expect reply.status() == 201 and verdicts(reply.int_at("id")) == "passed! not_required"
+    expect reply.status() == 201
+      and graded(reply.int_at("id")) == "first: 1 passed!, 2 not_required"
   })
 }
 
 test "a trace in hertz is refused, and the lowest sample that's accepted is 40 Hz" {
   with_unlike_regions(() => {
     in_hertz = SentEvent { trace: trace_of([(0, 50), (200, 49)]) }
-    expect_impossible("trace[0].frequency_mhz", () => upload(in_hertz))
+    expect_refused(400, field: "trace[0].frequency_mhz", message: out_of_range, () => {
+      upload(in_hertz)
+    })
+
     too_low = dip("2027-01-05T10:02:00Z", low_mhz: 39_999)
-    expect_impossible("trace[1].frequency_mhz", () => upload(too_low))
+    expect_refused(400, field: "trace[1].frequency_mhz", message: out_of_range, () => {
+      upload(too_low)
+    })
 
     reply = upload(dip(too_low.started_at, low_mhz: 40_000))
-    expect reply.status() == 201 and verdicts(reply.int_at("id")) == "passed failed"
+    expect reply.status() == 201 and graded(reply.int_at("id")) == "first: 1 passed, 2 failed"
     for at in 0..2 { expect reply.int_at("stages.{at}.reached_at_ms") == 100 }
   })
 }
@@ -851,9 +862,14 @@ test "a threshold in hertz is refused, and the lowest that's accepted is 40 Hz" 
   with_unlike_regions(() => {
     expect upload(SentEvent {}).status() == 201
     too_low = [stage_json(1, 49_000), stage_json(2, 39_999)]
-    expect_impossible("stages[1].threshold_mhz", () => configure("north", too_low))
+    expect_refused(400, field: "stages[1].threshold_mhz", message: out_of_range, () => {
+      configure("north", too_low)
+    })
 
-    expect_impossible("stages[0].threshold_mhz", () => configure("east", [stage_json(1, 49)]))
+    expect_refused(400, field: "stages[0].threshold_mhz", message: out_of_range, () => {
+      configure("east", [stage_json(1, 49)])
+    })
+
     expect admin().get("/regions/east").status() == 404
     expect configure("east", [stage_json(1, 40_000)]).status() == 200
   })
@@ -887,9 +903,14 @@ test "samples and thresholds are saved just if all are 40 to 100 Hz, or else the
   event = SentEvent { trace, trips: [] }
   with_unlike_regions(() => {
     if values.find_where(mhz => mhz < 40_000 or mhz > 100_000) is some(at) {
-      expect_impossible("trace[{at}].frequency_mhz", () => upload(event))
+      expect_refused(400, field: "trace[{at}].frequency_mhz", message: out_of_range, () => {
+        upload(event)
+      })
+
       for region in ["north", "east"] {
-        expect_impossible("stages[{at}].threshold_mhz", () => configure(region, stages))
+        expect_refused(400, field: "stages[{at}].threshold_mhz", message: out_of_range, () => {
+          configure(region, stages)
+        })
       }
     } else {
       expect upload(event).status() == 201 and configure("north", stages).status() == 200
@@ -926,15 +947,15 @@ fn with_low_frequencies(scene: fn()) {
 test "a stored event with a sample below 40 Hz is still read, reported, re-graded and withdrawn" {
   with_low_frequencies(() => {
     expect admin().get("/events/1/recording").body == json.encode(dropout())
-    expect verdicts(1) == "passed failed"
+    expect graded(1) == "first: 1 passed, 2 failed"
     expect admin().get("/report").json_at("events") == "[{admin().get("/events/1").body}]"
     expect sheet_rows(admin().get("/report.csv"))[2]
       .ends_with(",2,48800,500,1000,100,,0,0,failed,false,,")
 
     expect configure("north", [stage_json(1, 49_000, 700, 1_000), stage_json(2, 48_800)]).status()
       == 200
-    expect verdicts(1) == "failed failed"
-    expect admin().delete("/events/1").status() == 204
+    expect graded(1) == "first: 1 failed, 2 failed"
+    expect withdraw(1).status() == 204
   })
 }
 
@@ -942,12 +963,12 @@ test "a stored threshold below 40 Hz is still shown, graded against and correcte
   with_low_frequencies(() => {
     expect admin().get("/regions/west").json_at("stages") == "[{stage_json(1, 49)}]"
     expect upload(SentEvent { region: "west", trips: [] }).status() == 201
-    expect verdicts(2) == "not_required"
+    expect graded(2) == "first: 1 not_required"
     expect admin().get("/report?region=west").int_at("events.0.stages.0.threshold_mhz") == 49
     expect sheet_rows(admin().get("/report.csv?region=west"))[1].contains(",1,49,500,1000,")
 
     expect configure("west", stages_up_to(1)).status() == 200
-    expect verdicts(2) == "failed"
+    expect graded(2) == "first: 1 failed"
   })
 }
 
@@ -1078,11 +1099,24 @@ test "stages from before schemes become the first scheme, and their grades stay"
   })
 }
 
-fn expect_refused(status: Int, code: Str?, send: fn() -> Reply) {
+// Expects the request to change no row, and to get that status and whichever of the rest are given.
+// An error about a field has the field's name before its message.
+fn expect_refused(
+  status: Int,
+  code: Str? = none,
+  field: Str? = none,
+  message: Str? = none,
+  send: fn() -> Reply,
+) {
   before = stored_rows()
   reply = send()
   expect reply.status() == status and stored_rows() == before
   if code is some(wanted) { expect reply.text_at("code") == wanted }
+  if field is some(wanted) { expect reply.text_at("field") == wanted }
+  if message is some(wanted) {
+    prefix = field.map(name => "{name}: ") else ""
+    expect reply.text_at("error") == "{prefix}{wanted}"
+  }
 }
 
 // Frequency falls from 50 Hz to `low_mhz` at 100 ms, which is by default between the thresholds of
@@ -1097,17 +1131,9 @@ fn dip(
   SentEvent { region, started_at, trace: trace_of([(0, 50_000), (100, low_mhz)]), trips }
 }
 
-// Returns the event's scheme, and each stage's number and verdict.
-fn graded(id: Int) -> Text {
-  shown = json.parse(admin().get("/events/{id}").body)
-  stages =
-    shown.at("stages").items().map(its => "{its.at("stage").int()} {its.at("verdict").text()}")
-  "{shown.at("scheme_from").opt_text() else "first"}: {stages.join(", ")}"
-}
-
 fn dates_in(region: Reply) -> Text {
-  listed = json.parse(region.body).at("schemes").items()
-  listed.map(scheme => scheme.at("from").opt_text() else "first").join(" ")
+  schemes = json.parse(region.body).at("schemes").items()
+  schemes.map(scheme => scheme.at("from").opt_text() else "first").join(" ")
 }
 
 fn july_stages(min_bp: Int = 500) -> List<Text> {
@@ -1205,7 +1231,7 @@ test "a removed scheme's events go to the one before it, if that has the stages 
     expect upload(dip("2026-08-02T00:00:00Z")).status() == 201
     expect_refused(409, "stage_in_use", () => remove_scheme("2026-07-01"))
 
-    expect admin().delete("/events/3").status() == 204
+    expect withdraw(3).status() == 204
     expect remove_scheme("2026-07-01").status() == 204
     expect graded(2) == "first: 1 passed, 2 not_required"
     expect graded(4) == "2026-08-02: 1 passed"
@@ -1227,11 +1253,9 @@ test "a dated scheme takes over from the next, when that's removed" {
 test "only a dated scheme that's there can be removed" {
   with_retired_relay(() => {
     expect_refused(409, "first_scheme", () => remove_scheme("first"))
-    expect_refused(404, none, () => remove_scheme("2026-07-02"))
-    expect_refused(400, none, () => remove_scheme("2026-02-30"))
-    for from in ["first", "2026-08-02"] {
-      expect_refused(404, none, () => remove_scheme(from, "west"))
-    }
+    expect_refused(404, () => remove_scheme("2026-07-02"))
+    expect_refused(400, () => remove_scheme("2026-02-30"))
+    for from in ["first", "2026-08-02"] { expect_refused(404, () => remove_scheme(from, "west")) }
 
     expect tasks.map_index(2, _ => remove_scheme("2026-08-02").status()).sorted() == [204, 404]
   })
@@ -1266,24 +1290,23 @@ test "a failed stage is known only if a scheme has it on some day of the period"
 test "a scheme needs a real date, a known region, good stages and an admin" {
   with_new_relay(() => {
     for from in ["2026-02-30", "2026-7-1", "0000-01-01", "10000-01-01", "-infinity", "First"] {
-      expect_refused(400, none, () => configure("north", july_stages(), from: from))
+      expect_refused(400, () => configure("north", july_stages(), from: from))
     }
 
     for region in ["west", "North"] {
       for from in ["first", "2026-09-01"] {
-        expect_refused(404, none, () => configure(region, july_stages(), from: from))
+        expect_refused(404, () => configure(region, july_stages(), from: from))
       }
     }
 
-    expect_refused(400, none, () => configure("north", [], from: "2026-09-01"))
-    expect_impossible(
-      "stages[0].threshold_mhz",
-      () => configure("north", [stage_json(1, 49)], from: "2026-09-01"),
-    )
+    expect_refused(400, () => configure("north", [], from: "2026-09-01"))
+    expect_refused(400, field: "stages[0].threshold_mhz", message: out_of_range, () => {
+      configure("north", [stage_json(1, 49)], from: "2026-09-01")
+    })
+
     engineer = add_account("eli", "engineer")
     expect_refused(
       403,
-      none,
       () => configure("north", july_stages(), from: "2026-09-01", client: engineer),
     )
   })
@@ -1341,21 +1364,27 @@ test "the database refuses grades from a scheme that isn't in force, and a trip 
   with_new_relay(() => {
     _ = configure("north", july_stages(), from: "2026-08-01")
     rule = some("event_is_graded_by_scheme")
-    expect refused_by("update grade set scheme_from = '2026-08-01' where event_id = 2") == rule
-    expect refused_by("update grade set scheme_from = '-infinity' where event_id = 2 and stage = 1")
-      == rule
-    expect refused_by("update event set started_at = started_at + '2s' where id = 1") == rule
-    expect refused_by("insert into stage values ('north', 1, 49000, 0, 0, '2026-06-30')") == rule
-    expect refused_by("insert into trip values (2, 'north', 2, 150, 0)") == rule
-    expect refused_by("insert into trip values (1, 'north', 9, 150, 0)") == rule
+    expect refused_by(["update grade set scheme_from = '2026-08-01' where event_id = 2"]) == rule
+    expect refused_by([
+      "update grade set scheme_from = '-infinity' where event_id = 2 and stage = 1",
+    ]) == rule
+    expect refused_by(["update event set started_at = started_at + '2s' where id = 1"]) == rule
+    expect refused_by(["insert into stage values ('north', 1, 49000, 0, 0, '2026-06-30')"]) == rule
+    expect refused_by(["insert into trip values (2, 'north', 2, 150, 0)"]) == rule
+    expect refused_by(["insert into trip values (1, 'north', 9, 150, 0)"]) == rule
   })
 }
 
 // ## The record of changes
 
-// Returns one field of each of north's records, as JSON.
-fn recorded(field: Str, client: TestClient = admin()) -> List<Text> {
-  reply = client.get("/regions/north/changes")
+table History | path: Str {
+  records     | "/regions/north/changes"
+  entries     | "/regions/north/withdrawals"
+}
+
+// Returns one field of each of north's records or entries, as JSON.
+fn listed(history: History, field: Str, client: TestClient = admin()) -> List<Text> {
+  reply = client.get(history.path)
   List.filled_by(reply.int_at("items.size"), at => reply.json_at("items.{at}.{field}"))
 }
 
@@ -1363,29 +1392,29 @@ test "each accepted change is recorded, in order, with the totals before and aft
   with_retired_relay(() => {
     expect configure("north", july_stages(700).reversed(), from: "2026-07-01").status() == 200
     expect remove_scheme("2026-07-01").status() == 409
-    expect admin().delete("/events/3").status() == 204
+    expect withdraw(3).status() == 204
     expect remove_scheme("2026-07-01").status() == 204
 
     auditor = add_account("ann", "auditor")
     kill()
     start([])
     july = `"2026-07-01"`
-    expect recorded("by", auditor) == List.filled(5, Text(`"admin"`))
-    expect recorded("from", auditor) == ["null", july, july, `"2026-08-02"`, july]
-    expect recorded("reason", auditor) == ["null", `"New relay"`, "null", "null", "null"]
+    expect listed(:records, "by", auditor) == List.filled(5, Text(`"admin"`))
+    expect listed(:records, "from", auditor) == ["null", july, july, `"2026-08-02"`, july]
+    expect listed(:records, "reason", auditor) == ["null", `"New relay"`, "null", "null", "null"]
 
     (wide, strict) = (list_json(july_stages()), list_json(july_stages(700)))
-    expect recorded("before", auditor) == ["null", "null", wide, "null", strict]
-    expect recorded("after", auditor)
+    expect listed(:records, "before", auditor) == ["null", "null", wide, "null", strict]
+    expect listed(:records, "after", auditor)
       == [list_json(stages_up_to(2)), wide, strict, list_json(stages_up_to(1)), "null"]
-    expect recorded("total_before", auditor) == [
+    expect listed(:records, "total_before", auditor) == [
       tally_json(0, 0, 0, 0, 0),
       tally_json(2, 0, 2, 0, 120_000),
       tally_json(4, 1, 1, 0, 250_000),
       tally_json(2, 3, 1, 0, 250_000),
       tally_json(1, 2, 1, 0, 120_000),
     ]
-    expect recorded("total_after", auditor) == [
+    expect listed(:records, "total_after", auditor) == [
       tally_json(0, 0, 0, 0, 0),
       tally_json(2, 1, 1, 0, 120_000),
       tally_json(2, 3, 1, 0, 250_000),
@@ -1398,7 +1427,7 @@ test "each accepted change is recorded, in order, with the totals before and aft
 test "a region from before the record starts with none, and its next change is recorded" {
   with_old_database(() => {
     expect configure("north", stages_up_to(2).reversed()).status() == 200
-    expect recorded("at").is_empty()
+    expect listed(:records, "at").is_empty()
 
     expect configure(
       "north",
@@ -1406,8 +1435,9 @@ test "a region from before the record starts with none, and its next change is r
       from: "first",
     ).status() == 200
     expect graded(1) == "first: 1 failed, 2 not_required"
-    expect recorded("before") == [list_json(stages_up_to(2))]
-    expect recorded("total_before.failed") == ["0"] and recorded("total_after.failed") == ["1"]
+    expect listed(:records, "before") == [list_json(stages_up_to(2))]
+    expect listed(:records, "total_before.failed") == ["0"]
+      and listed(:records, "total_after.failed") == ["1"]
   })
 }
 
@@ -1417,13 +1447,14 @@ test "a record says who made the change, when and why" {
     scenarios.wait(1h)
     (longest, began) = ("é".repeat(500), Clock.now())
     expect configure("north", july_stages(), reason: longest, client: ada).status() == 200
-    expect recorded("by") == [`"admin"`, `"ada"`] and recorded("reason")[1] == json.quote(longest)
-    expect began <= json.decode<Moment>(recorded("at")[1]) <= Clock.now()
+    expect listed(:records, "by") == [`"admin"`, `"ada"`]
+      and listed(:records, "reason")[1] == json.quote(longest)
+    expect began <= json.decode<Moment>(listed(:records, "at")[1]) <= Clock.now()
 
     schemes: [(Str, Str?)] = [("north", none), ("north", "2026-07-01"), ("west", none)]
     for (region, from) in schemes {
       for reason in ["", "{longest}é", "a\u{0}b"] {
-        expect_refused(400, none, () => configure(region, stages_up_to(3), from, reason))
+        expect_refused(400, () => configure(region, stages_up_to(3), from, reason))
       }
     }
   })
@@ -1449,11 +1480,11 @@ test "a region's records are paged, and have no other region's" {
 test "no request or statement can alter or remove a record" {
   with_regions(() => {
     for method in ["POST", "PUT", "PATCH", "DELETE"] {
-      expect_refused(405, none, () => admin().call(method, "/regions/north/changes", ""))
+      expect_refused(405, () => admin().call(method, "/regions/north/changes", ""))
     }
 
-    expect refused_by("update scheme_change set reason = 'Routine'") == "record_is_never_altered"
-    expect refused_by("delete from scheme_change") == "record_is_never_removed"
+    expect refused_by(["update scheme_change set reason = 'Routine'"]) == "record_is_never_altered"
+    expect refused_by(["delete from scheme_change"]) == "record_is_never_removed"
   })
 }
 
@@ -1482,7 +1513,7 @@ test "whatever fails, a scheme, its grades and its record change together" {
 
       expect dates_in(admin().get("/regions/north")) == dates
       expect admin().get("/report").json_at("total") == total
-      expect recorded("total_after")[2..] == [total]
+      expect listed(:records, "total_after")[2..] == [total]
     }
   })
 }
@@ -1495,11 +1526,11 @@ test "changes that race are each recorded, and each starts from what the last on
       configure("north", july_stages(500 + 100 * i), from: "2026-07-01").status()
     }))
 
-    expect statuses == [204, 200, 200] and recorded("at").size == 5
-    expect recorded("at").map(at => json.decode<Moment>(at)).is_sorted()
-    expect recorded("before")[2..] == recorded("after")[1..4]
-    expect recorded("total_before")[2..] == recorded("total_after")[1..4]
-    expect recorded("total_after")[4] == admin().get("/report").json_at("total")
+    expect statuses == [204, 200, 200] and listed(:records, "at").size == 5
+    expect listed(:records, "at").map(at => json.decode<Moment>(at)).is_sorted()
+    expect listed(:records, "before")[2..] == listed(:records, "after")[1..4]
+    expect listed(:records, "total_before")[2..] == listed(:records, "total_after")[1..4]
+    expect listed(:records, "total_after")[4] == admin().get("/report").json_at("total")
   })
 }
 
@@ -1524,7 +1555,7 @@ test "if an upload races with a scheme that lacks its stage, just one is saved" 
         [400, if is_removal { 204 } else { 200 }]
       }
 
-    expect recorded("at").size == if is_stored { 2 } else { 3 }
+    expect listed(:records, "at").size == if is_stored { 2 } else { 3 }
     expect count_events() == if is_stored { 3 } else { 2 }
   })
 }
@@ -1601,7 +1632,7 @@ test "an entry says who withdrew the event and when, and has its grades as they 
 test "a region's entries have no other region's, and none for a withdrawal that was refused" {
   with_events(() => {
     for id in [2, 3, 1] { expect withdraw(id).status() == 204 }
-    for id in [1, 99] { expect_refused(404, none, () => withdraw(id)) }
+    for id in [1, 99] { expect_refused(404, () => withdraw(id)) }
 
     expect entries_in(north_entries()) == ["2 withdrawn by admin", "1 withdrawn by admin"]
     expect entries_in(admin().get("/regions/south/withdrawals")) == ["3 withdrawn by admin"]
@@ -1613,11 +1644,11 @@ test "no request or statement can alter or remove an entry" {
   with_two_events(_ => {
     expect withdraw(1).status() == 204
     for method in ["POST", "PUT", "PATCH", "DELETE"] {
-      expect_refused(405, none, () => admin().call(method, "/regions/north/withdrawals", ""))
+      expect_refused(405, () => admin().call(method, "/regions/north/withdrawals", ""))
     }
 
-    expect refused_by("update withdrawal set by = 'eve'") == "entry_is_never_altered"
-    expect refused_by("delete from withdrawal") == "entry_is_never_removed"
+    expect refused_by(["update withdrawal set by = 'eve'"]) == "entry_is_never_altered"
+    expect refused_by(["delete from withdrawal"]) == "entry_is_never_removed"
   })
 }
 
@@ -1659,15 +1690,15 @@ test "only a withdrawn event can be restored, and only by an admin" {
   with_two_events(_ => {
     expect withdraw(1).status() == 204 and restore(1).status() == 200
     for id in [1, 2] { expect_refused(409, "not_withdrawn", () => restore(id)) }
-    for id in [999_999, 0, Int.max_value()] { expect_refused(404, none, () => restore(id)) }
+    for id in [999_999, 0, Int.max_value()] { expect_refused(404, () => restore(id)) }
 
     expect withdraw(1).status() == 204 and withdraw(1).status() == 404
     for role in ["engineer", "auditor"] {
       client = add_account(role, role)
-      expect_refused(403, none, () => restore(1, client))
+      expect_refused(403, () => restore(1, client))
     }
 
-    expect_refused(401, none, () => restore(1, anonymous()))
+    expect_refused(401, () => restore(1, anonymous()))
     expect entries_in(north_entries()).size == 3
   })
 }
@@ -1678,7 +1709,7 @@ test "an event and its correction can't both be in place, and each swap is liste
     expect withdraw(1).status() == 204
     corrected = upload(dip(failing_event().started_at, [(1, 60_000), (2, 50_000)], low_mhz: 48_750))
     expect corrected.status() == 201 and corrected.int_at("id") == 3
-    expect verdicts(3) == "passed passed"
+    expect graded(3) == "first: 1 passed, 2 passed"
 
     expect_refused(409, "already_uploaded", () => restore(1))
     expect withdraw(3).status() == 204 and restore(1).status() == 200
@@ -1694,7 +1725,7 @@ test "an event and its correction can't both be in place, and each swap is liste
     expect entries_in(third) == ["1 restored by admin"]
     expect json.parse(third.body).at("next").opt_text() is none
 
-    expect recorded("before") == ["null"]
+    expect listed(:records, "before") == ["null"]
     expect north_entries("", anonymous()).status() == 401
   })
 }
@@ -1704,7 +1735,7 @@ test "a restored event is graded by its scheme as that now stands" {
     expect withdraw(1).status() == 204
     wider = [stage_json(2, 48_800, 300, 1_000), stage_json(1, 49_000), stage_json(3, 48_600)]
     expect configure("north", wider, from: "2026-03-01").status() == 200
-    expect recorded("total_before")[1] == tally_json(2, 0, 0, 0, 130_000)
+    expect listed(:records, "total_before")[1] == tally_json(2, 0, 0, 0, 130_000)
 
     reply = restore(1)
     expect graded(1) == "2026-03-01: 1 passed, 2 passed, 3 not_required"
@@ -1774,11 +1805,11 @@ test "an event that an older build withdrew is gone, and one that it kept can be
   ]
   test_db.run(main, database.Migrations.steps[..steps_before_withdrawals], inserts: rows, () => {
     expect entries_in(north_entries()).is_empty()
-    expect_refused(404, none, () => restore(2))
+    expect_refused(404, () => restore(2))
 
     shown = admin().get("/events/1").body
     expect withdraw(1).status() == 204 and restore(1).body == shown
-    expect verdicts(1) == "passed failed"
+    expect graded(1) == "first: 1 passed, 2 failed"
     expect entries_in(north_entries()) == ["1 withdrawn by admin", "1 restored by admin"]
   })
 }
@@ -1864,58 +1895,47 @@ test "a withdrawal that races with a new band shows the grades that it took away
     }))
 
     expect statuses == [204, 200]
-    was_regraded = recorded("total_before.shed_kw")[1] == "220000"
+    was_regraded = listed(:records, "total_before.shed_kw")[1] == "220000"
     expect north_entries().int_at("items.0.event.stages.0.min_bp")
       == if was_regraded { 601 } else { 500 }
   })
 }
 
-// What a faulty route might do to the quiet event below.
-type SqlStep = copy_out | delete_event | copy_back | delete_copy | add_entry(Text) | alter(Part)
-type Part = start | load | times | frequencies | trips
+// These are what a faulty route might do to the quiet event below.
+fn copy_out() -> sql.Statement { "insert into withdrawn_event select *, '[]' from event" }
+fn delete_event() -> sql.Statement { "delete from event" }
+fn delete_copy() -> sql.Statement { "delete from withdrawn_event" }
 
-fn send_step(edit tx: db.Tx, step: SqlStep) {
-  match step {
-    :copy_out => tx.execute("insert into withdrawn_event select *, '[]' from event")
-    :delete_event => tx.execute("delete from event")
-    :copy_back => {
-      tx.execute("""
-        insert into event
-        select id, region, started_at, served_kw, trace_at_ms, trace_mhz from withdrawn_event
-        """)
-      tx.execute("""
-        insert into grade values
-          (1, 'north', 1, 49000, 500, 1000, null, null, 0, 0, 'not_required', false)
-        """)
-    }
-    :delete_copy => tx.execute("delete from withdrawn_event")
-    :add_entry(action) => tx.execute("""
-      insert into withdrawal (region, event_id, action, at, by, event)
-      values ('north', 1, {action}, now(), 'eve', 'null')
-      """)
-    :alter(:start) => tx.execute("update event set started_at = started_at + '1s'")
-    :alter(:load) => tx.execute("update event set served_kw = 1")
-    :alter(:times) => tx.execute("update event set trace_at_ms = array[1]")
-    :alter(:frequencies) => tx.execute("update event set trace_mhz = array[49999]")
-    :alter(:trips) => {
-      tx.execute("insert into trip values (1, 'north', 1, 0, 0)")
-      tx.execute("update grade set tripped_at_ms = 0, verdict = 'failed', flagged = true")
-    }
-  }
+fn copy_back() -> sql.Statement {
+  """
+    with copied as (
+      insert into event
+      select id, region, started_at, served_kw, trace_at_ms, trace_mhz from withdrawn_event)
+    insert into grade values
+      (1, 'north', 1, 49000, 500, 1000, null, null, 0, 0, 'not_required', false)
+    """
 }
 
-// Sends the steps as one transaction. Returns the name of the rule that refused it.
-fn commit_refused_by(steps: [SqlStep]) -> Text? {
-  with db.Pool = db.new_pool(), Db = test_db.of_scene() {
-    db.transaction_no_retry(tx => {
-      for step in steps { send_step(edit tx, step) }
-    }) catch e {
-      rule = "{e.reason}".strip_prefix("it broke the rule ") else fail e
-      return rule
-    }
-  }
+fn add_entry(action: Str) -> sql.Statement {
+  """
+    insert into withdrawal (region, event_id, action, at, by, event)
+    values ('north', 1, {action}, now(), 'eve', 'null')
+    """
+}
 
-  none
+type Part = start | load | times | frequencies | trips
+
+fn alter(part: Part) -> sql.Statement {
+  match part {
+    :start => "update event set started_at = started_at + '1s'"
+    :load => "update event set served_kw = 1"
+    :times => "update event set trace_at_ms = array[1]"
+    :frequencies => "update event set trace_mhz = array[49999]"
+    :trips => """
+      with tripped as (insert into trip values (1, 'north', 1, 0, 0))
+      update grade set tripped_at_ms = 0, verdict = 'failed', flagged = true
+      """
+  }
 }
 
 // North has one stage and one event, in which nothing tripped. It has been withdrawn and restored,
@@ -1932,32 +1952,31 @@ fn with_quiet_event(scene: fn()) {
 test "the database refuses to withdraw or restore an event without its entry" {
   with_quiet_event(() => {
     // This is how an older build withdraws one.
-    expect commit_refused_by([:delete_event]) == "deleted_event_is_kept"
+    expect refused_by([delete_event()]) == "deleted_event_is_kept"
 
-    expect commit_refused_by([:copy_out, :delete_event]) == "withdrawing_has_its_entry"
-    expect commit_refused_by([:copy_out, :delete_event, :add_entry("withdrawn")]) is none
+    expect refused_by([copy_out(), delete_event()]) == "withdrawing_has_its_entry"
+    expect refused_by([copy_out(), delete_event(), add_entry("withdrawn")]) is none
 
-    expect commit_refused_by([:copy_back]) == "added_event_is_not_withdrawn"
-    expect commit_refused_by([:copy_back, :delete_copy]) == "restoring_has_its_entry"
-    expect commit_refused_by([:copy_back, :delete_copy, :add_entry("restored")]) is none
+    expect refused_by([copy_back()]) == "added_event_is_not_withdrawn"
+    expect refused_by([copy_back(), delete_copy()]) == "restoring_has_its_entry"
+    expect refused_by([copy_back(), delete_copy(), add_entry("restored")]) is none
   })
 }
 
 test "the database refuses to change or lose a recording as it's withdrawn or restored" {
   with_quiet_event(() => {
     for part in [Part.start, Part.load, Part.times, Part.frequencies] {
-      expect commit_refused_by([:copy_out, :alter(part), :delete_event, :add_entry("withdrawn")])
+      expect refused_by([copy_out(), alter(part), delete_event(), add_entry("withdrawn")])
         == "deleted_event_is_kept"
     }
 
     expect withdraw(1).status() == 204
-    expect refused_by("update withdrawn_event set served_kw = 1") == "kept_event_is_never_altered"
+    expect refused_by(["update withdrawn_event set served_kw = 1"]) == "kept_event_is_never_altered"
 
     rule = some("kept_event_comes_back_whole")
-    expect commit_refused_by([:delete_copy, :add_entry("restored")]) == rule
+    expect refused_by([delete_copy(), add_entry("restored")]) == rule
     for part in Part.all {
-      expect commit_refused_by([:copy_back, :alter(part), :delete_copy, :add_entry("restored")])
-        == rule
+      expect refused_by([copy_back(), alter(part), delete_copy(), add_entry("restored")]) == rule
     }
   })
 }
@@ -2159,7 +2178,7 @@ test "stored events that are close together or in the future stay, and can be re
 
 // Returns the counts in north's latest record.
 fn latest_counts() -> Text {
-  (removed, added) = (recorded("failures_removed"), recorded("failures_added"))
+  (removed, added) = (listed(:records, "failures_removed"), listed(:records, "failures_added"))
   "{removed[removed.size - 1]} removed, {added[added.size - 1]} added"
 }
 
@@ -2173,14 +2192,16 @@ test "a record counts the failures that its change removed and added, even if th
     expect configure("north", [lower]).status() == 200
     expect latest_counts() == "1 removed, 1 added"
     for total in ["total_before", "total_after"] {
-      expect recorded(total)[1] == tally_json(1, 1, 0, 0, 120_000)
+      expect listed(:records, total)[1] == tally_json(1, 1, 0, 0, 120_000)
     }
 
     expect configure("north", [lower, stage_json(2, 48_800)]).status() == 200
-    expect latest_counts() == "0 removed, 2 added" and recorded("total_after.failed")[2] == "3"
+    expect latest_counts() == "0 removed, 2 added"
+      and listed(:records, "total_after.failed")[2] == "3"
 
     expect configure("north", [lower]).status() == 200
-    expect latest_counts() == "2 removed, 0 added" and recorded("total_after.failed")[3] == "1"
+    expect latest_counts() == "2 removed, 0 added"
+      and listed(:records, "total_after.failed")[3] == "1"
   })
 }
 
@@ -2188,18 +2209,20 @@ test "an older record has no counts, and the next one has" {
   with_older_mistakes(() => {
     expect latest_counts() == "null removed, null added"
     expect configure("north", [stage_json(1, 49_000, 300, 1_000)]).status() == 200
-    expect recorded("failures_removed") == ["null", "3"]
-    expect recorded("failures_added") == ["null", "0"]
+    expect listed(:records, "failures_removed") == ["null", "3"]
+    expect listed(:records, "failures_added") == ["null", "0"]
   })
 }
 
 // Adds a record in which 5 failures became 4.
 fn record_refused_by(removed: Int?, added: Int?) -> Text? {
-  refused_by("""
-    insert into scheme_change
-      (region, at, by, after, total_before, total_after, failures_removed, failures_added)
-    values ('north', now(), 'eve', '[]', '\{"failed":5}', '\{"failed":4}', {removed}, {added})
-    """)
+  refused_by([
+    """
+      insert into scheme_change
+        (region, at, by, after, total_before, total_after, failures_removed, failures_added)
+      values ('north', now(), 'eve', '[]', '\{"failed":5}', '\{"failed":4}', {removed}, {added})
+      """,
+  ])
 }
 
 test "the database refuses a new record whose counts are missing, or don't explain its totals" {
@@ -2215,19 +2238,13 @@ test "the database refuses a new record whose counts are missing, or don't expla
 
 fn because(reason: Str) -> Text { json.object().text("reason", reason).finish() }
 
-// Returns the reason in each of north's entries, as JSON.
-fn entries_reasons(client: TestClient = admin()) -> List<Text> {
-  reply = north_entries("", client)
-  List.filled_by(reply.int_at("items.size"), at => reply.json_at("items.{at}.reason"))
-}
-
 test "a scheme's removal is recorded with its reason" {
   with_one_stage(() => {
     (path, strict) = ("/regions/north/schemes/2026-01-01", [stage_json(1, 49_000, 700, 1_000)])
     expect configure("north", strict, from: "2026-01-01").status() == 200
     expect upload(dip("2026-03-01T10:00:00Z")).status() == 201
     for body in [because(""), because("x".repeat(501)), `{"reson": "x"}`] {
-      expect_refused(400, none, () => admin().call("DELETE", path, body))
+      expect_refused(400, () => admin().call("DELETE", path, body))
     }
 
     expect admin().call("DELETE", path, because("Entered by mistake")).status() == 204
@@ -2235,23 +2252,23 @@ test "a scheme's removal is recorded with its reason" {
 
     expect configure("north", strict, from: "2026-01-01").status() == 200
     expect remove_scheme("2026-01-01").status() == 204
-    expect recorded("reason")[2..] == [`"Entered by mistake"`, "null", "null"]
+    expect listed(:records, "reason")[2..] == [`"Entered by mistake"`, "null", "null"]
   })
 }
 
 test "a withdrawal and a restoring are listed with their reasons" {
   with_two_events(_ => {
-    expect_refused(400, none, () => admin().call("DELETE", "/events/1", because("")))
+    expect_refused(400, () => admin().call("DELETE", "/events/1", because("")))
     expect admin().call("DELETE", "/events/1", because("Wrong file")).status() == 204
     expect admin().post("/events/1/restore", because("Right after all")).status() == 200
     expect withdraw(1).status() == 204
-    expect entries_reasons(add_account("ann", "auditor"))
+    expect listed(:entries, "reason", add_account("ann", "auditor"))
       == [`"Wrong file"`, `"Right after all"`, "null"]
   })
 }
 
 test "an older entry has no reason" {
-  with_older_mistakes(() => { expect entries_reasons() == ["null"] })
+  with_older_mistakes(() => { expect listed(:entries, "reason") == ["null"] })
 }
 
 // Returns the reason in each record and each entry, of any region.
@@ -2296,7 +2313,7 @@ test "each route that adds a record or an entry keeps its reason exactly, or els
         expect call_with(route, member).status() == route.status
         expect stored_reasons().count(kept => kept == some(reason)) == done + 1
       } else {
-        expect_refused(400, none, () => call_with(route, member))
+        expect_refused(400, () => call_with(route, member))
         expect admin().call(route.method, route.path, route.body).status() == route.status
       }
     }
@@ -2314,11 +2331,11 @@ test "no route that adds a record or an entry drops a body that it can't read" {
         `"reason":5`,
         `"reason":"a\u0000b"`,
       ] {
-        expect_refused(400, none, () => call_with(route, members))
+        expect_refused(400, () => call_with(route, members))
       }
 
       for body in ["Wrong file", `"Wrong file"`, "reason=x", `["x"]`, "[]", "null", " ", "\{"] {
-        expect_refused(400, none, () => admin().call(route.method, route.path, body))
+        expect_refused(400, () => admin().call(route.method, route.path, body))
       }
 
       expect call_with(route, `"reason":null`).status() == route.status
@@ -2673,7 +2690,7 @@ test "an upload that waits for another copy's new band is graded against it" {
   with_server(() => {
     _ = configure("busy", stages_up_to(3))
     while_locked(min_bp: 601, () => { expect upload(event_in("busy", 0)).status() == 201 })
-    expect verdicts(1) == "failed passed not_required"
+    expect graded(1) == "first: 1 failed, 2 passed, 3 not_required"
   })
 }
 
@@ -2696,7 +2713,7 @@ test "a restoring that waits for another copy's new band is graded against it, a
     began = Clock.now()
     while_locked(min_bp: 601, () => { expect restore(1).status() == 200 })
 
-    expect verdicts(1) == "failed passed not_required"
+    expect graded(1) == "first: 1 failed, 2 passed, 3 not_required"
     reply = admin().get("/regions/busy/withdrawals")
     expect json.decode<Moment>(reply.json_at("items.1.at")) >= began + 1m
   })
@@ -2711,7 +2728,7 @@ const crowd = 16
 fn send_write(write: Write, region: Int, minute: Int) -> Reply {
   match write {
     :upload => upload(event_in("busy{region}", minute))
-    :withdraw => admin().delete("/events/{region + 2}")
+    :withdraw => withdraw(region + 2)
     :restore => restore(region + 2)
     :configure => configure("busy{region}", stricter_stages())
   }
@@ -2905,8 +2922,8 @@ fn expect_report(query: Str, events: [model.Graded]) -> Text {
 }
 
 fn expect_schemes_and_records(known: Model, place: Place) {
-  listed = admin().get("/regions/{place.name}").json_at("schemes")
-  expect json.decode<List<model.Scheme>>(listed) == known.schemes_of(place)
+  schemes = admin().get("/regions/{place.name}").json_at("schemes")
+  expect json.decode<List<model.Scheme>>(schemes) == known.schemes_of(place)
   records = admin().get("/regions/{place.name}/changes").json_at("items")
   expect json.decode<List<model.Record>>(records) == known.records[Int(place)]
   entries = admin().get("/regions/{place.name}/withdrawals").json_at("items")
