@@ -1,41 +1,29 @@
 // These tests run the real server beside an empty database, on a simulated network and clock.
-import csv
 import error
 import gzip
 import json
-import keys { FakeKeys }
 import sql
 import tasks
 import time
 import server/access_test { Customer }
 import server/db { Db, Schema }
 import server/request_search
-import server/scenarios { Reply, TestClient, anonymous, as_user, kill, start }
+import server/scenarios { Reply, TestClient, anonymous, kill, start }
 import server/test_db
 import server/two_worlds
 import ./model { Model, Place, StageIndex }
-
-with scenarios
-
-const admin_token: Str = "the admin's token for tests"
-
-// The test database accepts any client, so its password is empty.
-with Keys, KeyChecks =
-  FakeKeys.with_keys([("DATABASE_URL", "".bytes), ("ADMIN_TOKEN", admin_token.bytes)])
-
-fn with_server(scene: fn()) { test_db.run(main, database.Migrations.steps, scene) }
-
-fn with_token(name: Str, token: Str) -> TestClient {
-  as_user(name).with_header("authorization", "Bearer {token}")
+import ./tests/helpers {
+  Rank, Route, SentEvent, SentSample, SentTrip, add_account, admin, because, configure,
+  count_events, dates_in, dip, dropout, entries_in, event_in, expect_found, expect_refused,
+  expect_unknown_stage, failing_event, found, graded, ids_in, july_stages, july_trips,
+  latest_counts, let_writes_finish, list_json, listed, north_entries, out_of_range, passing_event,
+  refused_by, remove_scheme, restore, routes, searching_paths, sheet_rows, stage_json, stages_up_to,
+  store_any_start, stored_rows, stricter_stages, tally_json, trace_of, trip, upload, while_locked,
+  with_corrected_band, with_events, with_new_relay, with_one_stage, with_regions,
+  with_retired_relay, with_token, with_two_events, with_unlike_regions, withdraw,
 }
 
-fn admin() -> TestClient { with_token("admin", admin_token) }
-
-fn add_account(name: Str, role: Str) -> TestClient {
-  body = json.object().text("name", name).text("role", role).finish()
-  id = admin().post("/accounts", body).int_at("id")
-  with_token(name, admin().post("/accounts/{id}/token", "").text_at("token"))
-}
+with main
 
 test "only a known token may list the regions" {
   with_server(() => {
@@ -117,29 +105,6 @@ test "an admin can replace their own token, but not once it has been revoked or 
 
 // ## Regions
 
-// Unless it's given another band, a stage should shed 5% to 10%.
-fn stage_json(stage: Int, threshold_mhz: Int, min_bp: Int = 500, max_bp: Int = 1_000) -> Text {
-  json.object()
-    .int("stage", stage)
-    .int("threshold_mhz", threshold_mhz)
-    .int("min_bp", min_bp)
-    .int("max_bp", max_bp)
-    .finish()
-}
-
-// Puts the region's only scheme, or with `from`, the one that has that date or is "first".
-fn configure(
-  region: Str,
-  stages: [Text],
-  from: Str? = none,
-  reason: Str? = none,
-  client: TestClient = admin(),
-) -> Reply {
-  scheme = from.map(date => "/schemes/{date}") else ""
-  why = reason.map(text => `,"reason":` + json.quote(text)) else ""
-  client.put("/regions/{region}{scheme}", `{"stages":` + list_json(stages) + why + "}")
-}
-
 test "an admin sets a region's stages, and can replace them" {
   with_server(() => {
     (one, two) = (stage_json(1, 49_000), stage_json(2, 48_800, 0, 10_000))
@@ -178,46 +143,6 @@ test "when two admins set up a region at once, it has the stages of just one" {
 }
 
 // ## Events
-
-// Stage 1 trips at 49 Hz, stage 2 at 48.8 Hz, stage 3 at 48.6 Hz, and so on.
-fn stages_up_to(last: Size) -> List<Text> {
-  List.filled_by(last, at => stage_json(at + 1, 49_000 - 200 * at))
-}
-
-fn with_regions(scene: fn()) {
-  with_server(() => {
-    for region in ["north", "south"] { expect configure(region, stages_up_to(3)).status() == 200 }
-    scene()
-  })
-}
-
-data SentSample is json.Json { at_ms: Int, frequency_mhz: Int }
-data SentTrip is json.Json { stage: Int, at_ms: Int, shed_kw: Int }
-
-data SentEvent is json.Json {
-  region: Text = "north",
-  started_at: Text = "2027-01-05T10:00:00.000Z",
-  served_kw: Int = 1_000_000,
-  trace: List<SentSample> = usual_trace(),
-  trips: List<SentTrip> = [trip(1, 150, 60_000), trip(2, 250, 70_000)],
-}
-
-fn trace_of(points: [(Int, Int)]) -> List<SentSample> {
-  points.map(((at_ms, frequency_mhz)) => SentSample { at_ms, frequency_mhz })
-}
-
-// It reaches stage 1's threshold at 100 ms and stage 2's at 200 ms, and never reaches stage 3's.
-fn usual_trace() -> List<SentSample> {
-  trace_of([(0, 50_000), (100, 49_000), (200, 48_700), (300, 49_900)])
-}
-
-fn trip(stage: Int, at_ms: Int, shed_kw: Int) -> SentTrip { SentTrip { stage, at_ms, shed_kw } }
-
-fn upload(event: SentEvent, client: TestClient = admin()) -> Reply {
-  client.post("/events", json.encode(event))
-}
-
-fn count_events() -> Int { test_db.rows("select id from event").size }
 
 test "an engineer uploads an event, and an auditor reads it back after a restart" {
   with_regions(() => {
@@ -276,17 +201,6 @@ test "a stage can't be removed once it has tripped" {
 
 // ## Grades
 
-// Returns the event's scheme, and each stage's number and verdict, with a ! if it's flagged.
-fn graded(id: Int) -> Text {
-  shown = json.parse(admin().get("/events/{id}").body)
-  stages = shown.at("stages").items().map(grade => {
-    flag = if grade.at("flagged").bool() { "!" } else { "" }
-    "{grade.at("stage").int()} {grade.at("verdict").text()}{flag}"
-  })
-
-  "{shown.at("scheme_from").opt_text() else "first"}: {stages.join(", ")}"
-}
-
 test "an upload is answered with a grade for every stage" {
   with_regions(() => {
     reply = upload(SentEvent { trips: [trip(1, 99, 100_000)] })
@@ -299,9 +213,6 @@ test "an upload is answered with a grade for every stage" {
     expect admin().get("/events/99").status() == 404
   })
 }
-
-// Stages 1 to 3, but stage 1 has to shed 6.01% to 10%.
-fn stricter_stages() -> List<Text> { [stage_json(1, 49_000, 601, 1_000)] + stages_up_to(3)[1..] }
 
 test "changing a band re-grades all of that region's events, and no others" {
   with_regions(() => {
@@ -346,22 +257,6 @@ test "the database refuses a new band that would leave a stale grade" {
       }
     }
   })
-}
-
-// Sends the statements as one transaction, as a faulty route or another program might. Returns the
-// name of the constraint or the rule that refused it.
-fn refused_by(statements: [sql.Statement]) -> Text? {
-  with db.Pool = db.new_pool(), Db = test_db.of_scene() {
-    db.transaction_no_retry(tx => {
-      for statement in statements { tx.execute(statement) }
-    }) catch e {
-      if e.cause is :constraint(name) { return name }
-      rule = "{e.reason}".strip_prefix("it broke the rule ") else fail e
-      return rule
-    }
-  }
-
-  none
 }
 
 test "the database refuses to leave a stage of an event ungraded" {
@@ -492,9 +387,6 @@ test "whatever fails, an upload that's sent again is counted once, with all of i
   })
 }
 
-// A write goes on after its client's connection is lost, so its rows may change after that.
-fn let_writes_finish() { scenarios.wait(1m) }
-
 test "whatever fails, a band and its grades change together" {
   set_time_limit(120s)
   with_regions(() => {
@@ -510,36 +402,6 @@ test "whatever fails, a band and its grades change together" {
 }
 
 // ## Searches
-
-// In order of time, they're events 2, 1, 3 and 4. Stage 2 failed in event 1, stage 1 is flagged in
-// event 2, and stage 1 failed in event 3.
-fn with_events(scene: fn()) {
-  with_regions(() => {
-    for event in [
-      SentEvent { started_at: "2027-01-05T00:00:00Z", trips: [trip(1, 150, 60_000)] },
-      SentEvent {
-        started_at: "2027-01-04T00:59:59.999999+01:00",
-        trips: [trip(1, 50, 50_000), trip(2, 250, 100_000)],
-      },
-      SentEvent {
-        region: "south",
-        started_at: "2027-01-05T23:59:59.999999Z",
-        trips: [trip(1, 150, 100_001), trip(2, 250, 70_000)],
-      },
-      SentEvent { region: "south", started_at: "2027-01-07T00:00:00Z" },
-    ] {
-      expect upload(event).status() == 201
-    }
-
-    scene()
-  })
-}
-
-fn ids_in(reply: Reply, list: Str) -> List<Int> {
-  json.parse(reply.body).at(list).items().map(event => event.at("id").int())
-}
-
-fn found(query: Str) -> List<Int> { ids_in(admin().get("/events?{query}"), "items") }
 
 test "events are filtered by region, date and failed stage" {
   with_events(() => {
@@ -564,8 +426,6 @@ test "a search goes by the new grades once a band has changed" {
     expect found("failed_stage=1") == [2, 1, 3]
   })
 }
-
-const searching_paths: [Str] = ["/events", "/report", "/report.csv"]
 
 test "a mistyped filter is refused, and not answered with nothing" {
   with_events(() => {
@@ -633,17 +493,6 @@ test "pages have each event once, even if two start together" {
   })
 }
 
-// Stores the event, and returns it as it's shown. Only an older build took one that starts in the
-// future, so that's uploaded as starting now, and then moved.
-fn store_any_start(event: SentEvent) -> Reply {
-  started_at = json.decode<Moment>(json.quote(event.started_at))
-  if started_at <= Clock.now() { return upload(event) }
-
-  id = upload(SentEvent { ..event, started_at: "{Clock.now()}" }).int_at("id")
-  expect refused_by(["update event set started_at = {started_at} where id = {id}"]) is none
-  admin().get("/events/{id}")
-}
-
 test "the first and last dates can be stored and searched" {
   with_regions(() => {
     for started_at in ["0001-01-01T00:00:00.000Z", "9999-12-31T23:59:59.999999Z"] {
@@ -655,16 +504,6 @@ test "the first and last dates can be stored and searched" {
 }
 
 // ## Reports
-
-fn tally_json(passed: Int, failed: Int, not_required: Int, flagged: Int, shed_kw: Int) -> Text {
-  json.object()
-    .int("passed", passed)
-    .int("failed", failed)
-    .int("not_required", not_required)
-    .int("flagged", flagged)
-    .int("shed_kw", shed_kw)
-    .finish()
-}
 
 test "a report has its events, a summary for each stage, and their total" {
   with_events(() => {
@@ -722,11 +561,6 @@ test "a report that races with a new band has only old grades or only new ones" 
     expect before != after
     for i in [0, 2, 3] { expect replies[i].body == before or replies[i].body == after }
   })
-}
-
-// Returns each row's cells, joined by commas.
-fn sheet_rows(reply: Reply) -> List<Text> {
-  csv.rows(reply.body.trim_prefix("\u{feff}"), ',').map(cells => cells.join(","))
 }
 
 const sheet_header = "event_id,region,started_at,served_kw,stage,threshold_mhz,min_bp,max_bp,"
@@ -808,23 +642,6 @@ test "an event can be withdrawn while its region is re-graded" {
 }
 
 // ## Impossible frequencies
-
-// The recorder shows 0 Hz for a moment, and then stage 1 trips at 49.9 Hz.
-fn dropout() -> SentEvent {
-  trace = trace_of([(0, 50_000), (100, 0), (200, 49_900)])
-  SentEvent { trace, trips: [trip(1, 250, 60_000)] }
-}
-
-// North has stages 1 and 2, and south has stages 1 and 3.
-fn with_unlike_regions(scene: fn()) {
-  with_server(() => {
-    expect configure("north", stages_up_to(2)).status() == 200
-    expect configure("south", [stage_json(1, 49_000), stage_json(3, 48_600)]).status() == 200
-    scene()
-  })
-}
-
-const out_of_range: Str = "must be 40000 to 100000"
 
 test "a recorder's dropout is refused, so it can't hide an early trip" {
   with_unlike_regions(() => {
@@ -983,15 +800,6 @@ fn with_one_failure(scene: fn()) {
   })
 }
 
-fn expect_unknown_stage(query: Str, stage: Int) {
-  when = if query.contains("from=") or query.contains("to=") { " in that period" } else { "" }
-  for path in searching_paths {
-    reply = admin().get("{path}?{query}")
-    expect reply.status() == 400 and reply.text_at("code") == "unknown_stage"
-    expect reply.text_at("error") == "no region in the search has a stage {stage}{when}"
-  }
-}
-
 test "a search for a stage that its regions don't have is refused, and not answered with nothing" {
   with_one_failure(() => {
     expect_unknown_stage("failed_stage=9", 9)
@@ -1061,8 +869,6 @@ test "a search for a stage that's being removed finds its failure, and is refuse
 
 const steps_before_schemes = 12
 
-fn list_json(items: [Text]) -> Text { "[{items.join(",")}]" }
-
 // A database from before schemes, with north and one event, in which stage 1 shed 6%.
 fn with_old_database(scene: fn()) {
   rows: [Sql] = [
@@ -1099,61 +905,6 @@ test "stages from before schemes become the first scheme, and their grades stay"
   })
 }
 
-// Expects the request to change no row, and to get that status and whichever of the rest are given.
-// An error about a field has the field's name before its message.
-fn expect_refused(
-  status: Int,
-  code: Str? = none,
-  field: Str? = none,
-  message: Str? = none,
-  send: fn() -> Reply,
-) {
-  before = stored_rows()
-  reply = send()
-  expect reply.status() == status and stored_rows() == before
-  if code is some(wanted) { expect reply.text_at("code") == wanted }
-  if field is some(wanted) { expect reply.text_at("field") == wanted }
-  if message is some(wanted) {
-    prefix = field.map(name => "{name}: ") else ""
-    expect reply.text_at("error") == "{prefix}{wanted}"
-  }
-}
-
-// Frequency falls from 50 Hz to `low_mhz` at 100 ms, which is by default between the thresholds of
-// stages 1 and 2. At 150 ms, each stage in `loads` trips and sheds its kilowatts.
-fn dip(
-  started_at: Str,
-  loads: [(Int, Int)] = [(1, 60_000)],
-  low_mhz: Int = 48_850,
-  region: Str = "north",
-) -> SentEvent {
-  trips = loads.map(((stage, shed_kw)) => trip(stage, 150, shed_kw))
-  SentEvent { region, started_at, trace: trace_of([(0, 50_000), (100, low_mhz)]), trips }
-}
-
-fn dates_in(region: Reply) -> Text {
-  schemes = json.parse(region.body).at("schemes").items()
-  schemes.map(scheme => scheme.at("from").opt_text() else "first").join(" ")
-}
-
-fn july_stages(min_bp: Int = 500) -> List<Text> {
-  [stage_json(1, 49_000, min_bp, 1_000), stage_json(3, 48_900)]
-}
-
-fn july_trips() -> List<(Int, Int)> { [(1, 60_000), (3, 70_000)] }
-
-// Event 1 starts a second before July, and event 2 just as it begins. Then north gets a new relay.
-fn with_new_relay(scene: fn()) {
-  with_server(() => {
-    expect configure("north", stages_up_to(2)).status() == 200
-    expect upload(dip("2026-06-30T23:59:59Z")).status() == 201
-    expect upload(dip("2026-07-01T02:00:00+02:00")).status() == 201
-    expect configure("north", july_stages(), from: "2026-07-01", reason: "New relay").status()
-      == 200
-    scene()
-  })
-}
-
 test "a dated scheme grades the events from its first moment, and no earlier one" {
   with_new_relay(() => {
     expect graded(1) == "first: 1 passed, 2 not_required"
@@ -1175,15 +926,6 @@ test "an upload may only have trips of the stages that its scheme has" {
     expect graded(3) == "2026-07-01: 1 passed, 3 passed"
     expect_refused(400, "unknown_stage", () => upload(dip("2026-05-01T00:00:00Z", july_trips())))
     expect_refused(400, "unknown_stage", () => upload(dip("2026-09-01T00:00:00Z", [(2, 60_000)])))
-  })
-}
-
-// Event 3 is in August, and the new relay tripped in it. Then July's scheme gets a stricter band.
-fn with_corrected_band(scene: fn()) {
-  with_new_relay(() => {
-    expect upload(dip("2026-08-01T00:00:00Z", july_trips())).status() == 201
-    expect configure("north", july_stages(700), from: "2026-07-01").status() == 200
-    scene()
   })
 }
 
@@ -1211,18 +953,6 @@ test "a stage can be retired, but only after its last trip" {
     expect reply.json_at("stages") == list_json(only_one)
     expect reply.json_at("schemes.1.stages") == list_json(july_stages(700))
     expect admin().get("/report").body == before
-  })
-}
-
-fn remove_scheme(from: Str, region: Str = "north") -> Reply {
-  admin().delete("/regions/{region}/schemes/{from}")
-}
-
-// From 2026-08-02, north only has stage 1.
-fn with_retired_relay(scene: fn()) {
-  with_corrected_band(() => {
-    expect configure("north", stages_up_to(1), from: "2026-08-02").status() == 200
-    scene()
   })
 }
 
@@ -1259,12 +989,6 @@ test "only a dated scheme that's there can be removed" {
 
     expect tasks.map_index(2, _ => remove_scheme("2026-08-02").status()).sorted() == [204, 404]
   })
-}
-
-fn expect_found(query: Str, ids: [Int]) {
-  expect found(query) == ids and ids_in(admin().get("/report?{query}"), "events") == ids
-  rows = sheet_rows(admin().get("/report.csv?{query}"))
-  expect Set.of(rows[1..rows.size - 1].filter_map(row => row.cut(',').0.to_int())) == Set.of(ids)
 }
 
 test "a failed stage is known only if a scheme has it on some day of the period" {
@@ -1376,17 +1100,6 @@ test "the database refuses grades from a scheme that isn't in force, and a trip 
 }
 
 // ## The record of changes
-
-table History | path: Str {
-  records     | "/regions/north/changes"
-  entries     | "/regions/north/withdrawals"
-}
-
-// Returns one field of each of north's records or entries, as JSON.
-fn listed(history: History, field: Str, client: TestClient = admin()) -> List<Text> {
-  reply = client.get(history.path)
-  List.filled_by(reply.int_at("items.size"), at => reply.json_at("items.{at}.{field}"))
-}
 
 test "each accepted change is recorded, in order, with the totals before and after it" {
   with_retired_relay(() => {
@@ -1562,38 +1275,6 @@ test "if an upload races with a scheme that lacks its stage, just one is saved" 
 
 // ## The list of withdrawals
 
-fn withdraw(id: Int, client: TestClient = admin()) -> Reply { client.delete("/events/{id}") }
-
-fn failing_event() -> SentEvent {
-  dip("2026-03-01T10:00:00.000Z", [(1, 60_000), (2, 30_000)], low_mhz: 48_750)
-}
-
-fn passing_event() -> SentEvent {
-  dip("2026-04-01T10:00:00.000Z", [(1, 60_000), (2, 70_000)], low_mhz: 48_750)
-}
-
-// North has the failing event as 1, and the passing one as 2. The scene is given the reply to the
-// first's upload.
-fn with_two_events(scene: fn(Text)) {
-  with_server(() => {
-    expect configure("north", stages_up_to(2)).status() == 200
-    uploaded = upload(failing_event())
-    expect uploaded.int_at("id") == 1 and upload(passing_event()).int_at("id") == 2
-    scene(uploaded.body)
-  })
-}
-
-fn north_entries(query: Str = "", client: TestClient = admin()) -> Reply {
-  client.get("/regions/north/withdrawals?{query}")
-}
-
-// Returns each entry's event, action and account.
-fn entries_in(page: Reply) -> List<Text> {
-  json.parse(page.body).at("items").items().map(entry => {
-    "{entry.at("event").at("id").int()} {entry.at("action").text()} by {entry.at("by").text()}"
-  })
-}
-
 test "a withdrawn failure leaves the report, but an auditor still sees it in an entry" {
   with_two_events(uploaded => {
     auditor = add_account("ann", "auditor")
@@ -1655,10 +1336,6 @@ test "no request or statement can alter or remove an entry" {
 // ## Restoring
 
 const steps_before_withdrawals = 22
-
-fn restore(id: Int, client: TestClient = admin()) -> Reply {
-  client.post("/events/{id}/restore", "")
-}
 
 fn expect_both_events_reported() {
   report = admin().get("/report")
@@ -1983,15 +1660,6 @@ test "the database refuses to change or lose a recording as it's withdrawn or re
 
 // ## Starts in the future
 
-// Each region has just stage 1, which should shed 5% to 10%.
-fn with_one_stage(scene: fn()) {
-  with_server(() => {
-    for region in ["north", "south"] { expect configure(region, stages_up_to(1)).status() == 200 }
-
-    scene()
-  })
-}
-
 test "an event can't start in the future, though a scheme can" {
   with_one_stage(() => {
     for started_at in ["2062-03-01T10:00:00Z", "{Clock.now() + 6m}", "9999-12-31T23:59:59-01:00"] {
@@ -2176,12 +1844,6 @@ test "stored events that are close together or in the future stay, and can be re
 
 // ## Failures that a change removes or adds
 
-// Returns the counts in north's latest record.
-fn latest_counts() -> Text {
-  (removed, added) = (listed(:records, "failures_removed"), listed(:records, "failures_added"))
-  "{removed[removed.size - 1]} removed, {added[added.size - 1]} added"
-}
-
 test "a record counts the failures that its change removed and added, even if they cancel out" {
   with_one_stage(() => {
     expect latest_counts() == "0 removed, 0 added"
@@ -2235,8 +1897,6 @@ test "the database refuses a new record whose counts are missing, or don't expla
 }
 
 // ## Reasons
-
-fn because(reason: Str) -> Text { json.object().text("reason", reason).finish() }
 
 test "a scheme's removal is recorded with its reason" {
   with_one_stage(() => {
@@ -2346,51 +2006,6 @@ test "no route that adds a record or an entry drops a body that it can't read" {
 }
 
 // ## Who may call what
-
-type Rank = stranger | auditor | engineer | admin
-
-// A request that works for `least` and those above, on a server with one event and a spare account.
-data Route { method: Text, path: Text, body: Text = "", least: Rank, status: Int = 200 }
-
-fn routes() -> List<Route> {
-  scheme = "/regions/north/schemes/2027-01-01"
-  event = json.encode(SentEvent { region: "south" })
-  stages = `{"stages":` + list_json(stricter_stages()) + "}"
-  account = `{"name":"eve","role":"admin"}`
-  [
-    Route { method: "GET", path: "/healthz", least: :stranger },
-    Route { method: "GET", path: "/report", least: :auditor },
-    Route { method: "GET", path: "/report.csv", least: :auditor },
-    Route { method: "GET", path: "/events", least: :auditor },
-    Route { method: "GET", path: "/events/1", least: :auditor },
-    Route { method: "GET", path: "/events/1/recording", least: :auditor },
-    Route { method: "GET", path: "/regions", least: :auditor },
-    Route { method: "GET", path: "/regions/north", least: :auditor },
-    Route { method: "GET", path: "/regions/north/changes", least: :auditor },
-    Route { method: "GET", path: "/regions/north/withdrawals", least: :auditor },
-    Route { method: "POST", path: "/events", body: event, least: :engineer, status: 201 },
-    Route { method: "PUT", path: "/regions/north", body: stages, least: :admin },
-    Route { method: "PUT", path: scheme, body: stages, least: :admin },
-    Route { method: "DELETE", path: scheme, least: :admin, status: 204 },
-    Route { method: "DELETE", path: "/events/1", least: :admin, status: 204 },
-    Route { method: "POST", path: "/events/1/restore", least: :admin },
-    Route { method: "GET", path: "/accounts", least: :admin },
-    Route { method: "POST", path: "/accounts", body: account, least: :admin, status: 201 },
-    Route { method: "POST", path: "/accounts/2/token", least: :admin, status: 201 },
-    Route { method: "DELETE", path: "/accounts/2/token", least: :admin, status: 204 },
-  ]
-}
-
-fn stored_rows() -> List<List<Text?>> {
-  test_db.rows("""
-    select account::text from account union all select region.name from region
-    union all select row(stage.*)::text from stage union all select event::text from event
-    union all select trip::text from trip union all select grade::text from grade
-    union all select scheme_change::text from scheme_change
-    union all select withdrawn_event::text from withdrawn_event
-    union all select withdrawal::text from withdrawal order by 1
-    """)
-}
 
 test "each route works for its roles, and refuses everyone else without changing anything" {
   rank = each(Rank.all)
@@ -2614,39 +2229,10 @@ test "if two admins end each other's tokens at once, just one of them is done" {
 
 // ## Waiting for a region
 
-// Runs `f` while the regions whose names begin with busy are locked for a minute, as they are in a
-// long re-grading by another copy of the server. That sets each of their bands to start at
-// `min_bp`.
-fn while_locked(min_bp: Int = 500, f: concurrent fn()) {
-  _ = tasks.all(
-    () => lock_for_a_minute(min_bp),
-    () => {
-      _ = Timer.sleep(1s)
-      f()
-    },
-  )
-}
-
-fn lock_for_a_minute(min_bp: Int) {
-  var holder = test_db.of_scene()
-  holder.idle_transaction_timeout = none
-  with db.Pool = db.new_pool(), Db = holder {
-    db.transaction_no_retry(tx => {
-      _ = tx.all<Text>("select name from region where name like 'busy%' for update")
-      _ = Timer.sleep(1m)
-      tx.execute("update stage set min_bp = {min_bp} where region like 'busy%'")
-    })
-  }
-}
-
 fn expect_at_once(status: Int, send: fn() -> Reply) {
   began = Clock.monotonic()
   expect send().status() == status
   expect Clock.monotonic() - began < 1s
-}
-
-fn event_in(region: Str, minute: Int) -> SentEvent {
-  SentEvent { region, started_at: "2027-01-05T10:{minute.zero_pad(2)}:00Z" }
 }
 
 test "uploads wait for their region to be re-graded, and hold up nobody else" {
