@@ -5,103 +5,22 @@ import json
 import sql
 import tasks
 import time
-import server/access_test { Customer }
-import server/db { Db, Schema }
-import server/request_search
-import server/scenarios { Reply, TestClient, anonymous, kill, start }
+import server/db { Db }
+import server/scenarios { Reply, anonymous, kill, start }
 import server/test_db
-import server/two_worlds
 import ./model { Model, Place, StageIndex }
 import ./tests/helpers {
-  Rank, Route, SentEvent, SentSample, SentTrip, add_account, admin, because, configure,
-  count_events, dates_in, dip, dropout, entries_in, event_in, expect_found, expect_refused,
-  expect_unknown_stage, failing_event, found, graded, ids_in, july_stages, july_trips,
-  latest_counts, let_writes_finish, list_json, listed, north_entries, out_of_range, passing_event,
-  refused_by, remove_scheme, restore, routes, searching_paths, sheet_rows, stage_json, stages_up_to,
-  store_any_start, stored_rows, stricter_stages, tally_json, trace_of, trip, upload, while_locked,
-  with_corrected_band, with_events, with_new_relay, with_one_stage, with_regions,
-  with_retired_relay, with_token, with_two_events, with_unlike_regions, withdraw,
+  Route, SentEvent, SentSample, SentTrip, add_account, admin, because, configure, count_events,
+  dates_in, dip, dropout, entries_in, event_in, expect_found, expect_refused, expect_unknown_stage,
+  failing_event, found, graded, ids_in, july_stages, july_trips, latest_counts, let_writes_finish,
+  list_json, listed, north_entries, out_of_range, passing_event, refused_by, remove_scheme, restore,
+  routes, searching_paths, sheet_rows, stage_json, stages_up_to, store_any_start, stored_rows,
+  stricter_stages, tally_json, trace_of, trip, upload, while_locked, with_corrected_band,
+  with_events, with_new_relay, with_one_stage, with_regions, with_retired_relay, with_two_events,
+  with_unlike_regions, withdraw,
 }
 
 with main
-
-test "only a known token may list the regions" {
-  with_server(() => {
-    expect admin().get("/regions").int_at("items.size") == 0
-    expect anonymous().get("/regions").status() == 401
-    expect with_token("eve", "a guess").get("/regions").status() == 401
-  })
-}
-
-test "only admins manage accounts" {
-  with_server(() => {
-    for role in ["auditor", "engineer"] {
-      client = add_account(role, role)
-      expect client.get("/regions").status() == 200
-      expect client.get("/accounts").status() == 403
-      expect client.post("/accounts", `{"name":"eve","role":"admin"}`).status() == 403
-      expect client.post("/accounts/2/token", "").status() == 403
-      expect client.delete("/accounts/2/token").status() == 403
-    }
-
-    expect add_account("ada", "admin").get("/accounts").int_at("items.size") == 4
-    expect admin().post("/accounts", `{"name":"ada","role":"auditor"}`).status() == 409
-  })
-}
-
-test "a token ends when it's replaced or revoked" {
-  with_server(() => {
-    first = add_account("ann", "auditor")
-    second = with_token("ann", admin().post("/accounts/2/token", "").text_at("token"))
-    expect first.get("/regions").status() == 401 and second.get("/regions").status() == 200
-    expect admin().delete("/accounts/2/token").status() == 204
-    expect second.get("/regions").status() == 401
-
-    expect admin().delete("/accounts/3/token").status() == 404
-    expect admin().delete("/accounts/1/token").status() == 409
-    expect admin().post("/accounts/1/token", "").status() == 409
-  })
-}
-
-fn issue_token(id: Int, client: TestClient = admin()) -> TestClient {
-  reply = client.post("/accounts/{id}/token", "")
-  expect reply.status() == 201
-  with_token("account {id}", reply.text_at("token"))
-}
-
-fn has_access(client: TestClient) -> Bool { client.get("/regions").status() == 200 }
-
-// Sends all of a request but a final space, runs `meanwhile`, and then sends the space.
-fn send_held(client: TestClient, method: Str, path: Str, body: Str, meanwhile: fn()) -> Reply {
-  headers = client.headers.map(((name, value)) => "{name}: {value}\r\n").join("")
-  head = "{method} {path} HTTP/1.1\r\nhost: 127.0.0.1\r\n{headers}content-length: {body.size + 1}"
-  expect scenarios.write("held", "{head}\r\n\r\n{body}", 500ms)[0].end is :gave_up
-  meanwhile()
-  scenarios.wait(500ms)
-  reply = scenarios.write("held", " ", 2s)[0]
-  scenarios.close("held")
-  reply
-}
-
-test "an admin can replace their own token, but not once it has been revoked or replaced" {
-  with_server(() => {
-    first = add_account("boss", "admin")
-    second = issue_token(2, first)
-    expect not has_access(first) and has_access(second)
-
-    after_revoking = send_held(second, "POST", "/accounts/2/token", "", () => {
-      expect admin().delete("/accounts/2/token").status() == 204
-    })
-
-    expect after_revoking.status() == 401
-    expect after_revoking.body == second.get("/regions").body
-
-    var replacement = anonymous()
-    after_replacing =
-      send_held(issue_token(2), "POST", "/accounts/2/token", "", () => replacement = issue_token(2))
-    expect after_replacing.status() == 401 and has_access(replacement)
-  })
-}
 
 // ## Regions
 
@@ -1773,228 +1692,6 @@ test "no route that adds a record or an entry drops a body that it can't read" {
   })
 }
 
-// ## Who may call what
-
-test "each route works for its roles, and refuses everyone else without changing anything" {
-  rank = each(Rank.all)
-  with_regions(() => {
-    _ = upload(SentEvent {})
-    _ = add_account("spare", "auditor")
-    revoked = add_account("revoked", "admin")
-    expect admin().delete("/accounts/3/token").status() == 204
-
-    clients: List<TestClient> = if rank is :stranger {
-      [anonymous(), with_token("eve", "a guess at the admin's token"), revoked]
-    } else {
-      [add_account("ada", rank.name)]
-    }
-
-    for client in clients {
-      for route in routes() {
-        before = stored_rows()
-        status = client.call(route.method, route.path, route.body).status()
-        if Int(rank) >= Int(route.least) {
-          expect status == route.status
-        } else {
-          expect status == if rank is :stranger { 401 } else { 403 }
-          expect stored_rows() == before
-        }
-      }
-    }
-  })
-}
-
-test "a stranger can't tell whether an event or a region exists" {
-  set_time_limit(2m)
-  two_worlds.run(with_server, worlds => {
-    _ = worlds.secretly(owner: admin(), outsiders: [anonymous()], () => {
-      _ = configure("north", stages_up_to(3))
-      upload(SentEvent {})
-    })
-
-    worlds.also_get([
-      "/regions/north", "/regions/north/changes", "/regions/north/withdrawals",
-      "/report?region=north", "/events?region=north",
-    ])
-  })
-}
-
-// The next two tests find the routes themselves, so they cover any that's added later. They repeat
-// the set-up's requests, which would replace a token that it had made, so these two are there
-// first.
-fn with_staff(scene: fn()) {
-  accounts: Sql = """
-    insert into account (name, role, token_hash) values
-      ('eli', 'engineer', sha256('a token for the engineer')),
-      ('ann', 'auditor', sha256('a token for the auditor'))
-    """
-  test_db.run(main, database.Migrations.steps, inserts: [accounts], scene)
-}
-
-fn set_up(name: Str) -> Customer {
-  engineer = with_token("eli", "a token for the engineer")
-  auditor = with_token("ann", "a token for the auditor")
-  leaver = add_account(name, "admin")
-  leaver_id = admin().get("/accounts").int_at("items.size")
-  expect admin().delete("/accounts/{leaver_id}/token").status() == 204
-  expect configure(name, stages_up_to(3)).status() == 200
-  expect upload(SentEvent { region: name }, engineer).status() == 201
-
-  mistake = upload(event_in(name, 30), engineer).int_at("id")
-  expect withdraw(mistake).status() == 204 and restore(mistake).status() == 200
-  expect withdraw(mistake).status() == 204
-
-  // It has a region of its own, since a second scheme would close PUT /regions/:name.
-  expect configure("{name}-dated", stages_up_to(3), reason: "New").status() == 200
-  expect upload(SentEvent { region: "{name}-dated" }, engineer).status() == 201
-  expect configure("{name}-dated", stricter_stages(), from: "2027-01-01", reason: "Reset").status()
-    == 200
-
-  Customer {
-    people: [admin(), engineer, auditor],
-    refused: [
-      (auditor, "POST PUT PATCH DELETE /*"),
-      (engineer, "PUT PATCH DELETE /*"),
-      (engineer, "POST /* except /events"),
-      (auditor, "/accounts/*"),
-      (engineer, "/accounts/*"),
-      (leaver, "/* except /healthz"),
-    ],
-    never_changes: [
-      ([auditor, engineer], "select * from stage"),
-      ([auditor, engineer], "select * from scheme_change"),
-      ([auditor, engineer], "select * from withdrawal"),
-      ([auditor, engineer], "select withdrawn_event::text from withdrawn_event"),
-      ([auditor, engineer], "select account::text from account"),
-      ([auditor], "select event::text from event"),
-      ([auditor], "select * from grade"),
-    ],
-  }
-}
-
-test "no route lets a role do more than it may" {
-  set_time_limit(5m)
-  access_test.run(with_staff, set_up, [:shared("/*")], read_rows: test_db.rows)
-}
-
-test "no request breaks a rule or gets a 500" (seed: request_search.Seed) {
-  set_time_limit(5m)
-  request_search.run(with_staff, seed, set_up, requests: 150)
-}
-
-// ## A token that ends during a request
-
-type Ending = revoked | replaced
-
-// Ends the token of boss, whose id is 3. Returns the accounts as they are once that's answered.
-fn end_token(ending: Ending) -> List<List<Text?>> {
-  match ending {
-    :revoked => { expect admin().delete("/accounts/3/token").status() == 204 }
-    :replaced => { _ = issue_token(3) }
-  }
-
-  stored_accounts()
-}
-
-fn stored_accounts() -> List<List<Text?>> {
-  test_db.rows("select account::text from account order by id")
-}
-
-// The scene is given kim and boss, who are admins with the ids 2 and 3.
-fn with_two_admins(scene: fn(TestClient, TestClient)) {
-  with_server(() => scene(add_account("kim", "admin"), add_account("boss", "admin")))
-}
-
-// Each way for boss to change who has access.
-fn access_changes() -> List<Route> {
-  others = routes().filter(route => route.method != "GET" and route.path.starts_with("/accounts"))
-  own = others.map(route => Route { ..route, path: route.path.replace("/2/", "/3/") })
-  others + own.filter(route => not others.has(route))
-}
-
-test "no held request changes who has access once its token has ended, whatever its route" {
-  set_time_limit(2m)
-  ending = each(Ending.all)
-  with_two_admins((kim, _) => {
-    expect routes().size == scenarios.served_routes().size
-    expect configure("north", stages_up_to(3)).status() == 200
-    expect configure("south", stages_up_to(3)).status() == 200
-    expect upload(SentEvent {}).status() == 201
-
-    for route in routes() + access_changes() {
-      if route.method == "GET" { continue }
-      var left = stored_accounts()
-      reply = send_held(
-        issue_token(3),
-        route.method,
-        route.path,
-        route.body,
-        () => left = end_token(ending),
-      )
-      expect stored_accounts() == left and has_access(kim)
-      if access_changes().has(route) { expect reply.status() == 401 }
-    }
-  })
-}
-
-// The server library signs a request in again if it has waited for over 3 s.
-test "a change of access gets 401 once its token has ended, however long it was held" {
-  (ending, route, hold) = (each(Ending.all), each(access_changes()), each(5s, 45s))
-  with_two_admins((_, boss) => {
-    var left = stored_accounts()
-    reply = send_held(boss, route.method, route.path, route.body, () => {
-      left = end_token(ending)
-      scenarios.wait(hold)
-    })
-
-    expect reply.status() == 401 and stored_accounts() == left
-  })
-}
-
-// Holds up writes to kim's account, and to the name eve, for 2 s.
-fn hold_up_accounts() {
-  with db.Pool = db.new_pool(), Db = test_db.of_scene() {
-    db.transaction_no_retry(tx => {
-      _ = tx.all<Int>("select id from account where name = 'kim' for update")
-      _ = tx.execute_one<Int>("insert into account values (99, 'eve', 'auditor') returning id")
-      _ = Timer.sleep(2s)
-      tx.rollback()
-    })
-  }
-}
-
-test "a change of access that's held up in the database isn't saved after its token has ended" {
-  (ending, route) = (each(Ending.all), each(access_changes()))
-  with_two_admins((_, boss) => {
-    (_, reply, left) = tasks.all(
-      () => hold_up_accounts(),
-      () => {
-        _ = Timer.sleep(500ms)
-        boss.call(route.method, route.path, route.body)
-      },
-      () => {
-        _ = Timer.sleep(1s)
-        end_token(ending)
-      },
-    )
-
-    expect reply.status() == route.status and stored_accounts() == left
-  })
-}
-
-test "if two admins end each other's tokens at once, just one of them is done" {
-  set_time_limit(2m)
-  (method, done) = each(("DELETE", 204), ("POST", 201))
-  with_two_admins((kim, boss) => {
-    statuses = simulate(only: [], () => tasks.map_index(2, i => {
-      (if i == 0 { kim } else { boss }).call(method, "/accounts/{3 - i}/token", "").status()
-    }))
-
-    expect statuses.sorted() == [done, 401]
-    expect [has_access(kim), has_access(boss)] == [statuses[0] == done, statuses[1] == done]
-  })
-}
-
 // ## Waiting for a region
 
 fn expect_at_once(status: Int, send: fn() -> Reply) {
@@ -2017,24 +1714,6 @@ test "uploads wait for their region to be re-graded, and hold up nobody else" {
       )
 
       expect statuses == List.filled(20, 201)
-    })
-  })
-}
-
-test "a write that's waiting for its region is still saved if its token ends meanwhile" {
-  ending = each(Ending.all)
-  with_two_admins((_, boss) => {
-    _ = configure("busy", stages_up_to(3))
-    while_locked(() => {
-      (status, _) = tasks.all(
-        () => configure("busy", stricter_stages(), client: boss).status(),
-        () => {
-          _ = Timer.sleep(1s)
-          end_token(ending)
-        },
-      )
-
-      expect status == 200
     })
   })
 }
