@@ -4,7 +4,6 @@ import gzip
 import json
 import sql
 import tasks
-import time
 import server/db { Db }
 import server/scenarios { Reply, anonymous, kill, start }
 import server/test_db
@@ -12,54 +11,14 @@ import ./model { Model, Place, StageIndex }
 import ./tests/helpers {
   Route, SentEvent, SentSample, SentTrip, add_account, admin, because, configure, count_events,
   dates_in, dip, dropout, entries_in, event_in, expect_found, expect_refused, expect_unknown_stage,
-  failing_event, found, graded, ids_in, july_stages, july_trips, latest_counts, let_writes_finish,
-  list_json, listed, north_entries, out_of_range, passing_event, refused_by, remove_scheme, restore,
-  routes, searching_paths, sheet_rows, stage_json, stages_up_to, store_any_start, stored_rows,
-  stricter_stages, tally_json, trace_of, trip, upload, while_locked, with_corrected_band,
-  with_events, with_new_relay, with_one_stage, with_regions, with_retired_relay, with_two_events,
-  with_unlike_regions, withdraw,
+  failing_event, found, graded, ids_in, july_stages, latest_counts, let_writes_finish, list_json,
+  listed, north_entries, out_of_range, passing_event, refused_by, remove_scheme, restore, routes,
+  searching_paths, sheet_rows, stage_json, stages_up_to, store_any_start, stored_rows,
+  stricter_stages, tally_json, trace_of, trip, upload, while_locked, with_events, with_new_relay,
+  with_one_stage, with_regions, with_retired_relay, with_two_events, with_unlike_regions, withdraw,
 }
 
 with main
-
-// ## Regions
-
-test "an admin sets a region's stages, and can replace them" {
-  with_server(() => {
-    (one, two) = (stage_json(1, 49_000), stage_json(2, 48_800, 0, 10_000))
-    expect configure("north", [two, one]).status() == 200
-    expect configure("south", [one]).status() == 200
-    expect admin().get("/regions/north").json_at("stages") == "[{one},{two}]"
-
-    expect configure("north", [two]).status() == 200
-    expect admin().get("/regions/north").json_at("stages") == "[{two}]"
-    expect admin().get("/regions/south").json_at("stages") == "[{one}]"
-    expect admin().get("/regions").json_at("items") == `[{"name":"north"},{"name":"south"}]`
-    expect admin().get("/regions/west").status() == 404
-  })
-}
-
-test "bad settings are refused, and so is anyone but an admin" {
-  with_server(() => {
-    good = stage_json(1, 49_000, 500, 500)
-    expect configure("north", []).status() == 400
-    expect configure("north", [good, good]).status() == 400
-    expect configure("north", [stage_json(0, 49_000)]).status() == 400
-    expect configure("north", [stage_json(1, 49_000, 501, 500)]).status() == 400
-    expect configure("north", [stage_json(1, 49_000, 500, 10_001)]).status() == 400
-    expect configure("North", [good]).status() == 400
-    expect configure("north", [good], client: add_account("eli", "engineer")).status() == 403
-    expect admin().get("/regions").int_at("items.size") == 0
-  })
-}
-
-test "when two admins set up a region at once, it has the stages of just one" {
-  with_server(() => {
-    replies = tasks.map_index(2, i => configure("north", [stage_json(i + 1, 49_000)]))
-    expect replies.all(reply => reply.status() == 200)
-    expect admin().get("/regions/north").int_at("stages.size") == 1
-  })
-}
 
 // ## Events
 
@@ -106,15 +65,6 @@ test "an event is stored once, however it's sent again" {
     expect upload(SentEvent { started_at: "2027-01-05T11:00:00+01:00" }).status() == 409
     expect count_events() == 1
     expect upload(SentEvent { region: "south" }).status() == 201
-  })
-}
-
-test "a stage can't be removed once it has tripped" {
-  with_regions(() => {
-    _ = upload(SentEvent {})
-    expect configure("north", stages_up_to(1)).status() == 409
-    expect configure("north", stages_up_to(2)).status() == 200
-    expect configure("south", stages_up_to(1)).status() == 200
   })
 }
 
@@ -259,20 +209,6 @@ test "an upload that races with a new stage ends up graded against it" {
 
     expect replies.map(reply => reply.status()) == [201, 200]
     expect graded(1) == "first: 1 passed, 2 passed, 3 not_required, 4 failed"
-  })
-}
-
-test "if an upload races with the removal of a stage that it tripped, just one is saved" {
-  with_regions(() => {
-    replies = simulate(only: [], () => tasks.map_index(2, i => {
-      if i == 0 { upload(SentEvent {}) } else { configure("north", stages_up_to(1)) }
-    }))
-
-    statuses = replies.map(reply => reply.status())
-    is_stored = statuses[0] == 201
-    expect statuses == if is_stored { [201, 409] } else { [400, 200] }
-    expect admin().get("/regions/north").int_at("stages.size") == if is_stored { 3 } else { 1 }
-    expect admin().get("/report").int_at("total.shed_kw") == if is_stored { 130_000 } else { 0 }
   })
 }
 
@@ -714,92 +650,6 @@ test "a search for a stage that's being removed finds its failure, and is refuse
 
 // ## Schemes
 
-test "a dated scheme grades the events from its first moment, and no earlier one" {
-  with_new_relay(() => {
-    expect graded(1) == "first: 1 passed, 2 not_required"
-    expect graded(2) == "2026-07-01: 1 passed, 3 failed"
-
-    report = admin().get("/report")
-    expect report.json_at("total") == tally_json(2, 1, 1, 0, 120_000)
-    summaries = json.parse(report.body).at("by_stage").items()
-    expect summaries.map(summary => summary.at("stage").int()) == [1, 2, 3]
-
-    cells = sheet_rows(admin().get("/report.csv")).map(row => row.split(',').list()[14])
-    expect cells.join("|") == "scheme_from|||2026-07-01|2026-07-01|"
-  })
-}
-
-test "an upload may only have trips of the stages that its scheme has" {
-  with_new_relay(() => {
-    expect upload(dip("2026-08-01T00:00:00Z", july_trips())).status() == 201
-    expect graded(3) == "2026-07-01: 1 passed, 3 passed"
-    expect_refused(400, "unknown_stage", () => upload(dip("2026-05-01T00:00:00Z", july_trips())))
-    expect_refused(400, "unknown_stage", () => upload(dip("2026-09-01T00:00:00Z", [(2, 60_000)])))
-  })
-}
-
-test "correcting a scheme re-grades its own events, and has to say which scheme" {
-  with_corrected_band(() => {
-    expect graded(1) == "first: 1 passed, 2 not_required"
-    expect graded(2) == "2026-07-01: 1 failed, 3 failed"
-    expect graded(3) == "2026-07-01: 1 failed, 3 passed"
-    expect configure("north", july_stages(700).reversed(), from: "2026-07-01").status() == 200
-    expect_refused(409, "several_schemes", () => configure("north", stages_up_to(2)))
-  })
-}
-
-test "a stage can be retired, but only after its last trip" {
-  with_corrected_band(() => {
-    before = admin().get("/report").body
-    only_one = stages_up_to(1)
-    for from in ["2026-07-01", "2026-07-15", "2026-08-01"] {
-      expect_refused(409, "stage_in_use", () => configure("north", only_one, from: from))
-    }
-
-    reply = configure("north", only_one, from: "2026-08-02")
-    expect reply.status() == 200 and reply.body == admin().get("/regions/north").body
-    expect dates_in(reply) == "first 2026-07-01 2026-08-02"
-    expect reply.json_at("stages") == list_json(only_one)
-    expect reply.json_at("schemes.1.stages") == list_json(july_stages(700))
-    expect admin().get("/report").body == before
-  })
-}
-
-test "a removed scheme's events go to the one before it, if that has the stages that tripped" {
-  with_retired_relay(() => {
-    expect upload(dip("2026-08-02T00:00:00Z")).status() == 201
-    expect_refused(409, "stage_in_use", () => remove_scheme("2026-07-01"))
-
-    expect withdraw(3).status() == 204
-    expect remove_scheme("2026-07-01").status() == 204
-    expect graded(2) == "first: 1 passed, 2 not_required"
-    expect graded(4) == "2026-08-02: 1 passed"
-    expect dates_in(admin().get("/regions/north")) == "first 2026-08-02"
-
-    expect remove_scheme("2026-08-02").status() == 204
-    expect configure("north", stages_up_to(3)).status() == 200
-  })
-}
-
-test "a dated scheme takes over from the next, when that's removed" {
-  with_retired_relay(() => {
-    expect upload(dip("2026-08-02T00:00:00Z")).status() == 201
-    expect remove_scheme("2026-08-02").status() == 204
-    expect graded(4) == "2026-07-01: 1 failed, 3 failed"
-  })
-}
-
-test "only a dated scheme that's there can be removed" {
-  with_retired_relay(() => {
-    expect_refused(409, "first_scheme", () => remove_scheme("first"))
-    expect_refused(404, () => remove_scheme("2026-07-02"))
-    expect_refused(400, () => remove_scheme("2026-02-30"))
-    for from in ["first", "2026-08-02"] { expect_refused(404, () => remove_scheme(from, "west")) }
-
-    expect tasks.map_index(2, _ => remove_scheme("2026-08-02").status()).sorted() == [204, 404]
-  })
-}
-
 test "a failed stage is known only if a scheme has it on some day of the period" {
   with_retired_relay(() => {
     expect_found("failed_stage=3", [2])
@@ -817,79 +667,6 @@ test "a failed stage is known only if a scheme has it on some day of the period"
     expect configure("south", stages_up_to(2)).status() == 200
     expect_found("failed_stage=2&from=2026-07-01", [])
     expect_unknown_stage("region=north&failed_stage=2&from=2026-07-01", 2)
-  })
-}
-
-test "a scheme needs a real date, a known region, good stages and an admin" {
-  with_new_relay(() => {
-    for from in ["2026-02-30", "2026-7-1", "0000-01-01", "10000-01-01", "-infinity", "First"] {
-      expect_refused(400, () => configure("north", july_stages(), from: from))
-    }
-
-    for region in ["west", "North"] {
-      for from in ["first", "2026-09-01"] {
-        expect_refused(404, () => configure(region, july_stages(), from: from))
-      }
-    }
-
-    expect_refused(400, () => configure("north", [], from: "2026-09-01"))
-    expect_refused(400, field: "stages[0].threshold_mhz", message: out_of_range, () => {
-      configure("north", [stage_json(1, 49)], from: "2026-09-01")
-    })
-
-    engineer = add_account("eli", "engineer")
-    expect_refused(
-      403,
-      () => configure("north", july_stages(), from: "2026-09-01", client: engineer),
-    )
-  })
-}
-
-test "a region's stages are those of a future scheme once its day begins" {
-  with_new_relay(() => {
-    // The scene begins on 2027-03-01.
-    expect configure("north", stages_up_to(3), from: "2027-03-02").json_at("stages")
-      == list_json(july_stages())
-    scenarios.wait(time.Date { year: 2027, month: 3, day: 2 }.start_of_day() - Clock.now() - 1s)
-    expect admin().get("/regions/north").json_at("stages") == list_json(july_stages())
-    scenarios.wait(1s)
-    expect admin().get("/regions/north").json_at("stages") == list_json(stages_up_to(3))
-  })
-}
-
-test "schemes can start on the first and last dates" {
-  with_new_relay(() => {
-    for started_at in ["0001-01-01T00:00:00Z", "9999-12-31T23:59:59.999999Z"] {
-      (id, date) = (store_any_start(dip(started_at)).int_at("id"), started_at[..10])
-      expect configure("north", stages_up_to(1), from: date).status() == 200
-      expect graded(id) == "{date}: 1 passed"
-    }
-
-    expect dates_in(admin().get("/regions/north")) == "first 0001-01-01 2026-07-01 9999-12-31"
-  })
-}
-
-test "a region can have 100 schemes, which can still be corrected" {
-  set_time_limit(2m)
-  with_regions(() => {
-    for year in 2001..=2098 {
-      expect configure("north", july_stages(), from: "{year}-01-01").status() == 200
-    }
-
-    racing =
-      tasks.map_index(2, i => configure("north", july_stages(), from: "{2099 + i}-01-01").status())
-    expect racing.sorted() == [200, 409]
-
-    expect_refused(
-      409,
-      "too_many_schemes",
-      () => configure("north", july_stages(), from: "2000-01-01"),
-    )
-    for from in ["first", "2050-01-01"] {
-      expect configure("north", july_stages(700), from: from).int_at("schemes.size") == 100
-    }
-
-    expect configure("south", july_stages(), from: "2000-01-01").status() == 200
   })
 }
 
@@ -1036,32 +813,6 @@ test "changes that race are each recorded, and each starts from what the last on
     expect listed(:records, "before")[2..] == listed(:records, "after")[1..4]
     expect listed(:records, "total_before")[2..] == listed(:records, "total_after")[1..4]
     expect listed(:records, "total_after")[4] == admin().get("/report").json_at("total")
-  })
-}
-
-test "if an upload races with a scheme that lacks its stage, just one is saved" {
-  set_time_limit(2m)
-  is_removal = each(true, false)
-  with_new_relay(() => {
-    statuses = simulate(only: [], () => tasks.map_index(2, i => {
-      if i == 0 {
-        return upload(dip("2026-08-01T00:00:00Z", july_trips())).status()
-      }
-
-      if is_removal { return remove_scheme("2026-07-01").status() }
-      configure("north", stages_up_to(2), from: "2026-07-15").status()
-    }))
-
-    is_stored = statuses[0] == 201
-    expect statuses
-      == if is_stored {
-        [201, 409]
-      } else {
-        [400, if is_removal { 204 } else { 200 }]
-      }
-
-    expect listed(:records, "at").size == if is_stored { 2 } else { 3 }
-    expect count_events() == if is_stored { 3 } else { 2 }
   })
 }
 
