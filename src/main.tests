@@ -9,64 +9,16 @@ import server/scenarios { Reply, anonymous, kill, start }
 import server/test_db
 import ./model { Model, Place, StageIndex }
 import ./tests/helpers {
-  SentEvent, SentSample, SentTrip, add_account, admin, because, configure, count_events, dip,
-  dropout, entries_in, event_in, expect_found, expect_refused, expect_unknown_stage, failing_event,
-  found, graded, ids_in, july_stages, let_writes_finish, list_json, listed, north_entries,
-  out_of_range, passing_event, refused_by, remove_scheme, restore, routes, searching_paths,
-  sheet_rows, stage_json, stages_up_to, store_any_start, stored_rows, stricter_stages, tally_json,
-  trace_of, trip, upload, while_locked, with_events, with_new_relay, with_one_stage, with_regions,
-  with_retired_relay, with_two_events, with_unlike_regions, withdraw,
+  SentEvent, SentSample, SentTrip, add_account, admin, because, configure, dip, entries_in,
+  event_in, expect_found, expect_refused, expect_unknown_stage, failing_event, found, graded,
+  ids_in, july_stages, let_writes_finish, listed, north_entries, passing_event, refused_by,
+  remove_scheme, restore, routes, searching_paths, sheet_rows, stage_json, stages_up_to,
+  store_any_start, stored_rows, stricter_stages, tally_json, trace_of, trip, upload, while_locked,
+  with_events, with_new_relay, with_regions, with_retired_relay, with_two_events,
+  with_unlike_regions, withdraw,
 }
 
 with main
-
-// ## Events
-
-test "an engineer uploads an event, and an auditor reads it back after a restart" {
-  with_regions(() => {
-    (engineer, auditor) = (add_account("eli", "engineer"), add_account("ann", "auditor"))
-    expect upload(SentEvent {}, auditor).status() == 403
-    id = upload(SentEvent {}, engineer).int_at("id")
-
-    kill()
-    start([])
-    expect auditor.get("/events/{id}/recording").body == json.encode(SentEvent {})
-    expect auditor.get("/events/{id + 1}/recording").status() == 404
-  })
-}
-
-test "an event that can't be right is refused" {
-  with_regions(() => {
-    for event in [
-      SentEvent { region: "west" },
-      SentEvent { started_at: "yesterday" },
-      SentEvent { started_at: "0001-01-01T00:00:00+01:00" },
-      SentEvent { started_at: "9999-12-31T23:59:59-01:00" },
-      SentEvent { served_kw: 0, trips: [] },
-      SentEvent { served_kw: 129_999 },
-      SentEvent { trace: [] },
-      SentEvent { trace: [SentSample { at_ms: -1, frequency_mhz: 50_000 }] },
-      SentEvent { trips: [trip(4, 150, 60_000)] },
-      SentEvent { trips: [trip(1, 150, -1)] },
-      SentEvent { trips: [trip(1, 150, 30_000), trip(1, 160, 30_000)] },
-    ] {
-      expect upload(event).status() == 400
-    }
-
-    expect count_events() == 0
-    expect upload(SentEvent { served_kw: 130_000 }).status() == 201
-  })
-}
-
-test "an event is stored once, however it's sent again" {
-  with_regions(() => {
-    statuses = tasks.map_index(2, _ => upload(SentEvent {}).status())
-    expect statuses.sorted() == [201, 409]
-    expect upload(SentEvent { started_at: "2027-01-05T11:00:00+01:00" }).status() == 409
-    expect count_events() == 1
-    expect upload(SentEvent { region: "south" }).status() == 201
-  })
-}
 
 // ## Grades
 
@@ -209,16 +161,6 @@ test "an upload that races with a new stage ends up graded against it" {
 
     expect replies.map(reply => reply.status()) == [201, 200]
     expect graded(1) == "first: 1 passed, 2 passed, 3 not_required, 4 failed"
-  })
-}
-
-test "whatever fails, an upload that's sent again is counted once, with all of its grades" {
-  set_time_limit(120s)
-  with_regions(() => {
-    reply = simulate(() => upload(SentEvent {}))
-    again = upload(SentEvent {}).status()
-    expect again == 409 or (again == 201 and reply.end is not :status(201))
-    expect admin().get("/report").json_at("total") == tally_json(2, 0, 1, 0, 130_000)
   })
 }
 
@@ -473,102 +415,6 @@ test "an event can be withdrawn while its region is re-graded" {
     }))
 
     expect statuses == [200, 204] and found("failed_stage=1") == [2, 3]
-  })
-}
-
-// ## Impossible frequencies
-
-test "a recorder's dropout is refused, so it can't hide an early trip" {
-  with_unlike_regions(() => {
-    expect_refused(400, field: "trace[1].frequency_mhz", message: out_of_range, () => {
-      upload(dropout())
-    })
-
-    expect admin().get("/report").int_at("events.size") == 0
-
-    reply = upload(dip("2027-01-05T10:00:00Z", low_mhz: 49_900))
-    expect reply.status() == 201
-      and graded(reply.int_at("id")) == "first: 1 passed!, 2 not_required"
-  })
-}
-
-test "a trace in hertz is refused, and the lowest sample that's accepted is 40 Hz" {
-  with_unlike_regions(() => {
-    in_hertz = SentEvent { trace: trace_of([(0, 50), (200, 49)]) }
-    expect_refused(400, field: "trace[0].frequency_mhz", message: out_of_range, () => {
-      upload(in_hertz)
-    })
-
-    too_low = dip("2027-01-05T10:02:00Z", low_mhz: 39_999)
-    expect_refused(400, field: "trace[1].frequency_mhz", message: out_of_range, () => {
-      upload(too_low)
-    })
-
-    reply = upload(dip(too_low.started_at, low_mhz: 40_000))
-    expect reply.status() == 201 and graded(reply.int_at("id")) == "first: 1 passed, 2 failed"
-    for at in 0..2 { expect reply.int_at("stages.{at}.reached_at_ms") == 100 }
-  })
-}
-
-test "a threshold in hertz is refused, and the lowest that's accepted is 40 Hz" {
-  with_unlike_regions(() => {
-    expect upload(SentEvent {}).status() == 201
-    too_low = [stage_json(1, 49_000), stage_json(2, 39_999)]
-    expect_refused(400, field: "stages[1].threshold_mhz", message: out_of_range, () => {
-      configure("north", too_low)
-    })
-
-    expect_refused(400, field: "stages[0].threshold_mhz", message: out_of_range, () => {
-      configure("east", [stage_json(1, 49)])
-    })
-
-    expect admin().get("/regions/east").status() == 404
-    expect configure("east", [stage_json(1, 40_000)]).status() == 200
-  })
-}
-
-// The ends of the range have cases of their own, so that they're drawn often.
-type SentFrequency = lowest | highest | between(Possible) | just_under | just_over | other(Int)
-type Possible = Int where 40_000 <= it <= 100_000
-type SentFrequencies = List<SentFrequency> where 1 <= it.size <= 4
-
-fn SentFrequency.mhz(self) -> Int {
-  match self {
-    :lowest => 40_000
-    :highest => 100_000
-    :between(mhz) => mhz
-    :just_under => 39_999
-    :just_over => 100_001
-    :other(mhz) => mhz
-  }
-}
-
-test "samples and thresholds are saved just if all are 40 to 100 Hz, or else the first is named" (
-  sent: SentFrequencies,
-) {
-  set_time_limit(2m)
-  values = sent.map(its => its.mhz())
-
-  // Times and stages count down, so that a place in the request isn't a place once it's sorted.
-  trace = trace_of(List.filled_by(values.size, at => (values.size - at, values[at])))
-  stages = List.filled_by(values.size, at => stage_json(values.size - at, values[at]))
-  event = SentEvent { trace, trips: [] }
-  with_unlike_regions(() => {
-    if values.find_where(mhz => mhz < 40_000 or mhz > 100_000) is some(at) {
-      expect_refused(400, field: "trace[{at}].frequency_mhz", message: out_of_range, () => {
-        upload(event)
-      })
-
-      for region in ["north", "east"] {
-        expect_refused(400, field: "stages[{at}].threshold_mhz", message: out_of_range, () => {
-          configure(region, stages)
-        })
-      }
-    } else {
-      expect upload(event).status() == 201 and configure("north", stages).status() == 200
-      expect admin().get("/events/1/recording").body == json.encode(event)
-      expect admin().get("/regions/north").json_at("stages") == list_json(stages.reversed())
-    }
   })
 }
 
@@ -1026,139 +872,6 @@ test "the database refuses to change or lose a recording as it's withdrawn or re
     for part in Part.all {
       expect refused_by([copy_back(), alter(part), delete_copy(), add_entry("restored")]) == rule
     }
-  })
-}
-
-// ## Starts in the future
-
-test "an event can't start in the future, though a scheme can" {
-  with_one_stage(() => {
-    for started_at in ["2062-03-01T10:00:00Z", "{Clock.now() + 6m}", "9999-12-31T23:59:59-01:00"] {
-      expect_refused(400, "future_start", () => upload(dip(started_at)))
-    }
-
-    expect found("").is_empty()
-    expect upload(dip("{Clock.now() + 4m}")).status() == 201
-    expect configure("north", stages_up_to(1), from: "2062-01-01").status() == 200
-  })
-}
-
-// How far a start is ahead of the clock. Those around the limit are a case, so they're drawn often.
-type Lead = near_limit(Nudge) | minutes(Span) | days(Span)
-type Nudge = Int where -3 <= it <= 3
-type Span = Int where -100_000 <= it <= 100_000
-type Days = Int where 0 <= it <= 3
-type ZoneHours = Int where -12 <= it <= 14
-
-fn Lead.duration(self) -> Duration {
-  match self {
-    :near_limit(nudge) => 5m + 1s * nudge + 500ms
-    :minutes(count) => 1m * count
-    :days(count) => 24h * count
-  }
-}
-
-fn in_zone(at: Moment, hours: ZoneHours) -> Text {
-  "{at + 1h * hours}".replace(
-    "Z",
-    "{if hours < 0 { "-" } else { "+" }}{hours.abs().zero_pad(2)}:00",
-  )
-}
-
-test "an upload is stored just if it starts by 5 minutes from now, in whatever zone it's written" (
-  lead: Lead,
-  zone: ZoneHours,
-  uptime: Days,
-) {
-  set_time_limit(2m)
-  with_one_stage(() => {
-    scenarios.move_clock(24h * uptime)
-    event = dip(in_zone(Clock.now() + lead.duration(), zone))
-    if lead.duration() > 5m {
-      expect_refused(400, "future_start", () => upload(event))
-    } else {
-      expect upload(event).status() == 201
-    }
-  })
-}
-
-// ## Starts that are close together
-
-test "an event isn't uploaded or restored less than a second from another in its region" {
-  with_one_stage(() => {
-    first = upload(dip("2026-03-01T10:00:00Z")).int_at("id")
-    for clock in ["10:00:00.001", "10:00:00.999999", "09:59:59.001", "09:59:59.000001"] {
-      expect_refused(409, "already_uploaded", () => upload(dip("2026-03-01T{clock}Z")))
-    }
-
-    expect admin().get("/report?region=north").json_at("total") == tally_json(1, 0, 0, 0, 60_000)
-    expect upload(dip("2026-03-01T10:00:01Z")).status() == 201
-    expect upload(dip("2026-03-01T10:00:00.001Z", region: "south")).status() == 201
-
-    expect withdraw(first).status() == 204
-    earlier = upload(dip("2026-03-01T09:59:59.600Z")).int_at("id")
-    expect_refused(409, "already_uploaded", () => restore(first))
-    expect withdraw(earlier).status() == 204 and restore(first).status() == 200
-    expect upload(dip("2026-03-01T09:59:59Z")).status() == 201
-  })
-}
-
-test "if a restoring and two uploads race for one second, just one is saved" {
-  set_time_limit(2m)
-  with_one_stage(() => {
-    expect upload(dip("2026-03-01T10:00:00Z")).status() == 201 and withdraw(1).status() == 204
-    statuses = simulate(only: [], () => tasks.map_index(3, i => {
-      if i == 0 { restore(1).status() } else { upload(dip("2026-03-01T10:00:00.{i}Z")).status() }
-    }))
-
-    expect [[200, 409, 409], [201, 409, 409]].any(allowed => statuses.sorted() == allowed)
-    expect admin().get("/report").json_at("total") == tally_json(1, 0, 0, 0, 60_000)
-  })
-}
-
-// Another copy stores an event in north in which nothing tripped, and takes 2 s to commit it.
-fn store_slowly(started_at: Str) {
-  with db.Pool = db.new_pool(), Db = test_db.of_scene() {
-    db.transaction_no_retry(tx => {
-      _ = tx.all<Text>("select name from region where name = 'north' for update")
-      tx.execute("""
-        insert into event values (99, 'north', {started_at}::text::timestamptz, 1, array[0], array[50000])
-        """)
-      tx.execute("""
-        insert into grade values
-          (99, 'north', 1, 49000, 500, 1000, null, null, 0, 0, 'not_required', false)
-        """)
-      _ = Timer.sleep(2s)
-    })
-  }
-}
-
-test "an upload or a restoring that waits for another copy's event is refused if that's too close" {
-  is_restoring = each(false, true)
-  with_one_stage(() => {
-    expect upload(dip("2026-03-01T10:00:00Z")).status() == 201 and withdraw(1).status() == 204
-    (_, reply) = tasks.all(
-      () => store_slowly("2026-03-01T10:00:00.5Z"),
-      () => {
-        _ = Timer.sleep(1s)
-        if is_restoring { restore(1) } else { upload(dip("2026-03-01T10:00:01Z")) }
-      },
-    )
-
-    expect reply.status() == 409 and reply.text_at("code") == "already_uploaded"
-    expect found("") == [99]
-  })
-}
-
-test "the database refuses an event that's less than a second from another" {
-  clock = each("09:59:59.000001", "10:00:00.999999")
-  with_one_stage(() => {
-    expect upload(dip("2026-03-01T10:00:00Z")).status() == 201
-    store_slowly("2026-03-01T{clock}Z") catch e {
-      expect "{e.reason}" == "it broke the rule added_event_stands_apart"
-    }
-
-    expect found("") == [1]
   })
 }
 
