@@ -1,6 +1,7 @@
 // Runs the real server beside a new database, on a simulated network and clock. A file of tests
 // gets these providers by saying `with main`.
 import keys { FakeKeys }
+import sql
 import server/db { Schema }
 import server/scenarios
 import server/test_db
