@@ -1,6 +1,6 @@
-// A plain model of the service, for main.tests. It keeps just what was sent, and grades it afresh
-// for each report, from the spec's words and with none of the server's code. The ranges are small,
-// so that ties and the ends of bands come up often.
+// A plain model of the service, for tests/against_model.tests. It keeps just what was sent, and
+// grades it afresh for each report, from the spec's words and with none of the server's code. The
+// ranges are small, so that ties and the ends of bands come up often.
 import json { Json }
 
 // ## What is sent
