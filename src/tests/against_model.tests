@@ -3,11 +3,13 @@ import json
 import ../main { with_server }
 import ../model { Model, Place, StageIndex }
 import ./helpers {
-  SentEvent, SentSample, SentTrip, admin, because, configure, expect_unknown_stage, remove_scheme,
-  restore, searching_paths, sheet_rows, trip, upload, withdraw,
+  SentEvent, SentSample, SentTrip, admin, because, configure, expect_unknown_stage, searching_paths,
+  sheet_rows, trip, upload,
 }
 
 with main
+
+// ## Sending actions
 
 type PageSize = Int where 1 <= it <= 3
 
@@ -135,6 +137,8 @@ fn act(edit known: Model, action: Action) {
   }
 }
 
+// ## Comparing answers
+
 // Compares the JSON report with the model's, and returns its filters.
 fn expect_report(query: Str, events: [model.Graded]) -> Text {
   reply = admin().get("/report?{query}")
@@ -187,6 +191,8 @@ fn expect_answers(known: Model, search: model.Search, limit: PageSize) {
   expect sheet_rows(admin().get("/report.csv?{query}"))[1..] == model.sheet_rows(events, filters)
   expect_pages(query, limit, events)
 }
+
+// ## The tests
 
 test "a search is refused just if it has a stage that none of its regions has" (
   stages: [model.Stages; 2],

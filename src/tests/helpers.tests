@@ -47,6 +47,7 @@ pub fn stricter_stages() -> List<Text> {
   [stage_json(1, 49_000, 601, 1_000)] + stages_up_to(3)[1..]
 }
 
+// The scheme from July, in the scenes below. Stage 2 is gone, and stage 3 is a new relay.
 pub fn july_stages(min_bp: Int = 500) -> List<Text> {
   [stage_json(1, 49_000, min_bp, 1_000), stage_json(3, 48_900)]
 }
@@ -71,9 +72,9 @@ pub fn remove_scheme(from: Str, region: Str = "north") -> Reply {
 // ## Events
 
 pub data SentSample is json.Json { at_ms: Int, frequency_mhz: Int }
-
 pub data SentTrip is json.Json { stage: Int, at_ms: Int, shed_kw: Int }
 
+// By default, stages 1 and 2 of north pass.
 pub data SentEvent is json.Json {
   region: Text = "north",
   started_at: Text = "2027-01-05T10:00:00.000Z",
@@ -115,8 +116,10 @@ pub fn dropout() -> SentEvent {
   SentEvent { trace, trips: [trip(1, 250, 60_000)] }
 }
 
+// The loads of a dip in which both of July's stages pass.
 pub fn july_trips() -> List<(Int, Int)> { [(1, 60_000), (3, 70_000)] }
 
+// Stage 1 passes, and stage 2 fails for shedding only 3%.
 pub fn failing_event() -> SentEvent {
   dip("2026-03-01T10:00:00.000Z", [(1, 60_000), (2, 30_000)], low_mhz: 48_750)
 }
@@ -140,6 +143,7 @@ pub fn store_any_start(event: SentEvent) -> Reply {
   admin().get("/events/{id}")
 }
 
+// The body that gives a reason for a withdrawal, a restoring or a scheme's removal.
 pub fn because(reason: Str) -> Text { json.object().text("reason", reason).finish() }
 
 pub fn withdraw(id: Int, client: TestClient = admin()) -> Reply { client.delete("/events/{id}") }
@@ -175,6 +179,7 @@ pub fn ids_in(reply: Reply, list: Str) -> List<Int> {
   json.parse(reply.body).at(list).items().map(event => event.at("id").int())
 }
 
+// Returns the ids of the events that the search finds.
 pub fn found(query: Str) -> List<Int> { ids_in(admin().get("/events?{query}"), "items") }
 
 // Returns each row's cells, joined by commas.
@@ -289,6 +294,7 @@ pub fn refused_by(statements: [sql.Statement]) -> Text? {
 
 // ## Scenes that start with something stored
 
+// North and south each have stages 1 to 3.
 pub fn with_regions(scene: fn()) {
   with_server(() => {
     for region in ["north", "south"] { expect configure(region, stages_up_to(3)).status() == 200 }
@@ -296,11 +302,10 @@ pub fn with_regions(scene: fn()) {
   })
 }
 
-// Each region has just stage 1, which should shed 5% to 10%.
+// North and south each have just stage 1.
 pub fn with_one_stage(scene: fn()) {
   with_server(() => {
     for region in ["north", "south"] { expect configure(region, stages_up_to(1)).status() == 200 }
-
     scene()
   })
 }

@@ -149,11 +149,8 @@ test "a region from before the record starts with none, and its next change is r
     expect configure("north", stages_up_to(2).reversed()).status() == 200
     expect listed(:records, "at").is_empty()
 
-    expect configure(
-      "north",
-      [stage_json(1, 49_000, 700, 1_000), stage_json(2, 48_800)],
-      from: "first",
-    ).status() == 200
+    stricter = [stage_json(1, 49_000, 700, 1_000), stage_json(2, 48_800)]
+    expect configure("north", stricter, from: "first").status() == 200
     expect graded(1) == "first: 1 failed, 2 not_required"
     expect listed(:records, "before") == [list_json(stages_up_to(2))]
     expect listed(:records, "total_before.failed") == ["0"]

@@ -43,12 +43,12 @@ test "correcting a scheme re-grades its own events, and has to say which scheme"
 test "a scheme needs a real date, a known region, good stages and an admin" {
   with_new_relay(() => {
     for from in ["2026-02-30", "2026-7-1", "0000-01-01", "10000-01-01", "-infinity", "First"] {
-      expect_refused(400, () => configure("north", july_stages(), from: from))
+      expect_refused(400, () => configure("north", july_stages(), from))
     }
 
     for region in ["west", "North"] {
       for from in ["first", "2026-09-01"] {
-        expect_refused(404, () => configure(region, july_stages(), from: from))
+        expect_refused(404, () => configure(region, july_stages(), from))
       }
     }
 
@@ -58,10 +58,9 @@ test "a scheme needs a real date, a known region, good stages and an admin" {
     })
 
     engineer = add_account("eli", "engineer")
-    expect_refused(
-      403,
-      () => configure("north", july_stages(), from: "2026-09-01", client: engineer),
-    )
+    expect_refused(403, () => {
+      configure("north", july_stages(), from: "2026-09-01", client: engineer)
+    })
   })
 }
 
@@ -100,13 +99,12 @@ test "a region can have 100 schemes, which can still be corrected" {
       tasks.map_index(2, i => configure("north", july_stages(), from: "{2099 + i}-01-01").status())
     expect racing.sorted() == [200, 409]
 
-    expect_refused(
-      409,
-      "too_many_schemes",
-      () => configure("north", july_stages(), from: "2000-01-01"),
-    )
+    expect_refused(409, "too_many_schemes", () => {
+      configure("north", july_stages(), from: "2000-01-01")
+    })
+
     for from in ["first", "2050-01-01"] {
-      expect configure("north", july_stages(700), from: from).int_at("schemes.size") == 100
+      expect configure("north", july_stages(700), from).int_at("schemes.size") == 100
     }
 
     expect configure("south", july_stages(), from: "2000-01-01").status() == 200
@@ -175,7 +173,7 @@ test "a stage can be retired, but only after its last trip" {
     before = admin().get("/report").body
     only_one = stages_up_to(1)
     for from in ["2026-07-01", "2026-07-15", "2026-08-01"] {
-      expect_refused(409, "stage_in_use", () => configure("north", only_one, from: from))
+      expect_refused(409, "stage_in_use", () => configure("north", only_one, from))
     }
 
     reply = configure("north", only_one, from: "2026-08-02")
