@@ -17,9 +17,13 @@ pub fn with_token(name: Str, token: Str) -> TestClient {
 
 pub fn admin() -> TestClient { with_token("admin", admin_token) }
 
+pub fn send_account(name: Str, role: Str) -> Reply {
+  admin().post("/accounts", json.object().text("name", name).text("role", role).finish())
+}
+
+// Returns a client that has the new account's token.
 pub fn add_account(name: Str, role: Str) -> TestClient {
-  body = json.object().text("name", name).text("role", role).finish()
-  id = admin().post("/accounts", body).int_at("id")
+  id = send_account(name, role).int_at("id")
   with_token(name, admin().post("/accounts/{id}/token", "").text_at("token"))
 }
 
@@ -339,6 +343,15 @@ pub fn with_events(scene: fn()) {
       expect upload(event).status() == 201
     }
 
+    scene()
+  })
+}
+
+// North has stages 1 to 3, and the failing event as 1. There's no other region.
+pub fn with_failing_event(scene: fn()) {
+  with_server(() => {
+    expect configure("north", stages_up_to(3)).status() == 200
+    expect upload(failing_event()).int_at("id") == 1
     scene()
   })
 }

@@ -3,7 +3,10 @@ import json
 import server/scenarios { Reply }
 import server/test_db
 import ../main
-import ./helpers { Route, SentEvent, admin, expect_refused, routes, upload, with_regions }
+import ./helpers {
+  Route, SentEvent, admin, because, expect_refused, routes, upload, with_failing_event,
+  with_regions,
+}
 
 with main
 
@@ -78,5 +81,20 @@ test "no route that adds a record or an entry drops a body that it can't read" {
     }
 
     expect stored_reasons().all(kept => kept is none)
+  })
+}
+
+test "a bad reason is refused before the event or the scheme is looked for" {
+  with_failing_event(() => {
+    requests: [(Str, Str, Int, Str?)] = [
+      ("DELETE", "/events/99", 404, none),
+      ("POST", "/events/99/restore", 404, none),
+      ("DELETE", "/regions/west/schemes/2026-01-01", 404, none),
+      ("DELETE", "/regions/north/schemes/first", 409, "first_scheme"),
+    ]
+    for (method, path, status, code) in requests {
+      expect_refused(400, field: "reason", () => admin().call(method, path, because("")))
+      expect_refused(status, code, () => admin().call(method, path, `{}`))
+    }
   })
 }

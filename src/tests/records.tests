@@ -6,8 +6,8 @@ import ../main { with_server }
 import ./helpers {
   add_account, admin, because, configure, dates_in, dip, expect_refused, july_stages, latest_counts,
   let_writes_finish, list_json, listed, refused_by, remove_scheme, stage_json, stages_up_to,
-  stored_rows, tally_json, upload, while_locked, with_new_relay, with_one_stage, with_regions,
-  with_retired_relay, withdraw,
+  stored_rows, tally_json, upload, while_locked, with_failing_event, with_new_relay, with_one_stage,
+  with_regions, with_retired_relay, withdraw,
 }
 
 with main
@@ -84,6 +84,27 @@ test "a scheme's removal is recorded with its reason" {
     expect configure("north", strict, from: "2026-01-01").status() == 200
     expect remove_scheme("2026-01-01").status() == 204
     expect listed(:records, "reason")[2..] == [`"Entered by mistake"`, "null", "null"]
+  })
+}
+
+test "the same stages again aren't a change, but the same stages from a new date are" {
+  with_failing_event(() => {
+    expect configure("north", stages_up_to(3), reason: "Checked").status() == 200
+    expect listed(:records, "at").size == 1
+
+    expect configure("north", stages_up_to(3), "2026-01-01", "Checked").status() == 200
+    expect admin().call("DELETE", "/regions/north/schemes/2026-01-01", `{}`).status() == 204
+    stages = list_json(stages_up_to(3))
+    expect listed(:records, "reason") == ["null", `"Checked"`, "null"]
+    expect listed(:records, "before")[1..] == ["null", stages]
+    expect listed(:records, "after")[1..] == [stages, "null"]
+    for count in ["failures_removed", "failures_added"] {
+      expect listed(:records, count)[1..] == ["0", "0"]
+    }
+
+    for total in ["total_before", "total_after"] {
+      expect listed(:records, total)[1..] == List.filled(2, tally_json(1, 1, 1, 0, 90_000))
+    }
   })
 }
 

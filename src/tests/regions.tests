@@ -1,7 +1,7 @@
 // Setting up a region that has one scheme.
 import tasks
 import ../main { with_server }
-import ./helpers { add_account, admin, configure, stage_json }
+import ./helpers { add_account, admin, configure, expect_refused, stage_json, stages_up_to }
 
 with main
 
@@ -31,6 +31,13 @@ test "bad settings are refused, and so is anyone but an admin" {
     expect configure("North", [good]).status() == 400
     expect configure("north", [good], client: add_account("eli", "engineer")).status() == 403
     expect admin().get("/regions").int_at("items.size") == 0
+  })
+}
+
+test "a region's name has up to 64 letters" {
+  with_server(() => {
+    expect configure("a".repeat(64), stages_up_to(3)).status() == 200
+    expect_refused(400, () => configure("a".repeat(65), stages_up_to(3)))
   })
 }
 

@@ -7,8 +7,8 @@ import ../main
 import ./helpers {
   SentEvent, add_account, admin, configure, count_events, dates_in, dip, expect_refused, graded,
   july_stages, july_trips, list_json, listed, out_of_range, remove_scheme, sheet_rows, stage_json,
-  stages_up_to, store_any_start, tally_json, upload, with_corrected_band, with_new_relay,
-  with_regions, with_retired_relay, withdraw,
+  stages_up_to, store_any_start, tally_json, upload, with_corrected_band, with_failing_event,
+  with_new_relay, with_regions, with_retired_relay, withdraw,
 }
 
 with main
@@ -61,6 +61,13 @@ test "a scheme needs a real date, a known region, good stages and an admin" {
     expect_refused(403, () => {
       configure("north", july_stages(), from: "2026-09-01", client: engineer)
     })
+  })
+}
+
+test "a bad date or bad stages are refused before the region is looked for" {
+  with_failing_event(() => {
+    expect_refused(400, () => configure("west", stages_up_to(3), from: "2026-02-30"))
+    expect_refused(400, () => configure("west", [], from: "2026-01-01"))
   })
 }
 
@@ -165,6 +172,14 @@ test "a stage can't be removed once it has tripped" {
     expect configure("north", stages_up_to(1)).status() == 409
     expect configure("north", stages_up_to(2)).status() == 200
     expect configure("south", stages_up_to(1)).status() == 200
+  })
+}
+
+test "a change that would lose several stages that tripped names the first" {
+  with_failing_event(() => {
+    expect_refused(409, "stage_in_use", message: "stage 1 tripped in a stored event", () => {
+      configure("north", [stage_json(3, 48_600)])
+    })
   })
 }
 

@@ -4,9 +4,9 @@ import server/db { Db }
 import server/test_db
 import ../main
 import ./helpers {
-  SentEvent, admin, configure, dip, expect_found, expect_unknown_stage, found, ids_in,
-  searching_paths, sheet_rows, stages_up_to, store_any_start, stricter_stages, upload, with_events,
-  with_regions, with_retired_relay, with_unlike_regions,
+  SentEvent, admin, configure, dip, expect_found, expect_refused, expect_unknown_stage, found,
+  ids_in, searching_paths, sheet_rows, stage_json, stages_up_to, store_any_start, stricter_stages,
+  upload, with_events, with_failing_event, with_regions, with_retired_relay, with_unlike_regions,
 }
 
 with main
@@ -115,6 +115,17 @@ test "a filter with a mistyped name is refused, and not ignored" {
   })
 }
 
+test "a search with several mistakes is refused for the first" {
+  with_failing_event(() => {
+    (dates, rest) = ("from=2026-02-01&to=2026-01-01", "region=west&failed_stage=9")
+    for path in searching_paths {
+      expect_refused(400, "unknown_filter", () => admin().get("{path}?form=x&{dates}&{rest}"))
+      expect_refused(400, "empty_period", () => admin().get("{path}?{dates}&{rest}"))
+      expect_refused(400, "unknown_region", () => admin().get("{path}?{rest}"))
+    }
+  })
+}
+
 // ## Stages that don't exist
 
 // Stage 2 of north failed in event 2, and no other stage has failed.
@@ -178,6 +189,16 @@ test "a failed stage is known only if a scheme has it on some day of the period"
     expect configure("south", stages_up_to(2)).status() == 200
     expect_found("failed_stage=2&from=2026-07-01", [])
     expect_unknown_stage("region=north&failed_stage=2&from=2026-07-01", 2)
+  })
+}
+
+test "a stage that only a future scheme has is known, unless the period ends before that" {
+  with_failing_event(() => {
+    stages = [stage_json(1, 49_000), stage_json(4, 48_400)]
+    expect configure("north", stages, from: "2999-01-01").status() == 200
+    expect_found("failed_stage=4", [])
+    expect_found("failed_stage=4&to=2999-01-01", [])
+    expect_unknown_stage("failed_stage=4&to=2998-12-31", 4)
   })
 }
 

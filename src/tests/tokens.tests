@@ -27,6 +27,14 @@ test "a token ends when it's replaced or revoked" {
   })
 }
 
+test "issuing a token ignores its body, and revoking one can be repeated" {
+  with_server(() => {
+    _ = add_account("ann", "auditor")
+    expect admin().post("/accounts/2/token", "anything").status() == 201
+    for _ in 0..2 { expect admin().delete("/accounts/2/token").status() == 204 }
+  })
+}
+
 // ## During a request
 
 fn issue_token(id: Int, client: TestClient = admin()) -> TestClient {

@@ -5,7 +5,8 @@ import tasks
 import server/scenarios { kill, start }
 import ../main
 import ./helpers {
-  SentEvent, SentSample, add_account, admin, count_events, tally_json, trip, upload, with_regions,
+  SentEvent, SentSample, add_account, admin, count_events, dip, expect_refused, failing_event,
+  passing_event, tally_json, trip, upload, with_failing_event, with_regions,
 }
 
 with main
@@ -43,6 +44,27 @@ test "an event that can't be right is refused" {
 
     expect count_events() == 0
     expect upload(SentEvent { served_kw: 130_000 }).status() == 201
+  })
+}
+
+test "an upload with several faults is refused for the first" {
+  with_failing_event(() => {
+    var event = dip("2062-03-01T10:00:00Z", [(9, 60_000)], low_mhz: 48_750, region: "west")
+    event.served_kw = 59_999
+    expect_refused(400, "future_start", () => upload(event))
+    event.started_at = failing_event().started_at
+    expect_refused(400, "shed_exceeds_served", () => upload(event))
+    event.served_kw = 1_000_000
+    expect_refused(400, "unknown_region", () => upload(event))
+    event.region = "north"
+    expect_refused(400, "unknown_stage", () => upload(event))
+
+    again = SentEvent { ..failing_event(), started_at: "2026-03-01T10:00:00.5Z" }
+    message = "the region's event 1 starts less than a second from that one"
+    expect_refused(409, "already_uploaded", message: message, () => upload(again))
+
+    // None of them used up an id.
+    expect upload(passing_event()).int_at("id") == 2
   })
 }
 
