@@ -6,6 +6,7 @@ import time { Date }
 import server/db { Page, Tx }
 import server/owned
 import ./access { Admin, LockedRegion, Reader }
+import ./grades { Effect }
 import ./grading { Stage }
 import ./reasons { Reason }
 import ./report { Tally }
@@ -25,6 +26,25 @@ pub data Change {
 
 pub Change is Json { writes_null = true }
 pub Change is Row { from as "scheme_from" }
+
+pub fn Change.new(
+  from: Date?,
+  reason: Reason?,
+  before: List<Stage>?,
+  after: List<Stage>?,
+  effect: Effect,
+) -> Change {
+  Change {
+    from,
+    reason,
+    before: before.map(stages => AsText(stages)),
+    after: after.map(stages => AsText(stages)),
+    total_before: AsText(effect.total_before),
+    total_after: AsText(effect.total_after),
+    failures_removed: effect.failures_removed,
+    failures_added: effect.failures_added,
+  }
+}
 
 // The region is locked, so its records' ids and times are in the order that they took effect.
 // now() wouldn't be, since it's from before the wait for the lock.

@@ -10,6 +10,8 @@ import ./schemes { Period, Scheme, SchemeKey }
 
 data GradeRow is Row { event_id: Int, region: Text, scheme_from: SchemeKey, grade: Grade }
 
+// ## Grading
+
 // Recordings by their events' ids. A batch is graded without a pause, and a request or a
 // transaction that goes on for seconds without one is ended. So it's no more work than the longest
 // upload.
@@ -72,8 +74,39 @@ fn in_batches(events: [EventSize], sample_limit: Size) -> List<List<EventSize>> 
   batches
 }
 
+// ## What a re-grading changed
+
+// The totals and the counts are of the whole region.
+pub data Effect {
+  total_before: Tally,
+  total_after: Tally,
+  failures_removed: Int,
+  failures_added: Int,
+}
+
+pub fn regrade_and_count(
+  edit tx: Tx,
+  reader: Reader,
+  region: LockedRegion,
+  period: Period,
+  scheme: Scheme,
+) -> Effect {
+  claim if succeeds { regrade returned _ }
+
+  total_before = total(edit tx, reader, region)
+  failed_before = failures(edit tx, reader, region, period)
+  regrade(edit tx, reader, region, period, scheme)
+  failed_after = failures(edit tx, reader, region, period)
+  Effect {
+    total_before,
+    total_after: total(edit tx, reader, region),
+    failures_removed: count_only_in(failed_before, failed_after),
+    failures_added: count_only_in(failed_after, failed_before),
+  }
+}
+
 // Returns the total of a report on the whole region, which may be too long to make.
-pub fn total(edit tx: Tx, reader: Reader, region: LockedRegion) -> Tally {
+fn total(edit tx: Tx, reader: Reader, region: LockedRegion) -> Tally {
   row.required(tx.one<Tally>("""
     select
       count(*) filter (where verdict = 'passed') as passed,
@@ -86,12 +119,12 @@ pub fn total(edit tx: Tx, reader: Reader, region: LockedRegion) -> Tally {
 }
 
 // The numbers of the stages that failed, by their events' ids.
-pub type Failures = Map<Int, List<StageNumber>>
+type Failures = Map<Int, List<StageNumber>>
 
 data FailedStages is Row { event_id: Int, stages: List<StageNumber> }
 
 // Returns the failures in the region's events that start in the period.
-pub fn failures(edit tx: Tx, reader: Reader, region: LockedRegion, period: Period) -> Failures {
+fn failures(edit tx: Tx, reader: Reader, region: LockedRegion, period: Period) -> Failures {
   // It avoids a join, as regrade does.
   rows = tx.all<FailedStages>("""
     select event_id, array_agg(stage) as stages from {access.grades(reader)}
@@ -103,7 +136,7 @@ pub fn failures(edit tx: Tx, reader: Reader, region: LockedRegion, period: Perio
 }
 
 // Counts the failures that are in `these` and not in `others`.
-pub fn count_only_in(these: Failures, others: Failures) -> Int {
+fn count_only_in(these: Failures, others: Failures) -> Int {
   counts = these.map((event_id, stages) => {
     shared = others.get(event_id) else return stages.size
     stages.count(stage => not shared.has(stage))
@@ -111,6 +144,8 @@ pub fn count_only_in(these: Failures, others: Failures) -> Int {
 
   counts.sum()
 }
+
+// ## Reading
 
 // Returns each of the events with its grades, in the same order.
 pub fn load(edit tx: Tx, reader: Reader, headings: [Heading]) -> List<GradedEvent> {

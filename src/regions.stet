@@ -34,6 +34,7 @@ fn is_valid_name(name: Str) -> Bool {
   1 <= name.size <= 64 and name.bytes.all(byte => name_letters.has(byte))
 }
 
+data StageRow is Row { region: Text, scheme_from: SchemeKey, settings: Stage }
 data ListedRegion is Json, Row { name: Text }
 data Region is Json { name: Text, stages: List<Stage>, schemes: List<Scheme> }
 
@@ -42,8 +43,17 @@ fn list_regions(reader: Reader, paging: owned.Wanted<100>) -> Page<ListedRegion>
 }
 
 fn show_region(reader: Reader, edit tx: Tx, name: Str) -> Region {
-  _ = error.found(tx.one<Text>("select name from {access.regions(reader)} where name = {name}"))
-  load_region(edit tx, reader, name)
+  rows = tx.all<StageRow>(
+    "select * from {access.stages(reader)} where region = {name} order by scheme_from, stage"
+  )
+  all = rows.chunks_by(row => row.scheme_from).map(run => {
+    Scheme { from: run[0].scheme_from.from, stages: run.map(row => row.settings) }
+  })
+
+  // Every region has a first scheme, so none is in force only if there's no such region.
+  today = schemes.in_force(all.filter_map(scheme => scheme.from), Clock.now())
+  current = error.found(all.first_where(scheme => scheme.from == today))
+  Region { name, stages: current.stages, schemes: all }
 }
 
 fn list_changes(reader: Reader, name: Str, paging: owned.Wanted<100>) -> Page<changes.Recorded> {
@@ -56,26 +66,18 @@ fn list_withdrawals(reader: Reader, name: Str, paging: owned.Wanted<100>) -> Pag
   withdrawals.page(reader, name, paging)
 }
 
-data StageRow is Row { region: Text, scheme_from: SchemeKey, settings: Stage }
-
-fn load_region(edit tx: Tx, reader: Reader, name: Str) -> Region {
-  rows = tx.all<StageRow>(
-    "select * from {access.stages(reader)} where region = {name} order by scheme_from, stage"
-  )
-  all = rows.chunks_by(row => row.scheme_from).map(run => {
-    Scheme { from: run[0].scheme_from.from, stages: run.map(row => row.settings) }
-  })
-
-  today = schemes.in_force(all.filter_map(scheme => scheme.from), Clock.now())
-  current =
-    all.first_where(scheme => scheme.from == today) else panic("a region has a first scheme")
-  Region { name, stages: current.stages, schemes: all }
+// A region is never deleted, so this needn't share a transaction with what follows.
+fn refuse_unknown(reader: Reader, name: Str) {
+  _ = error.found(db.one<Text>("select name from {access.regions(reader)} where name = {name}"))
 }
+
+// ## Finding a scheme
 
 // Returns the scheme that's in force at `at`.
 pub fn scheme_at(edit tx: Tx, reader: Reader, name: Str, at: Moment) -> Scheme {
   from = schemes.in_force(dates_of(edit tx, reader, name), at)
-  Scheme { from, stages: stages_of(edit tx, reader, name, from) }
+  stages = stages_of(edit tx, reader, name, from) else panic("a region has a first scheme")
+  Scheme { from, stages }
 }
 
 // Returns the dates of the region's schemes, apart from the first.
@@ -86,15 +88,16 @@ fn dates_of(edit tx: Tx, reader: Reader, name: Str) -> List<Date> {
     """)
 }
 
-// There are none if the region has no such scheme.
-fn stages_of(edit tx: Tx, reader: Reader, name: Str, from: Date?) -> List<Stage> {
-  tx.all<Stage>("""
+// Returns none if the region has no such scheme.
+fn stages_of(edit tx: Tx, reader: Reader, name: Str, from: Date?) -> List<Stage>? {
+  stages = tx.all<Stage>("""
     select * from {access.stages(reader)}
     where region = {name} and scheme_from = {schemes.key(from)} order by stage
     """)
+  if stages.is_empty() { none } else { stages }
 }
 
-// ## Changing a scheme
+// ## Requests to change a scheme
 
 const max_schemes = 100
 
@@ -115,9 +118,9 @@ type Stages = List<NewStage>
 
 data Settings is Json { stages: Stages, reason: Reason? }
 
-// In order of their numbers, as they're read back.
-fn Settings.to_stages(self) -> List<Stage> {
-  @stages.sorted_by(new => new.stage).map(new => new.to_stage())
+// The stages are in order of their numbers, as they're read back.
+fn Settings.to_scheme(self, from: Date?) -> Scheme {
+  Scheme { from, stages: @stages.sorted_by(new => new.stage).map(new => new.to_stage()) }
 }
 
 // Adds the region if it's new, and sets its only scheme.
@@ -132,8 +135,8 @@ fn configure_region(admin: Admin, name: Str, settings: Settings) -> Region {
       fail error.conflict("the region has several schemes, so say which", code: "several_schemes")
     }
 
-    change_scheme(edit tx, admin, region, none, settings.to_stages(), settings.reason)
-    load_region(edit tx, admin.caller, name)
+    change_scheme(edit tx, admin, region, :put(settings.to_scheme(none)), settings.reason)
+    show_region(admin.caller, edit tx, name)
   })
 }
 
@@ -146,8 +149,8 @@ fn put_scheme(admin: Admin, name: Str, from: Str, settings: Settings) -> Region 
       fail error.conflict("a region can have {max_schemes} schemes", code: "too_many_schemes")
     }
 
-    change_scheme(edit tx, admin, region, scheme_from, settings.to_stages(), settings.reason)
-    load_region(edit tx, admin.caller, name)
+    change_scheme(edit tx, admin, region, :put(settings.to_scheme(scheme_from)), settings.reason)
+    show_region(admin.caller, edit tx, name)
   })
 }
 
@@ -165,7 +168,7 @@ fn remove_scheme(
     else fail error.conflict("a region's first scheme can't be removed", code: "first_scheme")
   access.change_stages(admin, name, (tx, region) => {
     if not dates_of(edit tx, admin.caller, name).has(date) { fail error.not_found() }
-    change_scheme(edit tx, admin, region, date, [], reason)
+    change_scheme(edit tx, admin, region, :remove(date), reason)
   })
 }
 
@@ -176,22 +179,22 @@ fn parse_from(from: Str) -> Date? {
   fail error.bad_request("a scheme goes by its date, such as 2026-07-01, or else by first")
 }
 
-// A region is never deleted, so this needn't share a transaction with what follows.
-fn refuse_unknown(reader: Reader, name: Str) {
-  _ = error.found(db.one<Text>("select name from {access.regions(reader)} where name = {name}"))
-}
+// ## Changing a scheme
 
-// Gives the scheme these stages, re-grades the events that it covers, and records that. With no
-// stages it's removed, and the scheme before it takes over those events.
+// A scheme that's put is added or corrected. Only a dated one can be removed.
+type Amendment = put(Scheme) | remove(Date)
+
+// Saves the amendment, re-grades the events that it affects, and records that.
 fn change_scheme(
   edit tx: Tx,
   admin: Admin,
   region: LockedRegion,
-  from: Date?,
-  stages: [Stage],
+  amendment: Amendment,
   reason: Reason?,
 ) {
-  proved require every stage in stages { stage.threshold_mhz >= 40_000 }
+  proved require if amendment is :put(scheme) {
+    every stage in scheme.stages { stage.threshold_mhz >= 40_000 }
+  }
 
   // It doesn't succeed with new stages saved unless it has re-graded, and recorded the change.
   claim if succeeds {
@@ -200,45 +203,51 @@ fn change_scheme(
     }
   }
 
-  before = stages_of(edit tx, admin.caller, region.name, from)
-  if before == stages { return }
-
-  total_before = grades.total(edit tx, admin.caller, region)
-  replace_stages(edit tx, admin, region, from, stages)
-  period = schemes.period_of(dates_of(edit tx, admin.caller, region.name), from)
-  scheme = if stages.is_empty() and period.start is some(start) {
-    scheme_at(edit tx, admin.caller, region.name, start)
-  } else {
-    Scheme { from, stages }
+  (from, after): (Date?, List<Stage>?) = match amendment {
+    :put(scheme) => (scheme.from, scheme.stages)
+    :remove(date) => (date, none)
   }
 
-  refuse_lost_trips(edit tx, admin.caller, region, period, scheme)
-  failed_before = grades.failures(edit tx, admin.caller, region, period)
-  grades.regrade(edit tx, admin.caller, region, period, scheme)
-  failed_after = grades.failures(edit tx, admin.caller, region, period)
+  before = stages_of(edit tx, admin.caller, region.name, from)
+  if before == after { return }
 
-  total_after = grades.total(edit tx, admin.caller, region)
-  changes.record(edit tx, admin, region, Change {
-    from,
-    reason,
-    before: if before.is_empty() { none } else { AsText(before) },
-    after: if stages.is_empty() { none } else { AsText(copy stages) },
-    total_before: AsText(total_before),
-    total_after: AsText(total_after),
-    failures_removed: grades.count_only_in(failed_before, failed_after),
-    failures_added: grades.count_only_in(failed_after, failed_before),
-  })
+  replace_stages(edit tx, admin, region, from, after)
+  period = schemes.period_of(dates_of(edit tx, admin.caller, region.name), from)
+  scheme = scheme_after(edit tx, admin.caller, region, amendment)
+  refuse_lost_trips(edit tx, admin.caller, region, period, scheme)
+  effect = grades.regrade_and_count(edit tx, admin.caller, region, period, scheme)
+  changes.record(edit tx, admin, region, Change(from, reason, before, after, effect))
 }
 
-fn replace_stages(edit tx: Tx, admin: Admin, region: LockedRegion, from: Date?, stages: [Stage]) {
+// With none, it removes the scheme.
+fn replace_stages(
+  edit tx: Tx,
+  admin: Admin,
+  region: LockedRegion,
+  from: Date?,
+  after: List<Stage>?,
+) {
   // No threshold below 40 Hz is saved, whichever route it comes by.
-  proved require every stage in stages { stage.threshold_mhz >= 40_000 }
+  proved require if after is some(stages) {
+    every stage in stages { stage.threshold_mhz >= 40_000 }
+  }
 
   scheme_from = schemes.key(from)
   rows = region.stages_to_change(admin)
   tx.execute("delete from {rows} where scheme_from = {scheme_from}")
-  added = stages.map(settings => StageRow { region: region.name, scheme_from, settings })
-  _ = tx.insert_all(rows, added)
+  if after is some(stages) {
+    added = stages.map(settings => StageRow { region: region.name, scheme_from, settings })
+    _ = tx.insert_all(rows, added)
+  }
+}
+
+// Returns the scheme that covers the amended one's period, once that's saved. The one before a
+// removed scheme takes over from it.
+fn scheme_after(edit tx: Tx, reader: Reader, region: LockedRegion, amendment: Amendment) -> Scheme {
+  match amendment {
+    :put(scheme) => scheme
+    :remove(date) => scheme_at(edit tx, reader, region.name, date.start_of_day())
+  }
 }
 
 fn refuse_lost_trips(
