@@ -10,9 +10,9 @@ import server/db { Tx }
 import server/http { SignedIn }
 import server/marks
 import server/row
-import server/slots
 import server/tables
 import server/verbs
+import ./turns
 
 // ## Callers
 
@@ -173,19 +173,11 @@ pub fn withdrawals(_: Reader) -> sql.Rows<Withdrawals> { Withdrawals.rows().read
 // They then take turns, and each sees all that the last one saved.
 pub check LockedRegion { pub name: Text }
 
-// How long a write to a region may take, including its wait. Its route has to allow that.
-pub const write_time_limit = 10m
-
-// With the two reports, these take at most 12 of the pool's 14 connections for transactions. There
-// are more for events, since each of another copy's re-gradings may keep one of those waiting.
-const max_regradings = 4
-const max_event_writes = 6
-
 type RegionChange<R> = pure fn(edit Tx, LockedRegion) -> R fails error.Error allowing marks.InTx
 
 // Runs `change` as one transaction, to add or remove one of the region's events.
 pub fn change_events<R: Owned>(name: Str, change: RegionChange<R>) -> R {
-  in_turn(name, "event writes", max_event_writes, tx => {
+  turns.write(name, :event_write, tx => {
     region = lock_region(edit tx, name)
       else fail error.bad_request("there's no such region", code: "unknown_region")
     change(edit tx, region)
@@ -194,22 +186,11 @@ pub fn change_events<R: Owned>(name: Str, change: RegionChange<R>) -> R {
 
 // Runs `change` as one transaction, which may be long. It adds the region if that's new.
 pub fn change_stages<R: Owned>(_: Admin, name: Str, change: RegionChange<R>) -> R {
-  in_turn(name, "re-gradings", max_regradings, tx => {
+  turns.write(name, :regrading, tx => {
     tx.execute("insert into {Regions.rows()} (name) values ({name}) on conflict do nothing")
     region = lock_region(edit tx, name) else panic("a region is never deleted")
     change(edit tx, region)
   })
-}
-
-// A write waits here, for its region and then among those of its kind, before it takes a database
-// connection. If it waited at the lock, a queue for one region could hold every connection.
-fn in_turn<R: Owned>(name: Str, kind: Str, max_of_kind: Int, change: marks.Change<Tx, R>) -> R {
-  in_slot("region {name}", 1, () => in_slot(kind, max_of_kind, () => db.transaction(change)))
-}
-
-fn in_slot<R: Owned>(key: Str, slot_count: Int, work: fn() -> R fails error.Error) -> R {
-  slots.run_when_free(key, () => slot_count, write_time_limit, work)
-    else fail error.unavailable("a write waited too long for its turn")
 }
 
 fn lock_region(edit tx: Tx, name: Str) -> LockedRegion? {

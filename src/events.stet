@@ -15,6 +15,7 @@ import ./recordings { max_samples }
 import ./regions
 import ./report { GradedEvent, Heading }
 import ./search { Search }
+import ./turns
 import ./withdrawals { Action }
 
 pub fn add_routes(edit router: http.Router<access.Bearer>) {
@@ -24,13 +25,13 @@ pub fn add_routes(edit router: http.Router<access.Bearer>) {
     traces.query("GET /events/:id/recording", show_recording)
   })
 
-  options = http.Options { time_limit: access.write_time_limit, max_body: 32 << 20, cpu: 2s }
+  options = http.Options { time_limit: turns.write_time_limit, max_body: 32 << 20, cpu: 2s }
   router.with(options, uploads => uploads.write("POST /events", upload))
-  router.with(http.Options { time_limit: access.write_time_limit }, withdrawing => {
+  router.with(http.Options { time_limit: turns.write_time_limit }, withdrawing => {
     withdrawing.write("DELETE /events/:id", withdraw)
   })
 
-  router.with(http.Options { time_limit: access.write_time_limit, cpu: 2s }, restoring => {
+  router.with(http.Options { time_limit: turns.write_time_limit, cpu: 2s }, restoring => {
     restoring.write("POST /events/:id/restore", restore)
   })
 }

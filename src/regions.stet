@@ -13,6 +13,7 @@ import ./grades
 import ./grading { BasisPoints, GridMillihertz, Stage, StageNumber }
 import ./reasons { Explanation, Reason }
 import ./schemes { Period, Scheme, SchemeKey }
+import ./turns
 import ./withdrawals { Entry }
 
 pub fn add_routes(edit router: http.Router<access.Bearer>) {
@@ -20,7 +21,7 @@ pub fn add_routes(edit router: http.Router<access.Bearer>) {
   router.query("GET /regions/:name", show_region)
   router.read("GET /regions/:name/changes", list_changes)
   router.read("GET /regions/:name/withdrawals", list_withdrawals)
-  router.with(http.Options { time_limit: access.write_time_limit, cpu: 2s }, regrading => {
+  router.with(http.Options { time_limit: turns.write_time_limit, cpu: 2s }, regrading => {
     regrading.write("PUT /regions/:name", configure_region)
     regrading.write("PUT /regions/:name/schemes/:from", put_scheme)
     regrading.write("DELETE /regions/:name/schemes/:from", remove_scheme)

@@ -6,17 +6,17 @@ import server/db { Tx }
 import server/http
 import server/row
 import server/sheets
-import server/slots
 import server/verbs { Verbs }
 import ./access { Reader }
 import ./grades
 import ./report { GradedEvent, Heading, Report }
 import ./report_sheet
 import ./search { Search }
+import ./turns
 
-// A report is built in memory, so these bound what all of them take together.
+// A report is built in memory, so this bounds what each takes. turns.stet limits how many are made
+// at a time.
 const max_grades = 200_000
-const max_at_once = 2
 
 pub fn add_routes(edit router: http.Router<access.Bearer>) {
   options = http.Options { time_limit: 2m, cpu: 5s, memory: 512 << 20, priority: :low }
@@ -52,11 +52,7 @@ fn respond(
   search: Search,
   write: fn(take List<GradedEvent>) -> http.Response fails error.Error,
 ) -> http.Response {
-  response = slots.run_when_free("reports", () => max_at_once, 1m, () => {
-    write(db.snapshot(tx => find_events(edit tx, reader, request, search)))
-  })
-
-  response else fail error.unavailable("too many reports are being made")
+  turns.report(() => write(db.snapshot(tx => find_events(edit tx, reader, request, search))))
 }
 
 // A report that's too long is refused, since one that was cut short would have the wrong total.
