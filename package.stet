@@ -5,9 +5,12 @@ limits src/main.stet
   may listen on ($HOST or 127.0.0.1):($PORT or 8080)
   may connect to $DATABASE_URL
 
-  // One file says which rows a statement can reach. Plain SQL can reach any.
+  // One module says which rows a statement can reach. Plain SQL can reach any.
   only src/access may use server/tables
   nobody may use db.unchecked
+
+  // A change of access has to be under /accounts (see src/access/ended_tokens.stet).
+  only src/accounts may use src/access.accounts_to_change
 
   // Strangers see nothing, so no handler is public.
   nobody may use http.Anyone.admit, http.IfSignedIn.admit, http.Visitor.admit

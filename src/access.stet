@@ -1,5 +1,9 @@
-// Who is calling, and which rows they may reach. A statement takes each table from one of these
-// functions, so a handler can't write to a table without the caller that the function asks for.
+// Which rows each caller may reach. A statement takes each table from one of these functions, so a
+// handler can't write to a table without the caller that the function asks for.
+//
+// Signing in and refusing ended tokens are parts of this module, because they read accounts before
+// there's a caller to ask for. Their unchecked reads stay private that way.
+part access/sign_in, access/ended_tokens
 
 import error
 import json { Json }
@@ -13,106 +17,6 @@ import server/row
 import server/tables
 import server/verbs
 import ./turns
-
-// ## Callers
-
-// In order of rank, since the library knows a role by its number. Each may do all that those before
-// it may.
-pub type Role = auditor | engineer | admin
-pub Role is Json
-pub Role is Row
-
-// An account, and the token that its request came with. The first admin's has no stored hash.
-pub type Bearer { pub readonly account_id: Int, token_hash: [u8; 32]? }
-
-pub type Reader = SignedIn<Bearer>
-pub type Engineer = verbs.HasRole<Bearer, 1>
-pub type Admin = verbs.HasRole<Bearer, 2>
-
-expect Int(Role.engineer) == 1 and Int(Role.admin) == 2
-
-// A migration adds this account.
-pub const first_admin_id = 1
-
-data TokenOwner is Row { id: Int, role: Role }
-
-// The first admin's token is a setting. Every other is stored, as its hash.
-pub fn sign_in(request: http.SignInRequest, admin_token: keys.Key) -> auth.SignIn<Bearer> {
-  proof = auth.verify_key("ADMIN_TOKEN", request.bearer(), admin_token) catch e {
-    return auth.key_unavailable(e)
-  }
-
-  if proof is not none {
-    first_admin = Bearer { account_id: first_admin_id, token_hash: none }
-    return auth.by_proof_lookup_with_id(
-      proof,
-      _ => :found(first_admin, Int(Role.admin)),
-      account_of,
-    )
-  }
-
-  auth.by_hash_with_id(request.bearer(), find_bearer, account_of)
-}
-
-fn find_bearer(take hash: [u8; 32]) -> auth.LookupResult<Bearer> {
-  owner = Accounts.whole().find_by_token<TokenOwner>("token_hash", hash) else return :unknown
-  :found(Bearer { account_id: owner.id, token_hash: hash }, Int(owner.role))
-}
-
-fn account_of(bearer: Bearer) -> Text { "{bearer.account_id}" }
-
-// An admin whose token still works, and can't be ended by anyone else until this transaction is
-// done. Signing in isn't enough to change who has access, since a token can end after that.
-pub check CurrentAdmin {}
-
-pub CurrentAdmin is verbs.Caller<Bearer> {
-  role = Int(Role.admin)
-  checks = ["current token"]
-
-  fn admit(take by: Reader, _given: (), edit tx: Tx) -> CurrentAdmin {
-    // Changes of access take turns by locking the first admin's row, which is always there.
-    _ = row.required(
-      tx.one<Int>("select id from {Accounts.rows()} where id = {first_admin_id} for update")
-    )
-
-    hash = by.id.token_hash else return CurrentAdmin {}
-    if tx.one<Int>(owner_of(hash)) is none { fail token_ended() }
-    CurrentAdmin {}
-  }
-}
-
-fn owner_of(hash: [u8; 32]) -> sql.Statement<Int> {
-  "select id from {Accounts.rows()} where token_hash = {hash}"
-}
-
-fn token_ended() -> error.Error { error.new(401, "sign in to do this") }
-
-// The library signs a request in again if it has waited for over 3 s, and gives 503 if its token
-// has ended. This makes that a 401 for the accounts' routes, as it is after a shorter wait.
-pub data RefusingEndedTokens {}
-
-pub RefusingEndedTokens is http.Order<Bearer> {
-  fn answer(
-    self,
-    edit arrived: http.Arrived<Bearer>,
-    steps: http.OrderSteps<Bearer>,
-  ) -> http.Response {
-    arrived.require_path()
-    route = arrived.require_route()
-    if not arrived.pattern(route).starts_with("/accounts") { return arrived.run(steps, route) }
-
-    bearer = arrived.caller()
-    arrived.run(steps, route) catch e {
-      if e.cause is :not_started
-          and bearer?.token_hash is some(hash)
-          and db.one<Int>(owner_of(hash)) is none {
-        fail token_ended()
-      }
-
-      fail e
-    }
-  }
-}
 
 // ## Tables
 

@@ -10,6 +10,11 @@ import server/verbs { Verbs }
 import ./access { Admin, CurrentAdmin, Role }
 
 pub fn add_routes(edit router: http.Router<access.Bearer>) {
+  // Only under this path does an ended token always get 401 (see access/ended_tokens.stet).
+  claim before http.Router.adds(_, route, _) {
+    route.text.cut(' ').1 is some(path) and path.starts_with(access.accounts_path)
+  }
+
   router.read("GET /accounts", list_accounts)
   router.change("POST /accounts", add_account)
   router.change("POST /accounts/:id/token", replace_token)
