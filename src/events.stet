@@ -9,11 +9,12 @@ import server/owned
 import server/verbs { Verbs }
 import ./access { Admin, Engineer, LockedRegion, Reader }
 import ./grades
-import ./grading { GridMillihertz, Offset, Recording, Sample, ServedKilowatts, Stage, Trip }
+import ./grading { GridMillihertz, Offset, Recording, Sample, ServedKilowatts, StageNumber, Trip }
 import ./reasons { Explanation, Reason }
 import ./recordings { max_samples }
 import ./regions
 import ./report { GradedEvent, Heading }
+import ./schemes { Scheme }
 import ./search { Search }
 import ./turns
 import ./withdrawals { Action }
@@ -35,6 +36,8 @@ pub fn add_routes(edit router: http.Router<access.Bearer>) {
     restoring.write("POST /events/:id/restore", restore)
   })
 }
+
+// ## Uploading
 
 data NewSample is Json { at_ms: Offset, frequency_mhz: GridMillihertz }
 
@@ -72,28 +75,19 @@ fn upload(engineer: Engineer, new: Upload) -> Created<GradedEvent> {
   )
 
   Created(access.change_events(new.region, (tx, region) => {
-    scheme = regions.scheme_at(edit tx, engineer.caller, region.name, new.started_at)
-    if trip_without_stage(new.trips, scheme.stages) is some(trip) {
-      fail error.bad_request(
-        "the region has no stage {trip.stage} at that time",
-        code: "unknown_stage",
-      )
-    }
+    scheme = scheme_for(edit tx, engineer.caller, region, new.started_at, new.trips, stage => {
+      error.bad_request("the region has no stage {stage} at that time", code: "unknown_stage")
+    })
 
     trace =
       new.trace.map(sample => Sample { at_ms: sample.at_ms, frequency_mhz: sample.frequency_mhz })
     recording = Recording { served_kw: new.served_kw, trace, trips: new.trips }
     id = recordings.add(edit tx, engineer, region, new.started_at, recording)
-
-    // allow(slow-guard): it's one recording.
-    grades.add(edit tx, region, scheme, Map.of_pairs([(id, recording)]))
-    show_event(engineer.caller, edit tx, id)
+    grade_and_show(edit tx, engineer.caller, region, scheme, id, recording)
   }))
 }
 
-fn trip_without_stage(trips: [Trip], stages: [Stage]) -> Trip? {
-  trips.first_where(trip => stages.all(stage => stage.stage != trip.stage))
-}
+// ## Reading
 
 fn list_events(
   reader: Reader,
@@ -124,9 +118,11 @@ data ShownRecording is Json {
 // Returns the event as it was uploaded.
 fn show_recording(reader: Reader, edit tx: Tx, id: Int) -> ShownRecording {
   heading = error.found(tx.find<Heading>(access.events(reader), id))
-  Recording { served_kw, trace, trips } = recordings.load(edit tx, reader, [id])[id]
+  Recording { served_kw, trace, trips } = recordings.load_one(edit tx, reader, id)
   ShownRecording { region: heading.region, started_at: heading.started_at, served_kw, trace, trips }
 }
+
+// ## Withdrawing and restoring
 
 // Sets a mistaken upload aside, so that the right one can take its place.
 fn withdraw(admin: Admin, id: Int, body: http.Body, why: http.Later<Explanation>) {
@@ -183,19 +179,54 @@ fn restore_in(
   }
 
   started_at = recordings.put_back(edit tx, admin, region, id)
-  recorded = recordings.load(edit tx, admin.caller, [id])
-  scheme = regions.scheme_at(edit tx, admin.caller, region.name, started_at)
-  if trip_without_stage(recorded[id].trips, scheme.stages) is some(trip) {
-    fail error.conflict(
-      "stage {trip.stage} tripped in the event, and its scheme no longer has that stage",
+  recording = recordings.load_one(edit tx, admin.caller, id)
+  scheme = scheme_for(edit tx, admin.caller, region, started_at, recording.trips, stage => {
+    error.conflict(
+      "stage {stage} tripped in the event, and its scheme no longer has that stage",
       code: "unknown_stage",
     )
-  }
+  })
 
-  // allow(slow-guard): it's one recording.
-  grades.add(edit tx, region, scheme, recorded)
-  event = show_event(admin.caller, edit tx, id)
+  event = grade_and_show(edit tx, admin.caller, region, scheme, id, recording)
   withdrawals.record(edit tx, admin, region, :restored, reason, event)
   tx.log_after_commit("account {admin.caller.id.account_id} restored event {id} of {started_at}")
   event
+}
+
+// ## Grading an event that's uploaded or restored
+// It's two steps, because an upload is only saved between them, once it can't be refused for a
+// stage. A restoring comes back before both, so it's refused for its start first.
+
+// Returns the scheme in force at the event's start. If that lacks a stage which tripped, it fails
+// with the `refusal` for the first such stage.
+fn scheme_for(
+  edit tx: Tx,
+  reader: Reader,
+  region: LockedRegion,
+  started_at: Moment,
+  trips: [Trip],
+  refusal: fn(StageNumber) -> error.Error,
+) -> Scheme {
+  scheme = regions.scheme_at(edit tx, reader, region.name, started_at)
+  for trip in trips {
+    if scheme.stages.all(stage => stage.stage != trip.stage) { fail refusal(trip.stage) }
+  }
+
+  scheme
+}
+
+fn grade_and_show(
+  edit tx: Tx,
+  reader: Reader,
+  region: LockedRegion,
+  scheme: Scheme,
+  id: Int,
+  take recording: Recording,
+) -> GradedEvent {
+  var batch = Map<Int, Recording>()
+  batch[id] = recording
+
+  // allow(slow-guard): it's one recording.
+  grades.add(edit tx, region, scheme, batch)
+  show_event(reader, edit tx, id)
 }

@@ -114,3 +114,9 @@ pub fn load(edit tx: Tx, reader: Reader, ids: [Int]) -> Map<Int, Recording> {
     (row.id, Recording { served_kw: row.served_kw, trace, trips: own_trips })
   })
 }
+
+// The event has to exist.
+pub fn load_one(edit tx: Tx, reader: Reader, id: Int) -> Recording {
+  var found = load(edit tx, reader, [id])
+  found.swap_remove(id) else panic("the caller found the event in this transaction")
+}
