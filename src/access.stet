@@ -49,6 +49,11 @@ Withdrawals is tables.Shared { name = "withdrawal" }
 
 pub fn accounts(_: Admin) -> sql.Rows<Accounts> { Accounts.rows().read_only() }
 
+// The one row of the admin who is calling, whose name goes in a record or an entry.
+pub fn own_account(admin: Admin) -> sql.Rows<Accounts> {
+  accounts(admin).where("id = {admin.caller.id.account_id}")
+}
+
 pub fn accounts_to_change(_: CurrentAdmin) -> sql.Writable<Accounts, sql.Everyone> {
   Accounts.rows()
 }

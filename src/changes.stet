@@ -48,15 +48,14 @@ pub fn Change.new(
 
 // The region is locked, so its records' ids and times are in the order that they took effect.
 // now() wouldn't be, since it's from before the wait for the lock.
-pub fn record(edit tx: Tx, admin: Admin, region: LockedRegion, change: Change) {
-  account_id = admin.caller.id.account_id
+pub fn add_record(edit tx: Tx, admin: Admin, region: LockedRegion, change: Change) {
   tx.execute("""
     insert into {region.changes_to_add(admin)}
       (region, at, by, scheme_from, reason, before, after, total_before, total_after,
         failures_removed, failures_added)
     values (
       {region.name}, clock_timestamp(),
-      (select name from {access.accounts(admin)} where id = {account_id}),
+      (select name from {access.own_account(admin)}),
       {change.from}, {change.reason}, {change.before}, {change.after},
       {change.total_before}, {change.total_after},
       {change.failures_removed}, {change.failures_added})
@@ -64,13 +63,12 @@ pub fn record(edit tx: Tx, admin: Admin, region: LockedRegion, change: Change) {
 }
 
 data ChangeRow is Row { id: Int, at: Moment, by: Text, change: Change }
-pub data Recorded { at: Moment, by: Text, change: format.Flat<Change> }
-pub Recorded is Json
+pub data Record { at: Moment, by: Text, change: format.Flat<Change> }
+pub Record is Json
 
 // Returns a page of the region's records, oldest first.
-pub fn page(reader: Reader, name: Str, paging: owned.Wanted<100>) -> Page<Recorded> {
+pub fn page(reader: Reader, name: Str, paging: owned.Wanted<100>) -> Page<Record> {
   found = db.page<ChangeRow>(access.changes(reader).where("region = {name}"), "id", paging.page())
-  items =
-    found.items.map(row => Recorded { at: row.at, by: row.by, change: format.Flat(row.change) })
+  items = found.items.map(row => Record { at: row.at, by: row.by, change: format.Flat(row.change) })
   Page { items, next: found.next }
 }

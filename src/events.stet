@@ -125,6 +125,7 @@ fn show_recording(reader: Reader, edit tx: Tx, id: Int) -> ShownRecording {
 // ## Withdrawing and restoring
 
 // Sets a mistaken upload aside, so that the right one can take its place.
+// `body` and `why` are the same body, which may be left out (see reasons.given).
 fn withdraw(admin: Admin, id: Int, body: http.Body, why: http.Later<Explanation>) {
   reason = reasons.given(body, why)
   heading = error.found(db.find<Heading>(access.events(admin.caller), id))
@@ -138,18 +139,19 @@ fn withdraw_in(edit tx: Tx, admin: Admin, region: LockedRegion, id: Int, reason:
   // It doesn't succeed without setting the event aside and writing one entry, which says so.
   claim if succeeds {
     recordings.set_aside(id: id) returned _
-      and withdrawals.record(action: Action.withdrawn) returned _
-      and withdrawals.record.calls.size == 1
+      and withdrawals.add_entry(action: Action.withdrawn) returned _
+      and withdrawals.add_entry.calls.size == 1
   }
 
   event = show_event(admin.caller, edit tx, id)
   recordings.set_aside(edit tx, admin, region, id)
-  withdrawals.record(edit tx, admin, region, :withdrawn, reason, event)
+  withdrawals.add_entry(edit tx, admin, region, :withdrawn, reason, event)
   tx.log_after_commit(
     "account {admin.caller.id.account_id} withdrew event {id} of {event.started_at}"
   )
 }
 
+// `body` and `why` are the same body, which may be left out (see reasons.given).
 fn restore(admin: Admin, id: Int, body: http.Body, why: http.Later<Explanation>) -> GradedEvent {
   reason = reasons.given(body, why)
 
@@ -174,8 +176,8 @@ fn restore_in(
   claim if succeeds {
     recordings.put_back(id: id) returned _
       and grades.add returned _
-      and withdrawals.record(action: Action.restored) returned _
-      and withdrawals.record.calls.size == 1
+      and withdrawals.add_entry(action: Action.restored) returned _
+      and withdrawals.add_entry.calls.size == 1
   }
 
   started_at = recordings.put_back(edit tx, admin, region, id)
@@ -188,7 +190,7 @@ fn restore_in(
   })
 
   event = grade_and_show(edit tx, admin.caller, region, scheme, id, recording)
-  withdrawals.record(edit tx, admin, region, :restored, reason, event)
+  withdrawals.add_entry(edit tx, admin, region, :restored, reason, event)
   tx.log_after_commit("account {admin.caller.id.account_id} restored event {id} of {started_at}")
   event
 }

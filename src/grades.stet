@@ -19,10 +19,10 @@ pub type Batch = Map<Int, Recording>
   where it.map((_, recording) => recording.trace.size).sum() <= max_samples
 
 // Grades the recordings, and saves the grades.
-pub fn add(edit tx: Tx, region: LockedRegion, scheme: Scheme, recorded: Batch) {
+pub fn add(edit tx: Tx, region: LockedRegion, scheme: Scheme, batch: Batch) {
   scheme_from = schemes.key(scheme.from)
   var rows = List<GradeRow>()
-  for event_id, recording in recorded {
+  for event_id, recording in batch {
     for grade in grading.grade_all(scheme.stages, recording) {
       rows.push(GradeRow { event_id, region: region.name, scheme_from, grade })
     }
@@ -48,10 +48,10 @@ pub fn regrade(edit tx: Tx, reader: Reader, region: LockedRegion, period: Period
     order by id
     """)
   for batch in in_batches(events, max_samples) {
-    recorded = recordings.load(edit tx, reader, batch.map(event => event.id))
+    loaded = recordings.load(edit tx, reader, batch.map(event => event.id))
 
     // allow(slow-guard): it only adds up a size for each event.
-    add(edit tx, region, scheme, recorded)
+    add(edit tx, region, scheme, loaded)
   }
 }
 

@@ -22,8 +22,8 @@ import ./withdrawals
 
 // Stages are only changed by the function that records it, and records are only written for it.
 claim never uses access.LockedRegion.stages_to_change except [regions.change_scheme]
-claim never uses access.LockedRegion.changes_to_add except [changes.record]
-claim never uses changes.record except [regions.change_scheme]
+claim never uses access.LockedRegion.changes_to_add except [changes.add_record]
+claim never uses changes.add_record except [regions.change_scheme]
 
 // Events are only moved by the two functions that write an entry, and entries only by those.
 claim never uses access.LockedRegion.events_to_move except [
@@ -38,8 +38,8 @@ claim never uses access.LockedRegion.withdrawn_to_move except [
 
 claim never uses recordings.set_aside except [events.withdraw_in]
 claim never uses recordings.put_back except [events.restore_in]
-claim never uses access.LockedRegion.withdrawals_to_add except [withdrawals.record]
-claim never uses withdrawals.record except [events.withdraw_in, events.restore_in]
+claim never uses access.LockedRegion.withdrawals_to_add except [withdrawals.add_entry]
+claim never uses withdrawals.add_entry except [events.withdraw_in, events.restore_in]
 
 fn add_routes(edit router: http.Router<access.Bearer>) {
   // Every route needs a token, but for the health check, which shows nothing.

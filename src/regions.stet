@@ -57,7 +57,7 @@ fn show_region(reader: Reader, edit tx: Tx, name: Str) -> Region {
   Region { name, stages: current.stages, schemes: all }
 }
 
-fn list_changes(reader: Reader, name: Str, paging: owned.Wanted<100>) -> Page<changes.Recorded> {
+fn list_changes(reader: Reader, name: Str, paging: owned.Wanted<100>) -> Page<changes.Record> {
   refuse_unknown(reader, name)
   changes.page(reader, name, paging)
 }
@@ -155,6 +155,7 @@ fn put_scheme(admin: Admin, name: Str, from: Str, settings: Settings) -> Region 
   })
 }
 
+// `body` and `why` are the same body, which may be left out (see reasons.given).
 fn remove_scheme(
   admin: Admin,
   name: Str,
@@ -200,7 +201,7 @@ fn change_scheme(
   // It doesn't succeed with new stages saved unless it has re-graded, and recorded the change.
   claim if succeeds {
     replace_stages never failed and after replace_stages(_, _, _, _, _) returned _ {
-      grades.regrade returned _ and changes.record returned _
+      grades.regrade returned _ and changes.add_record returned _
     }
   }
 
@@ -217,7 +218,7 @@ fn change_scheme(
   scheme = scheme_after(edit tx, admin.caller, region, amendment)
   refuse_lost_trips(edit tx, admin.caller, region, period, scheme)
   effect = grades.regrade_and_count(edit tx, admin.caller, region, period, scheme)
-  changes.record(edit tx, admin, region, Change(from, reason, before, after, effect))
+  changes.add_record(edit tx, admin, region, Change(from, reason, before, after, effect))
 }
 
 // With none, it removes the scheme.

@@ -13,7 +13,7 @@ pub Action is Json
 pub Action is Row
 
 // The region is locked, so its entries' ids and times are in the order that they happened.
-pub fn record(
+pub fn add_entry(
   edit tx: Tx,
   admin: Admin,
   region: LockedRegion,
@@ -21,12 +21,11 @@ pub fn record(
   reason: Reason?,
   event: GradedEvent,
 ) {
-  account_id = admin.caller.id.account_id
   tx.execute("""
     insert into {region.withdrawals_to_add(admin)} (region, event_id, action, at, by, reason, event)
     values (
       {region.name}, {event.id}, {action}, clock_timestamp(),
-      (select name from {access.accounts(admin)} where id = {account_id}),
+      (select name from {access.own_account(admin)}),
       {reason}, {json.encode(event)})
     """)
 }
