@@ -1,4 +1,46 @@
-// The tables.
+// The tables, and the migrations that make them. This comment describes them as they are once every
+// step has run, so keep it true when you add one. Each table's key is in brackets, and the names of
+// its rules are those of the steps or constraints below.
+//
+// account [id]: name, role, token_hash
+//   Names and hashes are unique. The first admin's row is always there, and has no hash.
+//
+// region [name]
+//   Every table below has a region, and a write locks this row first.
+//
+// stage [region, scheme_from, stage]: threshold_mhz, min_bp, max_bp
+//   A scheme is the stages that share a region and a date. A first scheme's date is -infinity.
+//
+// event [id]: region, started_at, served_kw, trace_at_ms, trace_mhz
+//   The events that aren't withdrawn. No two in a region have the same start.
+//   - event_is_graded_by_scheme: it has a grade for just each stage of the scheme in force at its
+//     start. Each of its trips has a grade, and each grade agrees with its trip.
+//   - added_event_stands_apart: it's added a second or more from any other in its region.
+//   - added_event_is_not_withdrawn: it isn't added while withdrawn_event has it.
+//   - deleted_event_is_kept: it's only deleted if withdrawn_event has a copy.
+//
+// trip [event_id, stage]: region, at_ms, shed_kw
+//   It's deleted with its event. No key ties it to a stage, since it has no scheme of its own.
+//
+// grade [event_id, stage]: region, scheme_from, threshold_mhz, min_bp, max_bp, reached_at_ms,
+//     tripped_at_ms, shed_kw, share_bp, verdict, flagged
+//   It's deleted with its event.
+//   - grade_is_current: its stage still has the very settings that it was graded against.
+//   - flag_fits_times and verdict_fits_share: those two follow from its other columns.
+//
+// withdrawn_event [id]: event's columns, and its trips as JSON
+//   - withdrawing_has_its_entry and restoring_has_its_entry: it only comes or goes with an entry.
+//   - kept_event_is_never_altered and kept_event_comes_back_whole.
+//
+// scheme_change [id]: region, at, by, scheme_from, reason, before, after, total_before,
+//     total_after, failures_removed, failures_added
+//   The records of changes to schemes. Here a first scheme's date is null.
+//   - record_is_never_altered and record_is_never_removed.
+//   - record_accounts_for_failures: a new one has counts, and they explain its totals.
+//
+// withdrawal [id]: region, event_id, action, at, by, event, reason
+//   The entries for withdrawals and restorings.
+//   - entry_is_never_altered and entry_is_never_removed.
 import server/db
 import server/db_rules
 
@@ -22,6 +64,7 @@ pub Migrations is db.Schema {
         insert into account (name, role) values ('admin', 'admin')
         """,
     ),
+    // key_stage_by_scheme replaces the primary key.
     db.step(
       "create_stage",
       """
@@ -35,7 +78,7 @@ pub Migrations is db.Schema {
           check (0 <= min_bp and min_bp <= max_bp and max_bp <= 10000))
         """,
     ),
-    // A trip's stage is checked at the commit, so that a region's stages can be replaced.
+    // drop_trip_stage_key drops the key from a trip to its stage.
     db.step(
       "create_event",
       """
@@ -61,8 +104,7 @@ pub Migrations is db.Schema {
         create index trip_by_stage on trip (region, stage)
         """,
     ),
-    // A grade refers to the very settings that it was graded against. So a transaction that changes
-    // them can't commit while it leaves a stale grade.
+    // key_stage_by_scheme replaces grade_is_current, and the unique key that it refers to.
     db.step(
       "create_grade",
       """
@@ -89,8 +131,8 @@ pub Migrations is db.Schema {
         """,
     ),
     db.step("index_event_by_start", "create index event_by_start on event (started_at, id)"),
-    // Reports read only the stored grades, so the next steps hold each one to what was recorded.
-    // They work it out apart from grading.stet. A build from before them keeps them too.
+    // Reports read only the stored grades, so these checks and event_is_graded_by_scheme hold each
+    // one to what was recorded. They work it out apart from grading.stet.
     db.step(
       "check_grade",
       """
@@ -122,10 +164,7 @@ pub Migrations is db.Schema {
       "index_grade_by_event",
       "create index concurrently if not exists grade_by_event on grade (event_id, region)",
     ),
-    // An event has as many grades that match its trips as its region has stages, so one for each.
-    // - Every table is tied to the region, or commits to different regions would take turns.
-    // - A full join can't be run as a nested loop, which is several times as slow here.
-    // - It doesn't check reached_at_ms, since reading each trace tripled the time to re-grade.
+    // This rule is dropped below, where event_is_graded_by_scheme takes its place.
     db_rules.always(
       "event_is_graded",
       "event",
@@ -161,8 +200,12 @@ pub Migrations is db.Schema {
       "add_grade_scheme",
       "alter table grade add column scheme_from date not null default '-infinity'",
     ),
-    // This is event_is_graded, for just the scheme in force at the event's start. It also refuses a
-    // trip that has no grade, since a trip's foreign key can't say which scheme has its stage.
+    // An event's grades are all from the scheme in force at its start, and as many of them match
+    // its trips as that scheme has stages, so there's one for each. It also refuses a trip that has
+    // no grade, since a foreign key couldn't say which scheme has a trip's stage.
+    // - Every table is tied to the region, or commits to different regions would take turns.
+    // - A full join can't be run as a nested loop, which is several times as slow here.
+    // - It doesn't check reached_at_ms, since reading each trace tripled the time to re-grade.
     db_rules.always(
       "event_is_graded_by_scheme",
       "event",
@@ -192,6 +235,8 @@ pub Migrations is db.Schema {
     ),
     db_rules.drop("event_is_graded"),
     db.step("drop_trip_stage_key", "alter table trip drop constraint trip_region_stage_fkey"),
+    // A grade refers to the very settings that it was graded against. So a transaction that changes
+    // them can't commit while it leaves a stale grade.
     db.step(
       "key_stage_by_scheme",
       """
