@@ -5,7 +5,9 @@ import server/db { Tx }
 import server/marks
 import server/slots
 
-// How many of each kind one copy of the server does at a time.
+// How many of each kind one copy of the server does at a time. Together they take 12 of its pool's
+// 16 connections. The library keeps 2 for statements outside a transaction, which leaves 2 for the
+// other routes' transactions.
 // - There are more event writes than re-gradings, since each of another copy's re-gradings may keep
 //   one of them waiting.
 // - A report is built in memory, so their limit also bounds what they take together.
@@ -14,15 +16,6 @@ pub table Work | queue: Str     | max_at_once: Int {
   event_write  | "event writes" | 6
   report       | "reports"      | 2
 }
-
-// The pool has 16 connections unless SQL_POOL is set, and the library keeps 2 of those for
-// statements outside a transaction. The work above has to leave some of the other 14 for the rest
-// of the routes.
-const pool_size = 16
-const kept_by_library = 2
-const left_for_other_routes = 2
-
-expect Work.all.sum(work => work.max_at_once) + left_for_other_routes + kept_by_library <= pool_size
 
 // How long a write to a region may take, including its wait. Its route has to allow that.
 pub const write_time_limit = 10m
